@@ -1,0 +1,40 @@
+import ./samples { blue_cotton, pink_nylon, red_wool }
+
+fn all_in_drum() -> Laundry {
+  var laundry = Laundry([red_wool, blue_cotton, pink_nylon])
+  for id in 0..6 { laundry.put_in_drum(id) }
+  laundry
+}
+
+test "each pattern is dealt as one pair, even if it's asked for twice" {
+  laundry = Laundry([red_wool, blue_cotton, red_wool])
+  expect laundry.socks.map(sock => sock.pattern) == [red_wool, red_wool, blue_cotton, blue_cotton]
+  expect laundry.ids_in(:basket) == [0, 1, 2, 3]
+  expect laundry.clumps().is_empty()
+}
+
+test "tangling two socks joins the whole of their clumps" {
+  var laundry = all_in_drum()
+  laundry.tangle(0, 2)
+  laundry.tangle(3, 5)
+  expect laundry.clumps() == [[0, 2], [1], [3, 5], [4]]
+  laundry.tangle(5, 2)
+  expect laundry.clumps() == [[0, 2, 3, 5], [1], [4]]
+}
+
+test "a pair that leaves takes nothing else along" {
+  var laundry = all_in_drum()
+  laundry.tangle(0, 2)
+  laundry.tangle(0, 4)
+  laundry.vent_pair(1)
+  expect laundry.ids_in(:vented) == [0, 1]
+  expect laundry.clumps() == [[2, 4], [3], [5]]
+}
+
+test "a sock that's taken back doesn't rejoin its old clump" {
+  var laundry = all_in_drum()
+  laundry.tangle(0, 2)
+  laundry.take_back(0)
+  laundry.put_in_drum(0)
+  expect laundry.clumps().size == 6
+}

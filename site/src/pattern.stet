@@ -1,0 +1,30 @@
+// What a sock is made of and how it looks. Two socks match when their patterns are equal.
+
+// `girth` is half a sock's width, and `drag` is how quickly the air slows it, per second.
+pub table Fabric | grams: u8 | girth: F64 | drag: F64 {
+  wool           | 60        | 18.0       | 0.5
+  cotton         | 32        | 15.0       | 1.0
+  nylon          | 10        | 12.0       | 1.7
+}
+
+pub type Motif = stripes | dots | diamonds | zigzags | hearts
+
+pub table Dye | color: Literal | is_pale: Bool {
+  red         | "#e8483f"      | false
+  blue        | "#3b7de8"      | false
+  green       | "#1f9e62"      | false
+  purple      | "#9a55d6"      | false
+  black       | "#33303f"      | false
+  yellow      | "#ffd23f"      | true
+  pink        | "#ffadcb"      | true
+  white       | "#fff8ea"      | true
+}
+
+pub data Pattern { fabric: Fabric, motif: Motif, ground: Dye, trim: Dye }
+
+pub fn Pattern.description(self) -> Text {
+  "{@ground.name} {@fabric.name} with {@trim.name} {@motif.name}"
+}
+
+expect Pattern { fabric: :wool, motif: :dots, ground: :red, trim: :white }.description()
+  == "red wool with white dots"
