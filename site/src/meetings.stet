@@ -1,0 +1,60 @@
+// What happens when socks meet in the air: partners leave, and any others tangle.
+import ./cloth { Cloth }
+import ./laundry { Laundry, partner }
+
+pub type Outcome = matched | tangled
+pub data Meeting { outcome: Outcome, a: Int, b: Int }
+
+pub fn meet_in_air(laundry: Laundry, cloths: [Cloth], a: Int, b: Int) -> Bool {
+  require cloths.size == laundry.socks.size
+
+  laundry.is_in(a, :drum)
+    and laundry.is_in(b, :drum)
+    and cloths[a].is_airborne()
+    and cloths[b].is_airborne()
+    and cloths[min(a, b)].touches(cloths[max(a, b)])
+}
+
+pub fn vent_matches(edit laundry: Laundry, cloths: [Cloth]) -> List<Meeting> {
+  require cloths.size == laundry.socks.size
+  claim laundry.socks.size == old laundry.socks.size
+
+  // A sock leaves if it meets its partner in the air, and otherwise stays where it was.
+  claim every id, was in old laundry.socks {
+    laundry.socks[id].pattern == was.pattern
+      and laundry.socks[id].place
+        == (if meet_in_air(old laundry, cloths, id, partner(id)) { :vented } else { was.place })
+  }
+
+  var meetings = List<Meeting>()
+  for pair in 0..cloths.size / 2 {
+    (a, b) = (2 * pair, 2 * pair + 1)
+    if meet_in_air(laundry, cloths, a, b) {
+      laundry.vent_pair(a)
+      meetings.push(Meeting { outcome: :matched, a, b })
+    }
+  }
+
+  meetings
+}
+
+// This comes after `vent_matches`, so any socks that still meet are odd ones.
+pub fn tangle_the_rest(edit laundry: Laundry, cloths: [Cloth]) -> List<Meeting> {
+  require cloths.size == laundry.socks.size
+  claim laundry.socks.size == old laundry.socks.size
+  claim every id, was in old laundry.socks {
+    laundry.socks[id].pattern == was.pattern and laundry.socks[id].place == was.place
+  }
+
+  var meetings = List<Meeting>()
+  for b in 0..cloths.size {
+    for a in 0..b {
+      if laundry.socks[a].clump != laundry.socks[b].clump and meet_in_air(laundry, cloths, a, b) {
+        laundry.tangle(a, b)
+        meetings.push(Meeting { outcome: :tangled, a, b })
+      }
+    }
+  }
+
+  meetings
+}
