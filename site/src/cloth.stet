@@ -62,16 +62,12 @@ pub fn Cloth.new(
 
 pub fn Cloth.spine(self) -> List<Vector> { @beads.map(bead => bead.position) }
 
-pub fn Cloth.center(self) -> Vector {
-  var sum = Vector {}
-  for bead in @beads { sum += bead.position }
-  sum / F64(@beads.size)
-}
+pub fn Cloth.center(self) -> Vector { vector.mean(@spine()) }
+pub fn Cloth.velocity(self) -> Vector { vector.mean(@beads.map(bead => bead.velocity)) }
 
-pub fn Cloth.velocity(self) -> Vector {
-  var sum = Vector {}
-  for bead in @beads { sum += bead.velocity }
-  sum / F64(@beads.size)
+// Applies an acceleration for one tick.
+pub fn Cloth.accelerate(edit self, acceleration: Vector) {
+  for edit bead in @beads { bead.velocity += acceleration * tick_seconds }
 }
 
 pub fn Cloth.is_airborne(self) -> Bool { @ticks_aloft >= ticks_to_take_off }

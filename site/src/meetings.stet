@@ -5,6 +5,8 @@ import ./laundry { Laundry, partner }
 pub type Outcome = matched | tangled
 pub data Meeting { outcome: Outcome, a: Int, b: Int }
 
+pub fn Meeting.involves(self, id: Int) -> Bool { @a == id or @b == id }
+
 pub fn meet_in_air(laundry: Laundry, cloths: [Cloth], a: Int, b: Int) -> Bool {
   require cloths.size == laundry.socks.size
 

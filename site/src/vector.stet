@@ -26,5 +26,11 @@ pub fn Vector.toward(self, other: Vector, fraction: F64) -> Vector {
   self + (other - self) * fraction
 }
 
+pub fn mean(vectors: [Vector]) -> Vector {
+  var sum = Vector {}
+  for one in vectors { sum += one }
+  sum / F64(vectors.size)
+}
+
 expect Vector(3.0, 4.0).with_length(10.0) == Vector(6.0, 8.0)
 expect Vector {}.with_length(10.0) == Vector {}

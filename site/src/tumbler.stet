@@ -1,0 +1,122 @@
+// A load of socks in a turning drum.
+import ./aim { Aim }
+import ./cling
+import ./cloth { Cloth, tick_seconds }
+import ./drum { Drum }
+import ./laundry { Laundry, partner }
+import ./meetings { Meeting }
+
+const toss_spin = -5.0
+
+// `cloths` has an entry for each sock, and only those in the drum move.
+pub type Tumbler {
+  pub readonly laundry: Laundry,
+  pub readonly cloths: List<Cloth>,
+  pub readonly drum: Drum,
+  // The sock that was last tossed, until it lands or meets another.
+  pub readonly in_flight: Int? = none,
+}
+  claim @cloths.size == @laundry.socks.size
+
+// Each sock that's already in the drum starts just ahead of a paddle.
+pub fn Tumbler.new(take load: Laundry, turning: Drum) -> Tumbler {
+  claim identical(result.laundry, load)
+
+  var cloths = load.socks.map(sock => Cloth(sock.pattern.fabric, aim.hand))
+  for paddle, id in load.ids_in(:drum) {
+    start = drum.at_bearing(turning.paddle_bearing(paddle) + 0.35, drum.radius - 65.0)
+    cloths[id] = Cloth(cloths[id].fabric, start)
+  }
+
+  Tumbler { laundry: load, cloths, drum: turning }
+}
+
+// Tosses a sock from the basket, unless the last one is still in flight.
+pub fn Tumbler.toss(edit self, id: Int, how: Aim) -> Bool {
+  claim result == (old @laundry.is_in(id, :basket) and old @in_flight is none)
+  claim if result {
+    @in_flight == id and @laundry.is_in(id, :drum)
+  } else {
+    identical(self, old self)
+  }
+
+  claim every sock: Int {
+    @laundry.is_in(sock, :vented) == old @laundry.is_in(sock, :vented)
+  }
+
+  if @in_flight is not none or not @laundry.is_in(id, :basket) { return false }
+  @laundry.put_in_drum(id)
+  @cloths[id] = Cloth(@cloths[id].fabric, aim.hand, velocity: how.velocity(), spin: toss_spin)
+  @in_flight = id
+  true
+}
+
+pub fn Tumbler.tick(edit self) -> List<Meeting> {
+  // No sock ever leaves without one that matches it, which it's touching while both are airborne.
+  claim every a, one in @laundry.socks {
+    if has_left(old @laundry, @laundry, a) {
+      any b, other in @laundry.socks {
+        b != a
+          and has_left(old @laundry, @laundry, b)
+          and one.pattern == other.pattern
+          and @cloths[a].is_airborne()
+          and @cloths[b].is_airborne()
+          and (@cloths[a].touches(@cloths[b]) or @cloths[b].touches(@cloths[a]))
+      }
+    }
+  }
+
+  // Partners that touch in the air never stay.
+  claim every id in 0..@cloths.size { not meetings.meet_in_air(@laundry, @cloths, id, partner(id)) }
+
+  @drum.turned += @drum.speed * tick_seconds
+  move_socks(@laundry, edit @cloths, @drum)
+  matches = meetings.vent_matches(edit @laundry, @cloths)
+  met = matches + meetings.tangle_the_rest(edit @laundry, @cloths)
+  if @in_flight is some(id)
+      and (@cloths[id].ticks_aloft == 0 or met.any(meeting => meeting.involves(id))) {
+    @in_flight = none
+  }
+
+  met
+}
+
+spec fn has_left(before: Laundry, after: Laundry, id: Int) -> Bool {
+  after.is_in(id, :vented) and not before.is_in(id, :vented)
+}
+
+fn move_socks(load: Laundry, edit cloths: [Cloth], turning: Drum) {
+  cling.draw_partners_in(load, edit cloths)
+  cling.make_room(load, edit cloths)
+  for clump in load.clumps() {
+    cling.hold_together(clump, edit cloths)
+    grams = clump.sum(id => Int(cloths[id].fabric.grams))
+    for id in clump { cloths[id].step(turning, grams) }
+
+    // A sock that dangles from a clump on a paddle isn't airborne.
+    if clump.any(id => cloths[id].ticks_aloft == 0) {
+      for id in clump { cloths[id].ticks_aloft = 0 }
+    }
+  }
+}
+
+// The socks that most need to come back out. That's the biggest clump, or else a sock whose partner
+// is in the drum too, since no toss can match either of those two.
+pub fn Tumbler.worst_snag(self) -> List<Int> {
+  biggest = @laundry.clumps().max_by(clump => clump.size) else return []
+  if biggest.size > 1 { return biggest }
+  stray =
+    @laundry.ids_in(:drum).first_where(id => @laundry.is_in(partner(id), :drum)) else return []
+  [stray]
+}
+
+// Puts the worst snag back in the basket, and returns its socks.
+pub fn Tumbler.fish_out(edit self) -> List<Int> {
+  claim every sock: Int {
+    @laundry.is_in(sock, :vented) == old @laundry.is_in(sock, :vented)
+  }
+
+  snag = @worst_snag()
+  for id in snag { @laundry.take_back(id) }
+  snag
+}
