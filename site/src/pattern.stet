@@ -9,15 +9,16 @@ pub table Fabric | grams: u8 | girth: F64 | drag: F64 {
 
 pub type Motif = stripes | dots | diamonds | zigzags | hearts
 
-pub table Dye | color: Literal | is_pale: Bool {
-  red         | "#e8483f"      | false
-  blue        | "#3b7de8"      | false
-  green       | "#1f9e62"      | false
-  purple      | "#9a55d6"      | false
-  black       | "#33303f"      | false
-  yellow      | "#ffd23f"      | true
-  pink        | "#ffadcb"      | true
-  white       | "#fff8ea"      | true
+pub table Dye | color: Literal {
+  red         | "#e03a3e"
+  orange      | "#ff8c2e"
+  blue        | "#3b7de8"
+  green       | "#1f9e62"
+  purple      | "#9a55d6"
+  black       | "#3d3850"
+  yellow      | "#ffd23f"
+  pink        | "#ffadcb"
+  white       | "#fff8ea"
 }
 
 pub data Pattern { fabric: Fabric, motif: Motif, ground: Dye, trim: Dye }

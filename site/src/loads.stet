@@ -1,0 +1,63 @@
+// The loads to play through, and how one is dealt.
+import random
+import ./drum { PaddleCount }
+import ./laundry { Laundry }
+import ./pattern { Dye, Fabric, Motif, Pattern }
+
+// With fewer dyes than pairs, a load has lookalikes. `speed` is the drum's, in radians a second.
+pub table Load | title: Str | pairs: Int | fabrics: Int | dyes: Int | paddles: PaddleCount
+    | speed: F64 | seconds: Int {
+  warm_up        | "Warm-up"      | 3 | 1 | 3 | 3 | 0.55 | 75
+  gym_bag        | "Gym bag"      | 4 | 2 | 4 | 3 | 0.55 | 80
+  ski_trip       | "Ski trip"     | 5 | 3 | 5 | 3 | 0.6  | 90
+  twins          | "The twins"    | 5 | 2 | 2 | 3 | 0.6  | 80
+  roommates      | "Roommates"    | 6 | 3 | 6 | 4 | 0.62 | 90
+  express        | "Express"      | 5 | 3 | 5 | 4 | 0.7  | 50
+  team_kit       | "Team kit"     | 7 | 3 | 2 | 4 | 0.65 | 100
+  lost_and_found | "Lost & found" | 9 | 3 | 4 | 4 | 0.7  | 120
+}
+
+pub fn Load.number(self) -> Int { Int(self) + 1 }
+pub fn Load.next(self) -> Load? { Load.all.get(Int(self) + 1) }
+
+// Nylon comes first, since it floats down slowly and is the easiest to hit.
+const fabrics_by_ease: List<Fabric> = [:nylon, :cotton, :wool]
+
+// Deals a load, with one odd sock in the drum for each paddle, and the rest in the basket.
+pub fn Load.deal(self, seed: Int) -> Laundry {
+  // Every sock has a partner, and both are there to be played.
+  claim every a, one in result.socks {
+    one.place != :vented
+      and any b, other in result.socks { b != a and other.pattern == one.pattern }
+  }
+
+  var dealt = Laundry(@patterns(seed))
+  for pair in 0..min(@paddles, dealt.socks.size / 2) { dealt.put_in_drum(2 * pair) }
+  dealt
+}
+
+fn Load.patterns(self, seed: Int) -> List<Pattern> {
+  var rng = random.new(seed)
+  grounds = rng.sample(Dye.all, @dyes)
+  motifs = rng.sample(Motif.all, Motif.all.size)
+  List.filled_by(@pairs, pair => {
+    ground = grounds[pair % grounds.size]
+    Pattern {
+      fabric: fabrics_by_ease[pair % @fabrics],
+      motif: motifs[pair % motifs.size],
+      ground,
+      trim: if rng.chance(0.5) { trims_for(ground).0 } else { trims_for(ground).1 },
+    }
+  })
+}
+
+// Two dyes that stand out against each ground.
+table trims_for(ground: Dye) -> (Dye, Dye) {
+  :red or :blue or :green => (:white, :yellow)
+  :purple                 => (:yellow, :pink)
+  :orange                 => (:white, :black)
+  :yellow                 => (:black, :blue)
+  :pink                   => (:black, :purple)
+  :white                  => (:red, :blue)
+  :black                  => (:yellow, :pink)
+}
