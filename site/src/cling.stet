@@ -5,7 +5,7 @@ import ./laundry { Laundry, partner }
 import ./vector { Vector }
 
 // Partners that are in the air and this close feel each other's static.
-const static_range = 105.0
+const static_range = 90.0
 const static_pull = 1100.0
 
 const elbow_room = 46.0

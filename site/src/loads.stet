@@ -8,13 +8,13 @@ import ./pattern { Dye, Fabric, Motif, Pattern }
 pub table Load | title: Str | pairs: Int | fabrics: Int | dyes: Int | paddles: PaddleCount
     | speed: F64 | seconds: Int {
   warm_up        | "Warm-up"      | 3 | 1 | 3 | 3 | 0.55 | 75
-  gym_bag        | "Gym bag"      | 4 | 2 | 4 | 3 | 0.55 | 80
-  ski_trip       | "Ski trip"     | 5 | 3 | 5 | 3 | 0.6  | 90
-  twins          | "The twins"    | 5 | 2 | 2 | 3 | 0.6  | 80
-  roommates      | "Roommates"    | 6 | 3 | 6 | 4 | 0.62 | 90
-  express        | "Express"      | 5 | 3 | 5 | 4 | 0.7  | 50
-  team_kit       | "Team kit"     | 7 | 3 | 2 | 4 | 0.65 | 100
-  lost_and_found | "Lost & found" | 9 | 3 | 4 | 4 | 0.7  | 120
+  gym_bag        | "Gym bag"      | 4 | 2 | 4 | 3 | 0.55 | 65
+  ski_trip       | "Ski trip"     | 5 | 3 | 5 | 3 | 0.6  | 70
+  twins          | "The twins"    | 5 | 2 | 2 | 3 | 0.6  | 60
+  roommates      | "Roommates"    | 6 | 3 | 6 | 4 | 0.62 | 70
+  express        | "Express"      | 5 | 3 | 5 | 4 | 0.7  | 40
+  team_kit       | "Team kit"     | 7 | 3 | 2 | 4 | 0.65 | 70
+  lost_and_found | "Lost & found" | 9 | 3 | 4 | 4 | 0.7  | 85
 }
 
 pub fn Load.number(self) -> Int { Int(self) + 1 }

@@ -1,0 +1,82 @@
+fn started(load: Load, seed: Int) -> Game {
+  var game = Game(load, seed)
+  game.start()
+  game
+}
+
+fn Game.run(edit self, seconds: Int) {
+  for _ in 0..seconds * ticks_per_second { _ = @tick() }
+}
+
+const drop_straight_down = Aim { angle: -80.0, strength: 0.2 }
+
+// Plays as a person would: watches for a sock to drop, and tosses its partner just below it.
+fn Game.take_turn(edit self) {
+  if not @can_toss() or @tumbler.worst_snag().size > 0 {
+    _ = @fish_out()
+    return
+  }
+
+  targets = @tumbler.laundry.ids_in(:drum)
+  if targets.is_empty() { _ = @toss(Aim { angle: -15.0, strength: 0.5 }) }
+  falling = targets.first_where(id => {
+    @tumbler.cloths[id].ticks_aloft == 4 and @tumbler.cloths[id].center().y < 20.0
+  }) else return
+
+  target = @tumbler.cloths[falling]
+  var guess = cloth.Bead { position: target.center(), velocity: target.velocity() }
+  for _ in 0..72 { guess.fly(target.fabric) }
+  @pick(partner(falling))
+  _ = @toss(Aim.through(guess.position, @pattern(falling).fabric))
+}
+
+test "a careful player can finish every load" {
+  var game = started(Load.all[each(0..Load.all.size)], 1)
+  while not game.is_over() {
+    game.take_turn()
+    _ = game.tick()
+  }
+
+  expect game.phase == :won and game.pairs_made() == game.load.pairs
+  expect game.score() == game.tally.points + 5 * game.seconds_left()
+}
+
+test "nothing that happens before the start counts against the player" {
+  var game = Game(:warm_up, 1)
+  expect not game.toss(Aim {})
+  game.run(100)
+  expect game.tally == Tally {} and game.seconds_left() == 75
+  game.start()
+  expect game == started(:warm_up, 1)
+}
+
+test "when time runs out, there are no stars and no more tosses" {
+  var game = started(:express, 1)
+  expect game.toss(drop_straight_down)
+  game.run(39)
+  expect game.phase == :running and game.seconds_left() == 1
+  game.run(1)
+  expect game.phase == :timed_out and game.goals_met().is_empty()
+  expect not game.toss(Aim {}) and game.fish_out().is_empty()
+}
+
+test "fishing costs three seconds, unless there's nothing to fish for" {
+  var game = started(:warm_up, 1)
+  game.run(3)
+  expect game.toss(drop_straight_down)
+  expect game.fish_out().is_empty()
+  game.run(1)
+  expect game.fish_out() == [0]
+  expect game.fish_out().is_empty()
+  expect game.seconds_left() == 75 - 4 - 3
+}
+
+test "picking goes round the basket, and can't reach into the drum" {
+  var game = started(:gym_bag, 1)
+  expect game.basket() == [1, 3, 5, 6, 7] and game.in_hand() == 1
+  game.pick_along(-1)
+  expect game.in_hand() == 7
+  game.pick_along(2)
+  game.pick(0)
+  expect game.in_hand() == 3
+}

@@ -1,0 +1,56 @@
+// The score for a load, and the stars that it earns.
+
+pub const tumble_points = 100
+pub const catch_points = 200
+pub const streak_points = 50
+pub const points_per_spare_second = 5
+
+// A catch is a match that's made by the tossed sock before it lands. Any other match is a tumble.
+pub type Feat = tumbled | caught | clumped
+
+// `streak` is the number of catches since the last clump.
+pub data Tally { points: Int = 0, catches: Int = 0, streak: Int = 0, clumps: Int = 0 }
+
+// Returns the points that the feat earned.
+pub fn Tally.record(edit self, feat: Feat) -> Int {
+  before = @points
+  match feat {
+    :tumbled => @points += tumble_points
+    :caught => {
+      @points += catch_points + streak_points * @streak
+      @catches += 1
+      @streak += 1
+    }
+    :clumped => {
+      @clumps += 1
+      @streak = 0
+    }
+  }
+
+  @points - before
+}
+
+pub table Goal | wording: Str {
+  finish       | "Pair every sock"
+  catch_half   | "Catch half the pairs in mid-toss"
+  stay_tidy    | "Make no clumps"
+}
+
+// The goals that a finished load has met. Each is worth a star.
+pub fn Tally.goals_met(self, pairs: Int) -> List<Goal> {
+  Goal.all.filter(goal => match goal {
+    :finish => true
+    :catch_half => 2 * @catches >= pairs
+    :stay_tidy => @clumps == 0
+  })
+}
+
+test "catches are worth more each time, until there's a clump" {
+  var tally = Tally {}
+  feats: List<Feat> = [:caught, :caught, :tumbled, :caught, :clumped, :caught]
+  expect feats.map(feat => tally.record(feat)) == [200, 250, 100, 300, 0, 200]
+  expect tally.points == 1050
+  expect tally.goals_met(8) == [Goal.finish, Goal.catch_half]
+  expect tally.goals_met(9) == [Goal.finish]
+  expect Tally {}.goals_met(3) == [Goal.finish, Goal.stay_tidy]
+}
