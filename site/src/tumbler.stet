@@ -18,14 +18,14 @@ pub type Tumbler {
 }
   claim @cloths.size == @laundry.socks.size
 
-// Each sock that's already in the drum starts just ahead of a paddle.
+// The socks that are already in the drum are flung at the wall, far enough apart not to meet.
 pub fn Tumbler.new(take load: Laundry, turning: Drum) -> Tumbler {
   claim identical(result.laundry, load)
 
   var cloths = load.socks.map(sock => Cloth(sock.pattern.fabric, aim.hand))
-  for paddle, id in load.ids_in(:drum) {
-    start = drum.at_bearing(turning.paddle_bearing(paddle) + 0.35, drum.radius - 65.0)
-    cloths[id] = Cloth(cloths[id].fabric, start)
+  for i, id in load.ids_in(:drum) {
+    start = drum.at_bearing(F64(90 - 68 * i).to_radians(), drum.radius - 65.0)
+    cloths[id] = Cloth(cloths[id].fabric, start, velocity: start)
   }
 
   Tumbler { laundry: load, cloths, drum: turning }
