@@ -74,4 +74,27 @@ h1 {
   display: block;
   width: 100%;
   aspect-ratio: 1;
+  border-radius: 50%;
+  outline-color: #fff9;
+  outline-offset: -0.4rem;
+  cursor: crosshair;
+  touch-action: none;
+}
+
+.laundry {
+  grid-area: basket;
+  display: flex;
+  flex-direction: column;
+  justify-content: end;
+  gap: 1rem;
+}
+
+button:not(.plain) {
+  min-height: 2.6rem;
+  border: var(--edge);
+  box-shadow: 0 3px var(--ink);
+  font-weight: 700;
+
+  &:active { translate: 0 2px; box-shadow: 0 1px var(--ink) }
+  &:disabled { opacity: 1; color: #6a6f7d; background: #d5d6d2 }
 }

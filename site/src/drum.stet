@@ -15,6 +15,8 @@ pub data Drum { paddles: PaddleCount, speed: F64, turned: F64 = 0.0 }
 
 pub fn Drum.paddle_bearing(self, paddle: Int) -> F64 { @turned + tau * F64(paddle) / F64(@paddles) }
 
+pub fn Drum.seconds_turning(self) -> F64 { @turned / @speed }
+
 // How far a point has come round from the bottom, in radians. It's negative on the way down.
 pub fn bearing(point: Vector) -> F64 { (-point.x).atan2(point.y) }
 

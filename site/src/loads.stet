@@ -7,8 +7,8 @@ import ./pattern { Dye, Fabric, Motif, Pattern }
 // With fewer dyes than pairs, a load has lookalikes. `speed` is the drum's, in radians a second.
 pub table Load | title: Str | pairs: Int | fabrics: Int | dyes: Int | paddles: PaddleCount
     | speed: F64 | seconds: Int {
-  warm_up        | "Warm-up"      | 3 | 1 | 3 | 3 | 0.55 | 75
-  gym_bag        | "Gym bag"      | 4 | 2 | 4 | 3 | 0.55 | 65
+  warm_up        | "Warm-up"      | 3 | 2 | 3 | 3 | 0.55 | 75
+  gym_bag        | "Gym bag"      | 4 | 3 | 4 | 3 | 0.55 | 65
   ski_trip       | "Ski trip"     | 5 | 3 | 5 | 3 | 0.6  | 70
   twins          | "The twins"    | 5 | 2 | 2 | 3 | 0.6  | 60
   roommates      | "Roommates"    | 6 | 3 | 6 | 4 | 0.62 | 70

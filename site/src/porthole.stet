@@ -1,20 +1,48 @@
 // The canvas, and the loop that moves the game and paints it.
 import browser
+import ./aiming
+import ./art/dryer { door_radius }
 import ./art/scene
 import ./session
+import ./vector { Vector }
 
 // A hidden tab gets no frames, so a longer gap than this counts as this long.
 const longest_frame_ms = 100.0
 
 pub view Porthole() {
   live socks = session.current.tumbler.laundry.ids_in(:drum).size
+  var pressed_pointer: Int? = none
+
+  fn press(event: PointerEvent) {
+    if event.button != 0 { return }
+    @pressed_pointer = event.id
+    aiming.point_at(place_of(event))
+  }
+
+  // Letting go outside the door calls the toss off.
+  fn let_go(event: PointerEvent) {
+    if @pressed_pointer != event.id { return }
+    @pressed_pointer = none
+    aiming.point_at(place_of(event))
+    if place_of(event).length() <= door_radius { session.toss(aiming.current) }
+  }
 
   <canvas
     id="drum"
-    role="img"
+    role="application"
+    tabindex="0"
     aria-label="The drum, with {@socks.with_noun("sock", "socks")} in it"
     on.mount={await animate(element)}
+    on.pointerdown={press(event)}
+    on.pointermove={aiming.point_at(place_of(event))}
+    on.pointerup={let_go(event)}
+    on.pointercancel={@pressed_pointer = none}
+    on.keydown.space.prevent={if not event.repeat { session.toss(aiming.current) }}
   ></canvas>
+}
+
+fn place_of(event: PointerEvent) -> Vector {
+  Vector(event.x / event.width - 0.5, event.y / event.height - 0.5) * scene.span
 }
 
 fn animate(canvas: HTMLCanvasElement) {
@@ -22,9 +50,11 @@ fn animate(canvas: HTMLCanvasElement) {
   var last_frame = await Window.next_frame()
   loop {
     now = await Window.next_frame()
-    session.advance(min(now - last_frame, longest_frame_ms) / 1000.0)
+    seconds = min(now - last_frame, longest_frame_ms) / 1000.0
     last_frame = now
-    scene.paint(pen, fit_to_screen(canvas), session.current)
+    aiming.steer(seconds)
+    session.advance(seconds)
+    scene.paint(pen, fit_to_screen(canvas), session.current, aiming.current)
   }
 }
 

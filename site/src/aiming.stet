@@ -1,0 +1,47 @@
+// Turns the pointer and the arrow keys into an aim.
+import ./aim { Aim }
+import ./session
+import ./vector { Vector }
+
+const degrees_per_second = 70.0
+const strength_per_second = 0.5
+
+// The aim follows the pointer until an arrow key takes over.
+var target: Vector? = none
+var steered = Aim {}
+var held_keys = Set<Text>()
+
+live fabric = session.current.in_hand().map(id => session.current.pattern(id).fabric)
+
+pub live current = if @target is some(target) {
+  Aim.through(target, @fabric else :cotton)
+} else {
+  @steered
+}
+
+pub fn point_at(place: Vector) { @target = place }
+
+pub fn hold(key: Str) { @held_keys.add(key) }
+pub fn release(key: Str) { @held_keys.swap_remove(key) }
+
+// Socks are tossed to the left, so the left arrow tosses harder.
+pub fn steer(seconds: F64) {
+  if @held_keys.is_empty() { return }
+  @steered = Aim.nearest(
+    @current.angle + axis("ArrowDown", "ArrowUp") * degrees_per_second * seconds,
+    @current.strength + axis("ArrowRight", "ArrowLeft") * strength_per_second * seconds,
+  )
+  @target = none
+}
+
+fn axis(less: Str, more: Str) -> F64 {
+  (if @held_keys.has(more) { 1.0 } else { 0.0 }) - (if @held_keys.has(less) { 1.0 } else { 0.0 })
+}
+
+// A key that's let go in another window is never reported.
+task release_keys_on_leaving {
+  loop {
+    await Window.wait_for(["blur"])
+    @held_keys = Set<Text>()
+  }
+}

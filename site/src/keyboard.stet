@@ -1,0 +1,27 @@
+// What each key does.
+import widgets/shortcuts { Command }
+import ./aiming
+import ./session
+
+pub type Action = previous_sock | next_sock | fish_out
+
+pub const commands: List<Command<Action>> = [
+  Command { id: Action.previous_sock, label: "Pick the previous sock", keys: "a" },
+  Command { id: Action.next_sock, label: "Pick the next sock", keys: "d" },
+  Command { id: Action.fish_out, label: "Fish out", keys: "f" },
+]
+
+var listener = shortcuts.Listener()
+
+pub fn press(event: KeyEvent) {
+  if event.key.starts_with("Arrow") and not (event.alt or event.ctrl or event.meta) {
+    event.prevent_default()
+    aiming.hold(event.key)
+  }
+
+  match @listener.press(event, commands) else return {
+    :previous_sock => session.pick_along(-1)
+    :next_sock => session.pick_along(1)
+    :fish_out => session.fish_out()
+  }
+}

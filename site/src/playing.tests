@@ -1,0 +1,45 @@
+// Steps and questions that the page's tests share.
+import test_tabs { BrowserTab, TestColor, css, open_tab }
+
+pub const fish_out = "Fish out (−3 s)"
+
+// The game's ticks don't depend on the frame rate, so a low one only makes a test quicker.
+pub fn open_page() -> BrowserTab {
+  tab = open_tab("/")
+  tab.set_frame_rate(10)
+  tab
+}
+
+pub fn start_game() -> BrowserTab {
+  tab = open_page()
+  tab.click("Start the dryer")
+  tab
+}
+
+// Converts a place that's measured from the axle, in the drum's units, to the canvas's pixels.
+pub fn pixel(tab: BrowserTab, x: F64, y: F64) -> (F64, F64) {
+  width = tab.bounding_box(css("#drum")).width
+  ((x + 370.0) / 740.0 * width, (y + 370.0) / 740.0 * width)
+}
+
+pub fn aim_at(tab: BrowserTab, x: F64, y: F64) {
+  (left, top) = pixel(tab, x, y)
+  tab.point_at(css("#drum"), left, top)
+}
+
+pub fn toss_at(tab: BrowserTab, x: F64, y: F64) {
+  aim_at(tab, x, y)
+  tab.pointer_down()
+  tab.pointer_up()
+}
+
+pub fn color_at(tab: BrowserTab, x: F64, y: F64) -> TestColor {
+  (left, top) = pixel(tab, x, y)
+  tab.color_at(css("#drum"), left, top)
+}
+
+pub fn basket_size(tab: BrowserTab) -> Int { tab.count(css(".wicker button")) }
+
+pub fn fabric_in_hand(tab: BrowserTab) -> Text {
+  tab.texts(css(".wicker [aria-pressed=true]")).join(" and ")
+}
