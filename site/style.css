@@ -58,6 +58,7 @@ h1 {
 
 .machine {
   grid-area: machine;
+  container-type: inline-size;
   align-self: end;
   border: var(--edge);
   border-radius: 1.6rem 1.6rem 0.7rem 0.7rem;

@@ -3,12 +3,13 @@ import widgets/shortcuts { Command }
 import ./aiming
 import ./session
 
-pub type Action = previous_sock | next_sock | fish_out
+pub type Action = previous_sock | next_sock | fish_out | pause
 
 pub const commands: List<Command<Action>> = [
   Command { id: Action.previous_sock, label: "Pick the previous sock", keys: "a" },
   Command { id: Action.next_sock, label: "Pick the next sock", keys: "d" },
   Command { id: Action.fish_out, label: "Fish out", keys: "f" },
+  Command { id: Action.pause, label: "Pause or resume", keys: "p" },
 ]
 
 var listener = shortcuts.Listener()
@@ -23,5 +24,6 @@ pub fn press(event: KeyEvent) {
     :previous_sock => session.pick_along(-1)
     :next_sock => session.pick_along(1)
     :fish_out => session.fish_out()
+    :pause => session.toggle_pause()
   }
 }

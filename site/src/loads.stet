@@ -20,6 +20,19 @@ pub table Load | title: Str | pairs: Int | fabrics: Int | dyes: Int | paddles: P
 pub fn Load.number(self) -> Int { Int(self) + 1 }
 pub fn Load.next(self) -> Load? { Load.all.get(Int(self) + 1) }
 
+pub fn Load.tip(self) -> Str {
+  match self {
+    :warm_up => "Toss each sock at its partner as that falls. They only cling in mid-air."
+    :gym_bag => "Wool drops early. Land beside it, and let a paddle tip one onto the other."
+    :ski_trip => "If both socks are in the basket, toss one in, and catch it with the other."
+    :twins => "These look alike, so check the pattern. Odd socks that meet will clump."
+    :roommates => "Four paddles make a busy drum. You can pick any sock from the basket."
+    :express => "There's no time to wait around. Pick whichever sock is about to fall."
+    :team_kit => "Hit a clumped sock with its partner to pull it free, or fish the clump out."
+    :lost_and_found => "It's every sock that anyone ever left here. Send them all home."
+  }
+}
+
 // Nylon comes first, since it floats down slowly and is the easiest to hit.
 const fabrics_by_ease: List<Fabric> = [:nylon, :cotton, :wool]
 

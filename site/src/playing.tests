@@ -1,5 +1,5 @@
 // Steps and questions that the page's tests share.
-import test_tabs { BrowserTab, TestColor, css, open_tab }
+import test_tabs { BrowserTab, TestColor, css, open_tab, wait }
 
 pub const fish_out = "Fish out (−3 s)"
 
@@ -42,4 +42,23 @@ pub fn basket_size(tab: BrowserTab) -> Int { tab.count(css(".wicker button")) }
 
 pub fn fabric_in_hand(tab: BrowserTab) -> Text {
   tab.texts(css(".wicker [aria-pressed=true]")).join(" and ")
+}
+
+pub fn readouts(tab: BrowserTab) -> List<Text> { tab.texts(css(".readout dd")) }
+
+// The first load's socks drop at the same times and places, whichever patterns are dealt.
+pub fn catch_first_sock(tab: BrowserTab) {
+  wait(3s)
+  toss_at(tab, -31.0, -136.0)
+  wait(800ms)
+}
+
+// This makes three catches, and the last comes just under eight seconds from the start.
+pub fn win_first_load(tab: BrowserTab) {
+  catch_first_sock(tab)
+  wait(1s)
+  toss_at(tab, -42.0, 20.0)
+  wait(2.2s)
+  toss_at(tab, -27.0, -183.0)
+  wait(2.5s)
 }

@@ -5,6 +5,8 @@ import ./game { Game }
 import ./loads { Load }
 
 pub var current = dealt(:warm_up)
+pub var is_paused = false
+pub live can_fish = @current.can_fish() and not @is_paused
 
 // Time that has passed, but doesn't yet add up to a tick.
 var spare_seconds = 0.0
@@ -13,10 +15,44 @@ fn dealt(load: Load) -> Game { Game(load, Random.below(1_000_000_000)) }
 
 // The game moves in ticks of a fixed length, so that it plays the same at any frame rate.
 pub fn advance(seconds: F64) {
+  if @is_paused { return }
+  was_over = @current.is_over()
   @spare_seconds += seconds
   while @spare_seconds >= tick_seconds {
     @spare_seconds -= tick_seconds
     _ = @current.tick()
+  }
+
+  if @current.is_over() and not was_over { wind_down() }
+}
+
+// The result waits for this, so that the last pair is seen to leave, and a late toss doesn't press
+// one of its buttons.
+pub action wind_down() {
+  restart if running
+
+  await sleep(1.2s)
+}
+
+pub fn deal(load: Load) {
+  @current = dealt(load)
+  @is_paused = false
+}
+
+pub fn deal_again() { deal(@current.load) }
+
+pub fn pause() { @is_paused = @current.phase == :running }
+
+pub fn toggle_pause() {
+  if not @is_paused { return pause() }
+  @is_paused = false
+  focus_drum()
+}
+
+task pause_on_leaving {
+  loop {
+    await Window.wait_for(["blur"])
+    pause()
   }
 }
 
@@ -25,7 +61,9 @@ pub fn start() {
   focus_drum()
 }
 
-pub fn toss(how: Aim) { _ = @current.toss(how) }
+pub fn toss(how: Aim) {
+  if not @is_paused { _ = @current.toss(how) }
+}
 
 pub fn pick(id: Int) {
   @current.pick(id)
@@ -35,7 +73,9 @@ pub fn pick(id: Int) {
 pub fn pick_along(places: Int) { @current.pick_along(places) }
 
 pub fn fish_out() {
+  if not @can_fish { return }
   _ = @current.fish_out()
+  if @current.is_over() { wind_down() }
   focus_drum()
 }
 

@@ -1,0 +1,75 @@
+// The notice that's stuck to the dryer's door whenever there's no play.
+import icons { Icon }
+import ./session
+import ./tally { Goal }
+
+pub view Notice() {
+  match session.current.phase {
+    :ready => <Welcome/>
+    :running => if session.is_paused { <Paused/> }
+    :won => if not session.wind_down.running { <Receipt/> }
+    :timed_out => if not session.wind_down.running { <OutOfTime/> }
+  }
+}
+
+view Welcome() {
+  live load = session.current.load
+
+  <article class="low">
+    <h2>"Load {@load.number()}: {@load.title}"</h2>
+    <p>{@load.tip()}</p>
+    <button class="primary" autofocus on.click={session.start()}>"Start the dryer"</button>
+  </article>
+}
+
+view Paused() {
+  <article>
+    <h2>"Paused"</h2>
+    <footer>
+      <button on.click={session.deal_again()}>"Start over"</button>
+      <button class="primary" autofocus on.click={session.toggle_pause()}>"Keep going"</button>
+    </footer>
+  </article>
+}
+
+view Receipt() {
+  live met = session.current.goals_met()
+
+  <article>
+    <h2>"All paired up!"</h2>
+    <ul>
+      for goal in Goal.all {
+        <li class.met={@met.has(goal)}>
+          <Icon name={icons.star}/>
+          <span class="sr-only">
+            if @met.has(goal) { "Earned: " } else { "Missed: " }
+          </span>
+          {goal.wording}
+        </li>
+      }
+    </ul>
+    <dl>
+      <div><dt>"Pairs"</dt><dd>{session.current.tally.points.with_commas()}</dd></div>
+      <div>
+        <dt>"{session.current.seconds_left()} s to spare"</dt>
+        <dd>{session.current.time_bonus().with_commas()}</dd>
+      </div>
+      <div><dt>"Total"</dt><dd>{session.current.score().with_commas()}</dd></div>
+    </dl>
+    <footer>
+      next = session.current.load.next()
+      <button autofocus={next is none} on.click={session.deal_again()}>"Play again"</button>
+      if next is some(load) {
+        <button class="primary" autofocus on.click={session.deal(load)}>"Next load"</button>
+      }
+    </footer>
+  </article>
+}
+
+view OutOfTime() {
+  <article>
+    <h2>"Out of time"</h2>
+    <p>"You made {session.current.pairs_made()} of {session.current.load.pairs} pairs."</p>
+    <button class="primary" autofocus on.click={session.deal_again()}>"Try again"</button>
+  </article>
+}

@@ -1,0 +1,36 @@
+import test_tabs { css, wait }
+import ./playing { basket_size, catch_first_sock, readouts, start_game, win_first_load }
+
+with test_tabs
+
+test "winning a load gives a receipt, and leads to the next" {
+  tab = start_game()
+  win_first_load(tab)
+  expect tab.texts(css("article dt")) == ["Pairs", "68 s to spare", "Total"]
+  expect tab.texts(css("article dd")) == ["750", "340", "1,090"]
+  expect tab.count(css("article li.met")) == 3
+  tab.click("Next load")
+  expect tab.is_visible("Load 2: Gym bag")
+  expect readouts(tab) == ["1:05", "0"] and basket_size(tab) == 5
+}
+
+test "running out of time says how far the player got" {
+  set_time_limit(120s)
+  tab = start_game()
+  catch_first_sock(tab)
+  tab.resize(320, 600)
+  wait(73s)
+  expect tab.is_visible("You made 1 of 3 pairs.") and readouts(tab) == ["0:00", "200"]
+  tab.click("Try again")
+  expect readouts(tab) == ["1:15", "0"] and basket_size(tab) == 3
+}
+
+test "starting over from a pause gives a game that isn't paused" {
+  tab = start_game()
+  tab.press("p")
+  tab.click("Start over")
+  tab.press("p")
+  tab.click("Start the dryer")
+  wait(1.5s)
+  expect readouts(tab) == ["1:14", "0"]
+}

@@ -1,0 +1,47 @@
+// The dryer's control panel.
+import icons { Icon }
+import ./aiming
+import ./session
+
+const hurry_seconds = 10
+
+pub view Panel() {
+  live seconds = session.current.seconds_left()
+  live degrees = aiming.current.angle.round().to_int_clamped()
+  live percent = (aiming.current.strength * 100.0).round().to_int_clamped()
+  live pause_label = if session.is_paused { "Resume" } else { "Pause" }
+
+  <header>
+    <dl>
+      <div class="readout" class.hurry={@seconds <= hurry_seconds}>
+        <dt>"Time"</dt>
+        <dd id="time">"{@seconds / 60}:{(@seconds % 60).zero_pad(2)}"</dd>
+      </div>
+      <div class="readout">
+        <dt>"Score"</dt>
+        <dd id="score">{session.current.score().with_commas()}</dd>
+      </div>
+      <Dial name="Angle" reading="{@degrees}°" turn={@degrees - 90}/>
+      <Dial name="Strength" reading="{@percent}%" turn={@percent * 3 - 165}/>
+    </dl>
+    <div class="switches">
+      <button
+        class="icon"
+        aria-label={@pause_label}
+        data-tip={@pause_label}
+        disabled={session.current.phase != :running}
+        on.click={session.toggle_pause()}
+      >
+        <Icon name={if session.is_paused { icons.play } else { icons.pause }}/>
+      </button>
+    </div>
+  </header>
+}
+
+// `turn` is in degrees, clockwise from straight up.
+view Dial(name: Str, reading: Str, turn: Int) {
+  <div class="dial">
+    <dt>{name}</dt>
+    <dd><span class="knob" style.rotate="{turn}deg"></span>{reading}</dd>
+  </div>
+}
