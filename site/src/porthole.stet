@@ -54,7 +54,7 @@ fn animate(canvas: HTMLCanvasElement) {
     last_frame = now
     aiming.steer(seconds)
     session.advance(seconds)
-    scene.paint(pen, fit_to_screen(canvas), session.current, aiming.current)
+    scene.paint(pen, fit_to_screen(canvas), session.current, aiming.current, session.effects)
   }
 }
 

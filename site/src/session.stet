@@ -1,10 +1,12 @@
 // The game that's on the screen, and everything that the player can do to it.
 import ./aim { Aim }
 import ./cloth { tick_seconds }
+import ./flourishes { Flourish }
 import ./game { Game }
 import ./loads { Load }
 
 pub var current = dealt(:warm_up)
+pub var effects = List<Flourish>()
 pub var is_paused = false
 pub live can_fish = @current.can_fish() and not @is_paused
 
@@ -16,11 +18,14 @@ fn dealt(load: Load) -> Game { Game(load, Random.below(1_000_000_000)) }
 // The game moves in ticks of a fixed length, so that it plays the same at any frame rate.
 pub fn advance(seconds: F64) {
   if @is_paused { return }
+  flourishes.age(edit @effects, seconds)
   was_over = @current.is_over()
   @spare_seconds += seconds
   while @spare_seconds >= tick_seconds {
     @spare_seconds -= tick_seconds
-    _ = @current.tick()
+    for highlight in @current.tick() {
+      @effects.push(flourishes.for_highlight(highlight, @current))
+    }
   }
 
   if @current.is_over() and not was_over { wind_down() }
@@ -36,6 +41,7 @@ pub action wind_down() {
 
 pub fn deal(load: Load) {
   @current = dealt(load)
+  @effects.clear()
   @is_paused = false
 }
 
@@ -74,7 +80,8 @@ pub fn pick_along(places: Int) { @current.pick_along(places) }
 
 pub fn fish_out() {
   if not @can_fish { return }
-  _ = @current.fish_out()
+  socks = @current.fish_out()
+  @effects.push(flourishes.for_fishing(socks, @current))
   if @current.is_over() { wind_down() }
   focus_drum()
 }
