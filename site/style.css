@@ -90,6 +90,20 @@ h1 {
   gap: 1rem;
 }
 
+.advice {
+  display: grid;
+  align-items: center;
+  min-height: 4.6rem;
+  margin: auto 0 0;
+  padding: 0.4rem 0.8rem;
+  border-radius: var(--radius);
+  background: #06222acc;
+  color: var(--cream);
+  font-size: 0.9rem;
+  line-height: 1.35;
+  text-align: center;
+}
+
 button:not(.plain) {
   min-height: 2.6rem;
   border: var(--edge);

@@ -1,10 +1,13 @@
 import widgets/tooltips
+import ./advice { advice_for }
 import ./aiming
 import ./basket { Basket }
+import ./clothesline { Clothesline }
 import ./keyboard
 import ./notices { Notice }
 import ./panel { Panel }
 import ./porthole { Porthole }
+import ./session
 
 view Page() {
   <main on.keydown={keyboard.press(event)} on.keyup={aiming.release(event.key)}>
@@ -17,6 +20,8 @@ view Page() {
       </div>
     </section>
     <div class="laundry">
+      <Clothesline/>
+      <p class="advice" role="status">{advice_for(session.current)}</p>
       <Basket/>
     </div>
     <tooltips.Tooltips/>

@@ -24,6 +24,8 @@ pub type Game {
   pub readonly tumbler: Tumbler,
   pub readonly phase: Phase = :ready,
   pub readonly tally: Tally = Tally {},
+  // The pairs that have left, in the order that they went.
+  pub readonly paired: List<Pattern> = [],
   seed: Int,
   ticks_left: Int,
   picked: Int? = none,
@@ -49,7 +51,6 @@ pub fn Game.start(edit self) {
 
 pub fn Game.is_over(self) -> Bool { @phase is :won | :timed_out }
 pub fn Game.seconds_left(self) -> Int { @ticks_left.ceil_div(ticks_per_second) }
-pub fn Game.pairs_made(self) -> Int { @tumbler.laundry.ids_in(:vented).size / 2 }
 pub fn Game.basket(self) -> List<Int> { @tumbler.laundry.ids_in(:basket) }
 pub fn Game.pattern(self, id: Int) -> Pattern { @tumbler.laundry.socks[id].pattern }
 
@@ -113,6 +114,7 @@ pub fn Game.tick(edit self) -> List<Highlight> {
 
   var highlights = List<Highlight>()
   for meeting in met {
+    if meeting.outcome == :matched { @paired.push(@pattern(meeting.a)) }
     feat = feat_of(meeting, tossed)
     socks: List<Int> = [meeting.a, meeting.b]
     position = cling.center_of(socks, @tumbler.cloths)

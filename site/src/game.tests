@@ -37,7 +37,7 @@ test "a careful player can finish every load" {
     _ = game.tick()
   }
 
-  expect game.phase == :won and game.pairs_made() == game.load.pairs
+  expect game.phase == :won and game.paired.size == game.load.pairs
   expect game.score() == game.tally.points + 5 * game.seconds_left()
 }
 

@@ -69,7 +69,7 @@ view Receipt() {
 view OutOfTime() {
   <article>
     <h2>"Out of time"</h2>
-    <p>"You made {session.current.pairs_made()} of {session.current.load.pairs} pairs."</p>
+    <p>"You made {session.current.paired.size} of {session.current.load.pairs} pairs."</p>
     <button class="primary" autofocus on.click={session.deal_again()}>"Try again"</button>
   </article>
 }

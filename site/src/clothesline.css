@@ -1,0 +1,58 @@
+h2 {
+  margin: 0 0 0.9rem;
+  color: var(--cream);
+  font-size: 1rem;
+  text-align: center;
+}
+
+ul {
+  display: flex;
+  flex-wrap: wrap;
+  margin: 0;
+  padding: 0;
+}
+
+li {
+  position: relative;
+  flex: 1 0 20%;
+  height: 4.4rem;
+  margin: 0;
+  border-top: 2px solid var(--cream);
+  list-style: none;
+}
+
+/* The peg. */
+li::after {
+  content: "";
+  position: absolute;
+  inset: -0.7rem auto auto calc(50% - 0.3rem);
+  width: 0.6rem;
+  height: 1.4rem;
+  border: 2px solid var(--ink);
+  border-radius: 3px;
+  background: #e3b26b;
+}
+
+li div {
+  display: flex;
+  justify-content: center;
+  transform-origin: top;
+  /* The delay is the time that a pair takes to go down the vent. */
+  animation: hang 0.9s 1s backwards;
+}
+
+li :global(canvas) {
+  width: 2.6rem;
+  margin: 0 -0.9rem 0 -1.1rem;
+  transform-origin: top;
+}
+
+li :global(canvas:first-child) { rotate: 9deg }
+li :global(canvas:last-child) { rotate: -9deg }
+
+@keyframes hang {
+  0% { scale: 0; rotate: 50deg }
+  30% { scale: 1.2; rotate: -22deg }
+  60% { scale: 1; rotate: 12deg }
+  80% { rotate: -5deg }
+}
