@@ -2,6 +2,7 @@ import widgets/tooltips
 import ./advice { advice_for }
 import ./aiming
 import ./basket { Basket }
+import ./board { Board }
 import ./clothesline { Clothesline }
 import ./keyboard
 import ./notices { Notice }
@@ -24,6 +25,7 @@ view Page() {
       <p class="advice" role="status">{advice_for(session.current)}</p>
       <Basket/>
     </div>
+    <Board/>
     <tooltips.Tooltips/>
   </main>
 }

@@ -21,6 +21,7 @@ test "running out of time says how far the player got" {
   tab.resize(320, 600)
   wait(73s)
   expect tab.is_visible("You made 1 of 3 pairs.") and readouts(tab) == ["0:00", "200"]
+  expect tab.stored(:local, "records") is none
   tab.click("Try again")
   expect readouts(tab) == ["1:15", "0"] and basket_size(tab) == 3
 }

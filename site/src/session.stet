@@ -1,14 +1,19 @@
 // The game that's on the screen, and everything that the player can do to it.
+import storage
 import ./aim { Aim }
 import ./cloth { tick_seconds }
 import ./flourishes { Flourish }
 import ./game { Game }
 import ./loads { Load }
+import ./records { Records }
 
 pub var current = dealt(:warm_up)
 pub var effects = List<Flourish>()
 pub var is_paused = false
 pub live can_fish = @current.can_fish() and not @is_paused
+
+live saved = storage.slot("records", Records {})
+pub live bests = @saved.value
 
 // Time that has passed, but doesn't yet add up to a tick.
 var spare_seconds = 0.0
@@ -28,7 +33,14 @@ pub fn advance(seconds: F64) {
     }
   }
 
-  if @current.is_over() and not was_over { wind_down() }
+  if @current.is_over() and not was_over { finish() }
+}
+
+fn finish() {
+  wind_down()
+  if @current.phase != :won { return }
+  (load, score, stars) = (@current.load, @current.score(), @current.goals_met().size)
+  @saved.change(it => it.add(load, score, stars))
 }
 
 // The result waits for this, so that the last pair is seen to leave, and a late toss doesn't press
@@ -82,7 +94,7 @@ pub fn fish_out() {
   if not @can_fish { return }
   socks = @current.fish_out()
   @effects.push(flourishes.for_fishing(socks, @current))
-  if @current.is_over() { wind_down() }
+  if @current.is_over() { finish() }
   focus_drum()
 }
 

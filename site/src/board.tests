@@ -1,0 +1,42 @@
+import test_tabs { css, wait }
+import ./playing { basket_size, open_page, readouts, start_game, toss_at, win_first_load }
+
+with test_tabs
+
+test "a win is still on the board after a reload" {
+  tab = start_game()
+  win_first_load(tab)
+  tab.reload()
+  expect tab.texts(css("nav small"))[..2] == ["3 pairs · best 1,090", "4 pairs"]
+  expect tab.count(css("nav .earned")) == 3
+}
+
+test "a worse game doesn't replace a better one, or touch another load's" {
+  tab = start_game()
+  tab.store(
+    :local,
+    "records",
+    `{"bests":{"warm_up":{"score":1100,"stars":1},"gym_bag":{"score":500,"stars":2}}}`,
+  )
+  win_first_load(tab)
+  expect tab.texts(css("nav small"))[..2] == ["3 pairs · best 1,100", "4 pairs · best 500"]
+  expect tab.count(css("nav .earned")) == 5
+}
+
+test "choosing another load in mid-toss leaves nothing of the last" {
+  tab = start_game()
+  toss_at(tab, 0.0, -200.0)
+  tab.click(css("nav button", showing: "Lost & found"))
+  tab.click("Start the dryer")
+  expect tab.is_visible("0 of 9 pairs") and basket_size(tab) == 14
+  tab.press("space")
+  wait(500ms)
+  expect readouts(tab) == ["1:25", "0"] and basket_size(tab) == 13
+}
+
+test "records that can't be read count as none" {
+  tab = open_page()
+  tab.store(:local, "records", "lint")
+  tab.reload()
+  expect tab.texts(css("nav small"))[0] == "3 pairs"
+}
