@@ -3,13 +3,14 @@ import widgets/shortcuts { Command }
 import ./aiming
 import ./session
 
-pub type Action = previous_sock | next_sock | fish_out | pause
+pub type Action = previous_sock | next_sock | fish_out | pause | mute
 
 pub const commands: List<Command<Action>> = [
   Command { id: Action.previous_sock, label: "Pick the previous sock", keys: "a" },
   Command { id: Action.next_sock, label: "Pick the next sock", keys: "d" },
   Command { id: Action.fish_out, label: "Fish out", keys: "f" },
   Command { id: Action.pause, label: "Pause or resume", keys: "p" },
+  Command { id: Action.mute, label: "Mute or unmute", keys: "m" },
 ]
 
 var listener = shortcuts.Listener()
@@ -25,5 +26,6 @@ pub fn press(event: KeyEvent) {
     :next_sock => session.pick_along(1)
     :fish_out => session.fish_out()
     :pause => session.toggle_pause()
+    :mute => session.toggle_mute()
   }
 }

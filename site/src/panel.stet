@@ -2,6 +2,7 @@
 import icons { Icon }
 import ./aiming
 import ./session
+import ./sound
 
 const hurry_seconds = 10
 
@@ -9,7 +10,6 @@ pub view Panel() {
   live seconds = session.current.seconds_left()
   live degrees = aiming.current.angle.round().to_int_clamped()
   live percent = (aiming.current.strength * 100.0).round().to_int_clamped()
-  live pause_label = if session.is_paused { "Resume" } else { "Pause" }
 
   <header>
     <dl>
@@ -25,15 +25,17 @@ pub view Panel() {
       <Dial name="Strength" reading="{@percent}%" turn={@percent * 3 - 165}/>
     </dl>
     <div class="switches">
-      <button
-        class="icon"
-        aria-label={@pause_label}
-        data-tip={@pause_label}
+      <Switch
+        label={if session.is_paused { "Resume" } else { "Pause" }}
+        icon={if session.is_paused { icons.play } else { icons.pause }}
         disabled={session.current.phase != :running}
         on.click={session.toggle_pause()}
-      >
-        <Icon name={if session.is_paused { icons.play } else { icons.pause }}/>
-      </button>
+      />
+      <Switch
+        label={if sound.is_muted { "Unmute" } else { "Mute" }}
+        icon={if sound.is_muted { icons.volume_x } else { icons.volume_2 }}
+        on.click={session.toggle_mute()}
+      />
     </div>
   </header>
 }
@@ -44,4 +46,8 @@ view Dial(name: Str, reading: Str, turn: Int) {
     <dt>{name}</dt>
     <dd><span class="knob" style.rotate="{turn}deg"></span>{reading}</dd>
   </div>
+}
+
+view Switch(label: Str, icon: icons.Drawing, ...button) {
+  <button class="icon" aria-label={label} data-tip={label} ...><Icon name={icon}/></button>
 }

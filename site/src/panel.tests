@@ -43,3 +43,14 @@ test "while it's paused, no time passes and no sock goes in or out" {
   tab.press("space")
   expect basket_size(tab) == 2
 }
+
+test "muting lasts through a reload, and leaves Space for tossing" {
+  tab = start_game()
+  tab.click("Mute")
+  tab.press("space")
+  expect basket_size(tab) == 2
+  tab.reload()
+  expect tab.is_visible("Unmute")
+  tab.press("m")
+  expect tab.is_visible("Mute")
+}

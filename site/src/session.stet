@@ -3,9 +3,10 @@ import storage
 import ./aim { Aim }
 import ./cloth { tick_seconds }
 import ./flourishes { Flourish }
-import ./game { Game }
+import ./game { Game, Highlight }
 import ./loads { Load }
 import ./records { Records }
+import ./sound
 
 pub var current = dealt(:warm_up)
 pub var effects = List<Flourish>()
@@ -28,17 +29,21 @@ pub fn advance(seconds: F64) {
   @spare_seconds += seconds
   while @spare_seconds >= tick_seconds {
     @spare_seconds -= tick_seconds
-    for highlight in @current.tick() {
-      @effects.push(flourishes.for_highlight(highlight, @current))
-    }
+    for highlight in @current.tick() { announce(highlight) }
   }
 
   if @current.is_over() and not was_over { finish() }
 }
 
+fn announce(highlight: Highlight) {
+  @effects.push(flourishes.for_highlight(highlight, @current))
+  sound.play(if highlight.feat == :clumped { :clump } else { :pair(@current.tally.streak) })
+}
+
 fn finish() {
   wind_down()
-  if @current.phase != :won { return }
+  if @current.phase != :won { return sound.play(:buzzer) }
+  sound.play(:win)
   (load, score, stars) = (@current.load, @current.score(), @current.goals_met().size)
   @saved.change(it => it.add(load, score, stars))
 }
@@ -76,11 +81,12 @@ task pause_on_leaving {
 
 pub fn start() {
   @current.start()
+  sound.play(:coin)
   focus_drum()
 }
 
 pub fn toss(how: Aim) {
-  if not @is_paused { _ = @current.toss(how) }
+  if not @is_paused and @current.toss(how) { sound.play(:toss) }
 }
 
 pub fn pick(id: Int) {
@@ -94,11 +100,17 @@ pub fn fish_out() {
   if not @can_fish { return }
   socks = @current.fish_out()
   @effects.push(flourishes.for_fishing(socks, @current))
+  sound.play(:fish)
   if @current.is_over() { finish() }
+  focus_drum()
+}
+
+pub fn toggle_mute() {
+  sound.toggle_mute()
   focus_drum()
 }
 
 // During play, Space should toss a sock, and not press whichever button was last clicked.
 fn focus_drum() {
-  if @current.phase == :running { Window.focus("drum") }
+  if @current.phase == :running and not @is_paused { Window.focus("drum") }
 }
