@@ -4,6 +4,7 @@ import ./aiming
 import ./basket { Basket }
 import ./board { Board }
 import ./clothesline { Clothesline }
+import ./help { Help }
 import ./keyboard
 import ./notices { Notice }
 import ./panel { Panel }
@@ -26,6 +27,7 @@ view Page() {
       <Basket/>
     </div>
     <Board/>
+    <Help/>
     <tooltips.Tooltips/>
   </main>
 }

@@ -1,9 +1,10 @@
 // What each key does.
 import widgets/shortcuts { Command }
 import ./aiming
+import ./help
 import ./session
 
-pub type Action = previous_sock | next_sock | fish_out | pause | mute
+pub type Action = previous_sock | next_sock | fish_out | pause | mute | help
 
 pub const commands: List<Command<Action>> = [
   Command { id: Action.previous_sock, label: "Pick the previous sock", keys: "a" },
@@ -11,6 +12,7 @@ pub const commands: List<Command<Action>> = [
   Command { id: Action.fish_out, label: "Fish out", keys: "f" },
   Command { id: Action.pause, label: "Pause or resume", keys: "p" },
   Command { id: Action.mute, label: "Mute or unmute", keys: "m" },
+  Command { id: Action.help, label: "Show these instructions", keys: "?" },
 ]
 
 var listener = shortcuts.Listener()
@@ -27,5 +29,6 @@ pub fn press(event: KeyEvent) {
     :fish_out => session.fish_out()
     :pause => session.toggle_pause()
     :mute => session.toggle_mute()
+    :help => help.open()
   }
 }

@@ -1,6 +1,7 @@
 // The dryer's control panel.
 import icons { Icon }
 import ./aiming
+import ./help
 import ./session
 import ./sound
 
@@ -36,6 +37,7 @@ pub view Panel() {
         icon={if sound.is_muted { icons.volume_x } else { icons.volume_2 }}
         on.click={session.toggle_mute()}
       />
+      <Switch label="How to play" icon={icons.circle_question_mark} on.click={help.open()}/>
     </div>
   </header>
 }

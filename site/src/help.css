@@ -1,0 +1,12 @@
+.help {
+  width: min(46rem, 94vw);
+  max-width: none;
+  border: var(--edge);
+  background: var(--cream);
+  color: var(--ink);
+}
+
+.columns { --column-width: 16rem }
+h2 { outline: none }
+p { margin: 0 0 0.6rem }
+ul { margin: 0 }

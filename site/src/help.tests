@@ -1,0 +1,28 @@
+import test_tabs { css, role, wait }
+import ./playing { readouts, start_game }
+
+with test_tabs
+
+test "reading the instructions costs no time" {
+  tab = start_game()
+  tab.click("How to play")
+  wait(3s)
+  expect tab.has_text(role(:dialog), "for 200 points, plus 50")
+  tab.click("Got it")
+  tab.click("Keep going")
+  wait(1.5s)
+  expect readouts(tab) == ["1:14", "0"]
+}
+
+test "an arrow that's let go behind the instructions doesn't stick" {
+  tab = start_game()
+  tab.key_down("up")
+  tab.press("?")
+  expect tab.is_visible(role(:dialog))
+  tab.key_up("up")
+  tab.press("escape")
+  tab.press("p")
+  aim = tab.texts(css(".dial dd"))
+  wait(1s)
+  expect tab.texts(css(".dial dd")) == aim
+}
