@@ -113,3 +113,45 @@ button:not(.plain) {
   &:active { translate: 0 2px; box-shadow: 0 1px var(--ink) }
   &:disabled { opacity: 1; color: #6a6f7d; background: #d5d6d2 }
 }
+
+/* On a phone, the basket goes straight under the dryer, where a thumb can reach both. */
+@media (width < 60rem) and (orientation: portrait), (width < 38rem) {
+  :root { --floor: 2.5rem }
+
+  main {
+    grid-template: "sign" "machine" "basket" "loads" / minmax(0, max(62dvh, 22rem));
+    gap: 0.7rem;
+    align-content: start;
+    padding: 0.5rem 0.5rem 4rem;
+  }
+
+  h1 {
+    margin: 0.2rem 0 0;
+    font-size: 1.5rem;
+    rotate: none;
+
+    small { display: inline }
+  }
+
+  .laundry { flex-direction: column-reverse }
+  .advice { min-height: 3.4rem }
+}
+
+/* A phone on its side has room for just those two, so the rest goes below. */
+@media (38rem <= width < 60rem) and (orientation: landscape), (width >= 38rem) and (height < 34rem) {
+  main {
+    grid-template:
+      "machine basket"
+      "loads   sign" / clamp(18rem, 100dvh - 6rem, 56vw) minmax(0, 22rem);
+    align-content: start;
+    padding: 0.4rem 1rem 4.5rem;
+  }
+
+  .machine { align-self: start }
+  .laundry { flex-direction: column-reverse; justify-content: start }
+  .advice { margin: 0 }
+}
+
+@media (prefers-reduced-motion: reduce) {
+  * { animation: none !important }
+}

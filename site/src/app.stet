@@ -12,9 +12,9 @@ import ./porthole { Porthole }
 import ./session
 
 view Page() {
-  <main on.keydown={keyboard.press(event)} on.keyup={aiming.release(event.key)}>
+  <main class="light" on.keydown={keyboard.press(event)} on.keyup={aiming.release(event.key)}>
     <h1>"Socks " <small>"in the"</small> " Tumbler"</h1>
-    <section class="machine" aria-label="Dryer">
+    <section id="dryer" class="machine" aria-label="Dryer">
       <Panel/>
       <div class="door">
         <Porthole/>

@@ -43,6 +43,8 @@ section {
   p { padding: 0.3rem 0.7rem; border-radius: 0.5rem; background: var(--cream) }
 }
 
+.wicker.crowded button { width: 2.7rem }
+.wicker.crowded small { font-size: 0.6rem }
 .wicker :global(canvas) { width: 80% }
 
 .fish:enabled { background: var(--yolk) }

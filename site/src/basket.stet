@@ -9,7 +9,7 @@ pub view Basket() {
   live in_hand = session.current.in_hand()
 
   <section aria-label="Basket">
-    <div class="wicker">
+    <div class="wicker" class.crowded={session.current.load.pairs > 6}>
       for id in @socks {
         <button
           class="plain"

@@ -43,7 +43,7 @@ li div {
 
 li :global(canvas) {
   width: 2.6rem;
-  margin: 0 -0.9rem 0 -1.1rem;
+  margin: 0 -0.7rem 0 -1.2rem;
   transform-origin: top;
 }
 

@@ -64,5 +64,14 @@ dd {
 }
 
 @container (width < 36rem) {
+  .knob { display: none }
+  .dial dd { width: 2.6rem }
+}
+
+@container (width < 29rem) {
   .dial { display: none }
+}
+
+@container (width < 21rem) {
+  .switches button { width: 2.2rem; min-width: 0; height: 2.2rem; min-height: 0 }
 }

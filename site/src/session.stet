@@ -60,6 +60,9 @@ pub fn deal(load: Load) {
   @current = dealt(load)
   @effects.clear()
   @is_paused = false
+
+  // On a phone, the list of loads is a long way below the dryer.
+  Window.scroll_into_view("dryer")
 }
 
 pub fn deal_again() { deal(@current.load) }

@@ -32,7 +32,7 @@ pub fn Tally.record(edit self, feat: Feat) -> Int {
 
 pub table Goal | wording: Str {
   finish       | "Pair every sock"
-  catch_half   | "Catch half the pairs in mid-toss"
+  catch_half   | "Catch half the pairs"
   stay_tidy    | "Make no clumps"
 }
 
