@@ -64,3 +64,14 @@ test "on a phone, the drum and the fullest basket are on the screen together" {
     expect box.y >= 0.0 and box.y + box.height <= F64(height)
   }
 }
+
+test "a double click on the start button doesn't toss a sock" {
+  tab = open_page()
+  tab.double_click("Start the dryer")
+  expect tab.is_enabled("Pause") and basket_size(tab) == 3
+}
+
+test "nothing that's clicked or pressed breaks the page" {
+  set_time_limit(120s)
+  open_page().run_random_steps(40)
+}

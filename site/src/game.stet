@@ -96,7 +96,10 @@ pub fn Game.toss(edit self, how: Aim) -> Bool {
 }
 
 pub fn Game.can_fish(self) -> Bool {
-  @phase == :running and @tumbler.in_flight is none and not @tumbler.worst_snag().is_empty()
+  @phase == :running
+    and @tumbler.in_flight is none
+    and @seconds_left() > fishing_seconds
+    and not @tumbler.worst_snag().is_empty()
 }
 
 // Returns the socks that went back in the basket. It costs no time if there were none.

@@ -80,3 +80,13 @@ test "picking goes round the basket, and can't reach into the drum" {
   game.pick(0)
   expect game.in_hand() == 3
 }
+
+test "fishing can't use up the last of the time" {
+  var game = started(:express, 1)
+  game.run(35)
+  expect game.toss(drop_straight_down)
+  game.run(1)
+  expect game.can_fish()
+  game.run(1)
+  expect game.fish_out().is_empty() and game.seconds_left() == 3
+}

@@ -18,7 +18,8 @@ pub const commands: List<Command<Action>> = [
 var listener = shortcuts.Listener()
 
 pub fn press(event: KeyEvent) {
-  if event.key.starts_with("Arrow") and not (event.alt or event.ctrl or event.meta) {
+  is_arrow = event.key.starts_with("Arrow") and not (event.alt or event.ctrl or event.meta)
+  if is_arrow and session.current.phase == :running {
     event.prevent_default()
     aiming.hold(event.key)
   }

@@ -54,3 +54,11 @@ test "muting lasts through a reload, and leaves Space for tossing" {
   tab.press("m")
   expect tab.is_visible("Mute")
 }
+
+test "leaving the tab pauses the game" {
+  tab = start_game()
+  tab.hide()
+  tab.show()
+  wait(2s)
+  expect tab.is_visible("Paused") and readouts(tab) == ["1:15", "0"]
+}

@@ -9,14 +9,24 @@ import ./vector { Vector }
 // A hidden tab gets no frames, so a longer gap than this counts as this long.
 const longest_frame_ms = 100.0
 
+const longest_double_click_ms = 800.0
+
 pub view Porthole() {
   live socks = session.current.tumbler.laundry.ids_in(:drum).size
   var pressed_pointer: Int? = none
+  var last_click_ms = -longest_double_click_ms
 
   fn press(event: PointerEvent) {
     if event.button != 0 { return }
     @pressed_pointer = event.id
     aiming.point_at(place_of(event))
+  }
+
+  // A notice goes at the first half of a double click, and the second half mustn't toss a sock.
+  fn ignore_stray_click(event: PointerEvent) {
+    began_elsewhere = event.time_stamp - @last_click_ms >= longest_double_click_ms
+    if event.click_count > 1 and began_elsewhere { @pressed_pointer = none }
+    @last_click_ms = event.time_stamp
   }
 
   // Letting go outside the door calls the toss off.
@@ -34,6 +44,7 @@ pub view Porthole() {
     aria-label="The drum, with {@socks.with_noun("sock", "socks")} in it"
     on.mount={await animate(element)}
     on.pointerdown={press(event)}
+    on.mousedown={ignore_stray_click(event)}
     on.pointermove={aiming.point_at(place_of(event))}
     on.pointerup={let_go(event)}
     on.pointercancel={@pressed_pointer = none}

@@ -104,7 +104,6 @@ pub fn fish_out() {
   socks = @current.fish_out()
   @effects.push(flourishes.for_fishing(socks, @current))
   sound.play(:fish)
-  if @current.is_over() { finish() }
   focus_drum()
 }
 
