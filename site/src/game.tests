@@ -90,3 +90,40 @@ test "fishing can't use up the last of the time" {
   game.run(1)
   expect game.fish_out().is_empty() and game.seconds_left() == 3
 }
+
+type Move = toss(angle: i8, strength: u8) | next_sock | fish_out
+
+// This goes by the socks' positions alone, and not by what the game says is airborne or touching.
+fn left_fairly(game: Game, a: Int, b: Int) -> Bool {
+  (one, other) = (game.tumbler.cloths[a], game.tumbler.cloths[b])
+  is_clear = [one, other].all(sock => {
+    sock.spine().all(point => game.tumbler.drum.contact(point, sock.fabric.girth) is none)
+  })
+
+  is_close = one.spine().any(p => other.spine().any(q => (p.x - q.x).hypot(p.y - q.y) < 36.001))
+  is_clear and is_close and game.pattern(a) == game.pattern(b)
+}
+
+test "however it's played, pairs leave fairly and the other socks stay inside" (
+  load: Load,
+  moves: [Move; 12],
+) {
+  set_time_limit(120s)
+  var game = started(load, 1)
+  for move in moves {
+    match move {
+      :toss(angle, strength) => _ = game.toss(Aim.nearest(F64(angle), F64(strength) / 255.0))
+      :next_sock => game.pick_along(1)
+      :fish_out => _ = game.fish_out()
+    }
+
+    for _ in 0..ticks_per_second {
+      for highlight in game.tick().filter(it => it.feat != :clumped) {
+        expect left_fairly(game, highlight.socks[0], highlight.socks[1])
+      }
+    }
+
+    expect game.tumbler.laundry.ids_in(:vented).size == 2 * game.paired.size
+    expect game.tumbler.cloths.all(sock => sock.spine().all(point => point.length() < drum.radius))
+  }
+}

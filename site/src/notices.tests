@@ -1,5 +1,5 @@
 import test_tabs { css, wait }
-import ./playing { basket_size, catch_first_sock, readouts, start_game, win_first_load }
+import ./playing { basket_size, catch_first_sock, readouts, start_game, toss_at, win_first_load }
 
 with test_tabs
 
@@ -12,6 +12,25 @@ test "winning a load gives a receipt, and leads to the next" {
   tab.click("Next load")
   expect tab.is_visible("Load 2: Gym bag")
   expect readouts(tab) == ["1:05", "0"] and basket_size(tab) == 5
+}
+
+test "a clump costs a star, even once it's been pulled apart" {
+  set_time_limit(120s)
+  tab = start_game()
+  tab.press("d")
+  catch_first_sock(tab)
+  expect tab.has_text(css(".advice"), "A clump!")
+  tab.press("f")
+  for _ in 0..50 {
+    if tab.is_disabled("Pause") { break }
+    toss_at(tab, -40.0, -100.0)
+    wait(1.4s)
+    if basket_size(tab) == 0 { tab.press("f") }
+  }
+
+  wait(1.5s)
+  expect tab.texts(css("article li"))[0] == "Earned: Pair every sock"
+  expect tab.texts(css("article li"))[2] == "Missed: Make no clumps"
 }
 
 test "running out of time says how far the player got" {
