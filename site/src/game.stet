@@ -31,6 +31,10 @@ pub type Game {
   picked: Int? = none,
 }
   claim @ticks_left >= 0
+  // Nobody wins with a sock left over.
+  claim if @phase == :won {
+    every sock in @tumbler.laundry.socks { sock.place == :vented }
+  }
 
 pub fn Game.new(load: Load, seed: Int) -> Game {
   turning = Drum { paddles: load.paddles, speed: load.speed }

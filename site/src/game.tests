@@ -30,7 +30,7 @@ fn Game.take_turn(edit self) {
   _ = @toss(Aim.through(guess.position, @pattern(falling).fabric))
 }
 
-test "a careful player can finish every load" {
+test "a careful player can earn every star on every load" {
   var game = started(Load.all[each(0..Load.all.size)], 1)
   while not game.is_over() {
     game.take_turn()
@@ -38,6 +38,7 @@ test "a careful player can finish every load" {
   }
 
   expect game.phase == :won and game.paired.size == game.load.pairs
+  expect game.goals_met().size == 3
   expect game.score() == game.tally.points + 5 * game.seconds_left()
 }
 

@@ -62,6 +62,8 @@ pub fn Laundry.ids_in(self, place: Place) -> List<Int> {
   ids
 }
 
+pub fn Laundry.are_clumped(self, a: Int, b: Int) -> Bool { @socks[a].clump == @socks[b].clump }
+
 // The socks that are in one clump with this one, which is among them.
 pub fn Laundry.clump_of(self, id: Int) -> List<Int> {
   require 0 <= id < @socks.size

@@ -48,10 +48,29 @@ pub fn tangle_the_rest(edit laundry: Laundry, cloths: [Cloth]) -> List<Meeting> 
     laundry.socks[id].pattern == was.pattern and laundry.socks[id].place == was.place
   }
 
+  // Socks that meet end up in one clump, and no clump comes apart.
+  claim every b in 0..cloths.size {
+    every a in 0..b { is_settled(old laundry, laundry, cloths, a, b) }
+  }
+
+  claim keeps_clumps(old laundry, laundry)
+
   var meetings = List<Meeting>()
   for b in 0..cloths.size {
+    invariant keeps_clumps(old laundry, laundry)
+    invariant every j in 0..b {
+      every i in 0..j { is_settled(old laundry, laundry, cloths, i, j) }
+    }
+
     for a in 0..b {
-      if laundry.socks[a].clump != laundry.socks[b].clump and meet_in_air(laundry, cloths, a, b) {
+      invariant keeps_clumps(old laundry, laundry)
+      invariant every j in 0..b {
+        every i in 0..j { is_settled(old laundry, laundry, cloths, i, j) }
+      }
+
+      invariant every i in 0..a { is_settled(old laundry, laundry, cloths, i, b) }
+
+      if not laundry.are_clumped(a, b) and meet_in_air(laundry, cloths, a, b) {
         laundry.tangle(a, b)
         meetings.push(Meeting { outcome: :tangled, a, b })
       }
@@ -59,4 +78,14 @@ pub fn tangle_the_rest(edit laundry: Laundry, cloths: [Cloth]) -> List<Meeting> 
   }
 
   meetings
+}
+
+spec fn is_settled(before: Laundry, after: Laundry, cloths: [Cloth], a: Int, b: Int) -> Bool {
+  not meet_in_air(before, cloths, a, b) or after.are_clumped(a, b)
+}
+
+spec fn keeps_clumps(before: Laundry, after: Laundry) -> Bool {
+  every b in 0..before.socks.size {
+    every a in 0..b { not before.are_clumped(a, b) or after.are_clumped(a, b) }
+  }
 }
