@@ -57,13 +57,7 @@ pub fn tangle_the_rest(edit laundry: Laundry, cloths: [Cloth]) -> List<Meeting> 
 
   var meetings = List<Meeting>()
   for b in 0..cloths.size {
-    invariant keeps_clumps(old laundry, laundry)
-    invariant every j in 0..b {
-      every i in 0..j { is_settled(old laundry, laundry, cloths, i, j) }
-    }
-
     for a in 0..b {
-      invariant keeps_clumps(old laundry, laundry)
       invariant every j in 0..b {
         every i in 0..j { is_settled(old laundry, laundry, cloths, i, j) }
       }
