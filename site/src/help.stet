@@ -44,7 +44,7 @@ view Rules() {
     </p>
     <p>
       <b>"Fish out. "</b>
-      "For {fishing_seconds} seconds, take back the biggest clump, or else a sock that missed."
+      "Spend {fishing_seconds} seconds to take back the biggest clump, or one of a pair that missed."
     </p>
     <p>"Each second to spare is worth {points_per_spare_second} points, and these earn a star:"</p>
     <ul>

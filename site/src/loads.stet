@@ -22,7 +22,8 @@ pub fn Load.next(self) -> Load? { Load.all.get(Int(self) + 1) }
 
 pub fn Load.tip(self) -> Str {
   match self {
-    :warm_up => "Toss each sock at its partner as that falls. They only cling in mid-air."
+    :warm_up =>
+      "Aim, then click or tap to toss a sock at its falling partner. Socks only cling in mid-air."
     :gym_bag => "Wool drops early. Land beside it, and let a paddle tip one onto the other."
     :ski_trip => "If both socks are in the basket, toss one in, and catch it with the other."
     :twins => "These look alike, so check the pattern. Odd socks that meet will clump."
