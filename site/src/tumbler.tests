@@ -64,3 +64,17 @@ test "with no clump, fishing takes one of a pair that's split up, and leaves lon
   expect tumbler.fish_out() == [2]
   expect tumbler.fish_out() == []
 }
+
+test "nylon that's clumped with cotton no longer rides to the top" {
+  var tumbler = with_in_drum([0])
+  tumbler.intercept_nylon(2)
+  _ = tumbler.run(2)
+  var highest = 0.0
+  for _ in 0..20 * ticks_per_second {
+    _ = tumbler.tick()
+    highest = min(highest, tumbler.cloths[0].center().y)
+  }
+
+  // By itself it gets above -230, but 42 grams slip at 117 degrees, which is about -130.
+  expect -200.0 < highest < -80.0
+}
