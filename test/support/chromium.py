@@ -60,6 +60,8 @@ def command(profile):
         raise RuntimeError("Chromium isn't on PATH")
     flags = ["--headless", "--mute-audio", "--disable-background-networking",
              "--remote-debugging-pipe", f"--user-data-dir={profile}"]
+    # Without these, a picture may be half drawn, or rounded differently from the last.
+    flags += ["--run-all-compositor-stages-before-draw", "--disable-partial-raster"]
     if os.getenv("STET_NO_BROWSER_SANDBOX") == "1":
         flags.append("--no-sandbox")
     # Chromium wants its pipes as files 3 and 4.

@@ -8,8 +8,8 @@ import unittest
 
 from . import chromium
 
-# These are luminances, from 0 for black to 1 for white.
-DARK, PALE, WHITE = 0.18, 0.3, 0.8
+# These are luminances, from 0 for black to 1 for white. Cream on DARK has a contrast of 4.5.
+DARK, PALE, WHITE = 0.165, 0.3, 0.8
 
 
 class PageTest(unittest.TestCase):
@@ -30,9 +30,10 @@ class PageTest(unittest.TestCase):
         self.play_for(0.2)
 
     def resize(self, width, height):
-        """A window of a phone's size is a phone, whose scrollbar takes no room."""
+        """A phone's scrollbar is left out, since it takes no room, and fades between pictures."""
+        self.tab.send("Emulation.setScrollbarsHidden", hidden=min(width, height) < 450)
         self.tab.send("Emulation.setDeviceMetricsOverride", width=width, height=height,
-                      deviceScaleFactor=1, mobile=min(width, height) < 450)
+                      deviceScaleFactor=1, mobile=False)
 
     def set_mode(self, mode):
         scheme = {"name": "prefers-color-scheme", "value": mode}
@@ -53,6 +54,8 @@ class PageTest(unittest.TestCase):
     def click_at(self, place):
         for event in ["mousePressed", "mouseReleased"]:
             self.tab.send("Input.dispatchMouseEvent", type=event, button="left", clickCount=1, **place)
+        # If the pointer stayed, it would light up whatever scrolled under it.
+        self.tab.send("Input.dispatchMouseEvent", type="mouseMoved", x=0, y=0)
 
     def click(self, label):
         self.click_at(self.point_at("button", label))
