@@ -7,8 +7,9 @@ stars each, and your best results are kept in the browser.
 
 It's written in Stet, whose pages are experimental. It has only been tried in Chromium.
 
-    stet run --watch    # serves the page, and prints its address
-    stet test           # the page's tests need Chromium
+    stet run --watch      # serves the page, and prints its address
+    stet test             # the page's tests need Chromium
+    stet test --scripts   # also measures pictures of the page, which needs Python 3.11
     stet prove
 
 ## Playing
@@ -47,9 +48,23 @@ timer, that a scripted player can earn every star, the controls, and what the pa
 read back a few places on the canvas, and the rest of the picture was checked by eye. The sounds are
 played in the tests, but nobody has listened to them.
 
+## The room
+
+These rules are only tested:
+
+- The dryer stands in a laundromat, with a dark wall and a floor. The room fills the page at every
+  window size, however far it's scrolled, with no white patch.
+- The page looks the same in light and dark mode.
+- Against what's really behind it, including its own glow, each word has a contrast of at least 4.5
+  to 1. The title, the clothesline and a disabled button have at least 3 to 1.
+
+The scripts in test/ measure pictures of the built site, since a page test can read only a canvas's
+pixels. They find the words themselves, but a new screen needs a case in test/every_word.py. Words
+that are painted on the canvas were only checked by eye.
+
 ## The code
 
-It's all in site/src.
+It's all in site/src, and the room is in site/style.css.
 
 | Part | Files |
 |-|-|

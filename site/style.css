@@ -18,10 +18,15 @@
 body {
   min-height: 100dvh;
   color: var(--ink);
+}
+
+/* Only the root's background reaches under the scrollbar and past the page's ends. The look's
+   `light` class would paint over it, so it's color-scheme, above, that keeps out dark mode. */
+html {
   background:
     linear-gradient(var(--ink) 0.4rem, #0005 0.4rem, #0000) bottom / 100% var(--floor) no-repeat,
     repeating-conic-gradient(#e9dfc6 0 25%, #39405a 0 50%) bottom / 8rem var(--floor) repeat-x,
-    radial-gradient(ellipse at 50% 30%, #5fd0c244, #0000 45%, #04182288),
+    radial-gradient(ellipse at 50% 30%, #5fd0c233, #0000 45%, #04182288),
     linear-gradient(#0002 2px, #0000 0) center / 3.5rem 3.5rem,
     linear-gradient(90deg, #0002 2px, #0000 0) center / 3.5rem 3.5rem,
     #17606a;
@@ -44,7 +49,7 @@ h1 {
   color: #fff1f6;
   font: italic 800 clamp(2rem, 3.6vw, 3rem) / 0.95 var(--font-sans);
   text-align: center;
-  text-shadow: 0 0 3px #ff7ab0, 0 0 12px #ff4f97, 0 0 34px #ff4f97;
+  text-shadow: 0 0 3px #d6246e, 0 0 12px #ff4f97, 0 0 34px #ff4f97;
   rotate: -4deg;
 
   small {
@@ -52,7 +57,7 @@ h1 {
     color: #fffbe0;
     font-size: 0.5em;
     line-height: 1.2;
-    text-shadow: 0 0 10px var(--yolk), 0 0 24px #ff9d00;
+    text-shadow: 0 0 10px #d98500, 0 0 24px #ff9d00;
   }
 }
 

@@ -12,7 +12,7 @@ import ./porthole { Porthole }
 import ./session
 
 view Page() {
-  <main class="light" on.keydown={keyboard.press(event)} on.keyup={aiming.release(event.key)}>
+  <main on.keydown={keyboard.press(event)} on.keyup={aiming.release(event.key)}>
     <h1>"Socks " <small>"in the"</small> " Tumbler"</h1>
     <section id="dryer" class="machine" aria-label="Dryer">
       <Panel/>

@@ -39,7 +39,7 @@ dd {
   background: var(--ink);
   color: #7dffc4;
   font-size: clamp(1rem, 4.6cqw, 1.55rem);
-  text-shadow: 0 0 8px;
+  text-shadow: 0 0 8px color-mix(in srgb, currentColor 30%, transparent);
 }
 
 .hurry dd { color: #ff8272 }
