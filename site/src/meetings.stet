@@ -1,6 +1,7 @@
 // What happens when socks meet in the air: partners leave, and any others tangle.
 import ./cloth { Cloth }
 import ./laundry { Laundry, partner }
+import ./rules
 
 pub type Outcome = matched | tangled
 pub data Meeting { outcome: Outcome, a: Int, b: Int }
@@ -28,6 +29,9 @@ pub fn vent_matches(edit laundry: Laundry, cloths: [Cloth]) -> List<Meeting> {
         == (if meet_in_air(old laundry, cloths, id, partner(id)) { :vented } else { was.place })
   }
 
+  // The socks that stay keep their clumps.
+  claim every id, sock in laundry.socks { sock.place == :vented or sock == old laundry.socks[id] }
+
   var meetings = List<Meeting>()
   for pair in 0..cloths.size / 2 {
     (a, b) = (2 * pair, 2 * pair + 1)
@@ -53,7 +57,8 @@ pub fn tangle_the_rest(edit laundry: Laundry, cloths: [Cloth]) -> List<Meeting> 
     every a in 0..b { is_settled(old laundry, laundry, cloths, a, b) }
   }
 
-  claim keeps_clumps(old laundry, laundry)
+  claim rules.stay_stuck(old laundry, laundry)
+  claim rules.join_only_by_meeting(old laundry, laundry, cloths)
 
   var meetings = List<Meeting>()
   for b in 0..cloths.size {
@@ -63,6 +68,7 @@ pub fn tangle_the_rest(edit laundry: Laundry, cloths: [Cloth]) -> List<Meeting> 
       }
 
       invariant every i in 0..a { is_settled(old laundry, laundry, cloths, i, b) }
+      invariant rules.join_only_by_meeting(old laundry, laundry, cloths)
 
       if not laundry.are_clumped(a, b) and meet_in_air(laundry, cloths, a, b) {
         laundry.tangle(a, b)
@@ -76,10 +82,4 @@ pub fn tangle_the_rest(edit laundry: Laundry, cloths: [Cloth]) -> List<Meeting> 
 
 spec fn is_settled(before: Laundry, after: Laundry, cloths: [Cloth], a: Int, b: Int) -> Bool {
   not meet_in_air(before, cloths, a, b) or after.are_clumped(a, b)
-}
-
-spec fn keeps_clumps(before: Laundry, after: Laundry) -> Bool {
-  every b in 0..before.socks.size {
-    every a in 0..b { not before.are_clumped(a, b) or after.are_clumped(a, b) }
-  }
 }

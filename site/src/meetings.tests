@@ -42,3 +42,10 @@ test "when three meet at once, the pair leaves without the odd one" {
   expect laundry.ids_in(:vented) == [2, 3]
   expect laundry.clumps() == [[0], [1]]
 }
+
+test "socks that meet in a chain make one clump, and two separate meetings make two" {
+  chain = after_meeting([flying(0.0), lying(200.0), flying(40.0), flying(-40.0)])
+  expect chain.clumps() == [[0, 2, 3], [1]]
+  apart = after_meeting([flying(-100.0), flying(100.0), flying(-80.0), flying(120.0)])
+  expect apart.clumps() == [[0, 2], [1, 3]]
+}

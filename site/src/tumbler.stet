@@ -5,6 +5,7 @@ import ./cloth { Cloth, tick_seconds }
 import ./drum { Drum }
 import ./laundry { Laundry, partner }
 import ./meetings { Meeting }
+import ./rules
 
 const toss_spin = -5.0
 
@@ -68,6 +69,10 @@ pub fn Tumbler.tick(edit self) -> List<Meeting> {
 
   // Partners that touch in the air never stay.
   claim every id in 0..@cloths.size { not meetings.meet_in_air(@laundry, @cloths, id, partner(id)) }
+
+  claim rules.clump_on_meeting(@laundry, @cloths)
+  claim rules.stay_stuck(old @laundry, @laundry)
+  claim rules.join_only_by_meeting(old @laundry, @laundry, @cloths)
 
   @drum.turned += @drum.speed * tick_seconds
   move_socks(@laundry, edit @cloths, @drum)
