@@ -32,6 +32,16 @@ pub fn vent_matches(edit laundry: Laundry, cloths: [Cloth]) -> List<Meeting> {
   // The socks that stay keep their clumps.
   claim every id, sock in laundry.socks { sock.place == :vented or sock == old laundry.socks[id] }
 
+  // It lists each pair that left, once.
+  claim every meeting in result {
+    meeting.outcome == :matched
+      and rules.touch_in_air(cloths, meeting.a, meeting.b)
+      and rules.really_happened(meeting, old laundry, laundry)
+  }
+
+  claim rules.lists_every_match(result, old laundry, laundry)
+  claim result.all_distinct(meeting => meeting)
+
   var meetings = List<Meeting>()
   for pair in 0..cloths.size / 2 {
     (a, b) = (2 * pair, 2 * pair + 1)
@@ -60,6 +70,17 @@ pub fn tangle_the_rest(edit laundry: Laundry, cloths: [Cloth]) -> List<Meeting> 
   claim rules.stay_stuck(old laundry, laundry)
   claim rules.join_only_by_meeting(old laundry, laundry, cloths)
 
+  // It lists the tangles that joined the clumps, each once.
+  claim every meeting in result {
+    meeting.outcome == :tangled
+      and rules.touch_in_air(cloths, meeting.a, meeting.b)
+      and rules.are_stuck(laundry, meeting.a, meeting.b)
+      and not rules.are_stuck(old laundry, meeting.a, meeting.b)
+  }
+
+  claim rules.lists_every_tangle(result, old laundry, laundry)
+  claim result.all_distinct(meeting => meeting)
+
   var meetings = List<Meeting>()
   for b in 0..cloths.size {
     for a in 0..b {
@@ -68,7 +89,9 @@ pub fn tangle_the_rest(edit laundry: Laundry, cloths: [Cloth]) -> List<Meeting> 
       }
 
       invariant every i in 0..a { is_settled(old laundry, laundry, cloths, i, b) }
+      invariant rules.stay_stuck(old laundry, laundry)
       invariant rules.join_only_by_meeting(old laundry, laundry, cloths)
+      invariant rules.lists_every_tangle(meetings, old laundry, laundry)
 
       if not laundry.are_clumped(a, b) and meet_in_air(laundry, cloths, a, b) {
         laundry.tangle(a, b)

@@ -1,7 +1,12 @@
 // The rules that `Tumbler` and `Game` both claim. Each compares the laundry before a step with the
 // laundry after it. They don't call the code in meetings.stet, so a slip there can't change them.
 import ./cloth { Cloth }
-import ./laundry { Laundry }
+import ./laundry { Laundry, partner }
+import ./meetings { Meeting }
+
+pub spec fn has_left(before: Laundry, after: Laundry, id: Int) -> Bool {
+  after.is_in(id, :vented) and not before.is_in(id, :vented)
+}
 
 pub spec fn touch_in_air(cloths: [Cloth], a: Int, b: Int) -> Bool {
   0 <= a < b < cloths.size
@@ -63,5 +68,40 @@ pub spec fn keeps_to_itself(group: Set<Int>, load: Laundry, cloths: [Cloth]) -> 
         group.has(a) == group.has(b)
       }
     }
+  }
+}
+
+// A match is of partners that have just left, and a tangle is of odd socks that have just stuck.
+pub spec fn really_happened(meeting: Meeting, before: Laundry, after: Laundry) -> Bool {
+  (a, b) = (meeting.a, meeting.b)
+  match meeting.outcome {
+    :matched => b == partner(a) and has_left(before, after, a) and has_left(before, after, b)
+    :tangled => b != partner(a) and are_stuck(after, a, b) and not are_stuck(before, a, b)
+  }
+}
+
+// Each sock that left is in a match on the list.
+pub spec fn lists_every_match(met: [Meeting], before: Laundry, after: Laundry) -> Bool {
+  every id in 0..after.socks.size {
+    if has_left(before, after, id) {
+      any meeting in met {
+        meeting.outcome == :matched and (meeting.a == id or meeting.b == id)
+      }
+    }
+  }
+}
+
+// No clumps join except through tangles on the list. It's worded as `join_only_by_meeting` is.
+pub spec fn lists_every_tangle(met: [Meeting], before: Laundry, after: Laundry) -> Bool {
+  every group: Set<Int> {
+    if splits_no_clump(group, before) and splits_no_tangle(group, met) {
+      splits_no_clump(group, after)
+    }
+  }
+}
+
+pub spec fn splits_no_tangle(group: Set<Int>, met: [Meeting]) -> Bool {
+  every meeting in met {
+    meeting.outcome == :matched or group.has(meeting.a) == group.has(meeting.b)
   }
 }

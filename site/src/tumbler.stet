@@ -5,7 +5,7 @@ import ./cloth { Cloth, tick_seconds }
 import ./drum { Drum }
 import ./laundry { Laundry, partner }
 import ./meetings { Meeting }
-import ./rules
+import ./rules { has_left }
 
 const toss_spin = -5.0
 
@@ -74,6 +74,21 @@ pub fn Tumbler.tick(edit self) -> List<Meeting> {
   claim rules.stay_stuck(old @laundry, @laundry)
   claim rules.join_only_by_meeting(old @laundry, @laundry, @cloths)
 
+  // The list has just what happened, with nothing twice, and the matches come first.
+  claim every meeting in result {
+    rules.touch_in_air(@cloths, meeting.a, meeting.b)
+      and rules.really_happened(meeting, old @laundry, @laundry)
+  }
+
+  claim rules.lists_every_match(result, old @laundry, @laundry)
+  claim rules.lists_every_tangle(result, old @laundry, @laundry)
+  claim result.all_distinct(meeting => meeting)
+  claim every later, meeting in result {
+    every earlier in 0..later {
+      meeting.outcome == :tangled or result[earlier].outcome == :matched
+    }
+  }
+
   @drum.turned += @drum.speed * tick_seconds
   move_socks(@laundry, edit @cloths, @drum)
   matches = meetings.vent_matches(edit @laundry, @cloths)
@@ -84,10 +99,6 @@ pub fn Tumbler.tick(edit self) -> List<Meeting> {
   }
 
   met
-}
-
-spec fn has_left(before: Laundry, after: Laundry, id: Int) -> Bool {
-  after.is_in(id, :vented) and not before.is_in(id, :vented)
 }
 
 fn move_socks(load: Laundry, edit cloths: [Cloth], turning: Drum) {
