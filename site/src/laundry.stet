@@ -71,6 +71,8 @@ pub fn Laundry.clump_of(self, id: Int) -> List<Int> {
     result.has(other) == (0 <= other < @socks.size and @socks[other].clump == @socks[id].clump)
   }
 
+  claim result.all_distinct(other => other)
+
   var members = List<Int>()
   for other, sock in @socks {
     if sock.clump == @socks[id].clump { members.push(other) }
@@ -79,11 +81,21 @@ pub fn Laundry.clump_of(self, id: Int) -> List<Int> {
   members
 }
 
+// Whether these are all the socks of one clump in the drum, each listed once.
+pub spec fn Laundry.is_clump(self, ids: [Int]) -> Bool {
+  ids.size > 0 and ids.all_distinct(id => id) and every id in ids {
+    @is_in(id, :drum)
+      and every other in 0..@socks.size { ids.has(other) == @are_clumped(id, other) }
+  }
+}
+
 // The clumps in the drum, including those of one sock.
 pub fn Laundry.clumps(self) -> List<List<Int>> {
   claim every id, sock in @socks {
     result.count(clump => clump.has(id)) == (if sock.place == :drum { 1 } else { 0 })
   }
+
+  claim every clump in result { @is_clump(clump) }
 
   var clumps = List<List<Int>>(), seen = Set<Int>()
   for id, sock in @socks {

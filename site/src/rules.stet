@@ -19,6 +19,10 @@ pub spec fn are_stuck(load: Laundry, a: Int, b: Int) -> Bool {
   load.is_in(a, :drum) and load.is_in(b, :drum) and load.socks[a].clump == load.socks[b].clump
 }
 
+pub spec fn is_alone(load: Laundry, id: Int) -> Bool {
+  every other in 0..load.socks.size { other == id or not are_stuck(load, id, other) }
+}
+
 // No two socks in the drum touch in the air without being in one clump.
 pub spec fn clump_on_meeting(after: Laundry, cloths: [Cloth]) -> Bool {
   every a, one in after.socks {

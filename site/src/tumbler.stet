@@ -3,7 +3,7 @@ import ./aim { Aim }
 import ./cling
 import ./cloth { Cloth, tick_seconds }
 import ./drum { Drum }
-import ./laundry { Laundry, partner }
+import ./laundry { Laundry, Place, partner }
 import ./meetings { Meeting }
 import ./rules { has_left }
 
@@ -18,6 +18,8 @@ pub type Tumbler {
   pub readonly in_flight: Int? = none,
 }
   claim @cloths.size == @laundry.socks.size
+  // The next toss never waits for a sock that's no longer in the drum, and so could never land.
+  claim if @in_flight is some(id) { @laundry.is_in(id, :drum) }
 
 // The socks that are already in the drum are flung at the wall, far enough apart not to meet.
 pub fn Tumbler.new(take load: Laundry, turning: Drum) -> Tumbler {
@@ -45,11 +47,28 @@ pub fn Tumbler.toss(edit self, id: Int, how: Aim) -> Bool {
     @laundry.is_in(sock, :vented) == old @laundry.is_in(sock, :vented)
   }
 
+  claim if result { moves_only(old self, self, [id], :drum) }
+
   if @in_flight is not none or not @laundry.is_in(id, :basket) { return false }
   @laundry.put_in_drum(id)
   @cloths[id] = Cloth(@cloths[id].fabric, aim.hand, velocity: how.velocity(), spin: toss_spin)
   @in_flight = id
   true
+}
+
+// These socks have gone to `place`, where each is by itself. Every other sock is just as it was,
+// in its clump and in its motion, and the drum hasn't turned.
+pub spec fn moves_only(before: Tumbler, after: Tumbler, ids: [Int], place: Place) -> Bool {
+  after.cloths.size == before.cloths.size
+    and identical(after.drum, before.drum)
+    and every id, now in after.laundry.socks {
+      was = before.laundry.socks[id]
+      if ids.has(id) {
+        now.place == place and now.pattern == was.pattern and rules.is_alone(after.laundry, id)
+      } else {
+        now == was and identical(after.cloths[id], before.cloths[id])
+      }
+    }
 }
 
 pub fn Tumbler.tick(edit self) -> List<Meeting> {
@@ -119,6 +138,11 @@ fn move_socks(load: Laundry, edit cloths: [Cloth], turning: Drum) {
 // The socks that most need to come back out. That's the biggest clump, or else a sock whose partner
 // is in the drum too, since no toss can match either of those two.
 pub fn Tumbler.worst_snag(self) -> List<Int> {
+  claim result.is_empty() == every id in 0..@cloths.size { not is_snagged(@laundry, id) }
+  claim result.is_empty() or @laundry.is_clump(result)
+  claim every id in result { is_snagged(@laundry, id) }
+  claim every clump in @laundry.clumps() { clump.size <= max(result.size, 1) }
+
   biggest = @laundry.clumps().max_by(clump => clump.size) else return []
   if biggest.size > 1 { return biggest }
   stray =
@@ -126,8 +150,15 @@ pub fn Tumbler.worst_snag(self) -> List<Int> {
   [stray]
 }
 
+spec fn is_snagged(load: Laundry, id: Int) -> Bool {
+  load.is_in(id, :drum) and (not rules.is_alone(load, id) or load.is_in(partner(id), :drum))
+}
+
 // Puts the worst snag back in the basket, and returns its socks.
 pub fn Tumbler.fish_out(edit self) -> List<Int> {
+  proved require @in_flight is none
+  claim result == old @worst_snag()
+  claim moves_only(old self, self, result, :basket)
   claim every sock: Int {
     @laundry.is_in(sock, :vented) == old @laundry.is_in(sock, :vented)
   }

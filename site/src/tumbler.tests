@@ -65,6 +65,15 @@ test "with no clump, fishing takes one of a pair that's split up, and leaves lon
   expect tumbler.fish_out() == []
 }
 
+test "fishing takes the biggest clump, and leaves a smaller one together" {
+  var load = Laundry([pink_nylon, blue_cotton, red_wool])
+  for id in 0..6 { load.put_in_drum(id) }
+  for (a, b) in [(0, 2), (1, 3), (3, 5)] { load.tangle(a, b) }
+  var tumbler = Tumbler(load, Drum { paddles: 3, speed: 0.6 })
+  expect tumbler.fish_out() == [1, 3, 5]
+  expect tumbler.laundry.clumps() == [[0, 2], [4]]
+}
+
 test "nylon that's clumped with cotton no longer rides to the top" {
   var tumbler = with_in_drum([0])
   tumbler.intercept_nylon(2)
