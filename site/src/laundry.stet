@@ -34,9 +34,16 @@ pub type Laundry { pub readonly socks: List<Sock>, next_clump: Int }
 pub fn Laundry.new(patterns: [Pattern]) -> Laundry {
   claim every sock in result.socks { sock.place == :basket }
   claim every pattern in patterns { result.socks.any(sock => sock.pattern == pattern) }
+  claim if patterns.all_distinct(pattern => pattern) { result.socks.size == 2 * patterns.size }
 
   var laundry = Laundry { socks: [], next_clump: 0 }
-  for pattern in patterns { laundry.add_pair(pattern) }
+  for at, pattern in patterns {
+    invariant every sock in laundry.socks { patterns[..at].has(sock.pattern) }
+    invariant if patterns.all_distinct(it => it) { laundry.socks.size == 2 * at }
+
+    laundry.add_pair(pattern)
+  }
+
   laundry
 }
 

@@ -1,8 +1,9 @@
 // The loads to play through, and how one is dealt.
 import random
 import ./drum { PaddleCount }
-import ./laundry { Laundry }
+import ./laundry { Laundry, Place }
 import ./pattern { Dye, Fabric, Motif, Pattern }
+import ./rules
 
 // With fewer dyes than pairs, a load has lookalikes. `speed` is the drum's, in radians a second.
 pub table Load | title: Str | pairs: Int | fabrics: Int | dyes: Int | paddles: PaddleCount
@@ -45,22 +46,34 @@ pub fn Load.deal(self, seed: Int) -> Laundry {
       and any b, other in result.socks { b != a and other.pattern == one.pattern }
   }
 
+  // It has as many pairs as the board says, and no clumps yet.
+  claim result.socks.size == 2 * @pairs
+  claim every id in 0..result.socks.size { rules.is_alone(result, id) }
+  claim every id, sock in result.socks { sock.place == @starting_place(id) }
+
   var dealt = Laundry(@patterns(seed))
   for pair in 0..min(@paddles, dealt.socks.size / 2) { dealt.put_in_drum(2 * pair) }
   dealt
 }
 
+pub spec fn Load.starting_place(self, id: Int) -> Place {
+  if id % 2 == 0 and id / 2 < @paddles { :drum } else { :basket }
+}
+
 fn Load.patterns(self, seed: Int) -> List<Pattern> {
+  claim result.size == @pairs and result.all_distinct(pattern => pattern)
+
   var rng = random.new(seed)
   grounds = rng.sample(Dye.all, @dyes)
   motifs = rng.sample(Motif.all, Motif.all.size)
+  coin_flips = List.filled_by(@pairs, _ => rng.chance(0.5))
   List.filled_by(@pairs, pair => {
     ground = grounds[pair % grounds.size]
     Pattern {
       fabric: fabrics_by_ease[pair % @fabrics],
       motif: motifs[pair % motifs.size],
       ground,
-      trim: if rng.chance(0.5) { trims_for(ground).0 } else { trims_for(ground).1 },
+      trim: if coin_flips[pair] { trims_for(ground).0 } else { trims_for(ground).1 },
     }
   })
 }
