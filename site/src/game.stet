@@ -7,8 +7,9 @@ import ./laundry { partner }
 import ./loads { Load }
 import ./meetings { Meeting }
 import ./pattern { Pattern }
+import ./rules
 import ./tally { Feat, Goal, Tally }
-import ./tumbler { Tumbler }
+import ./tumbler { Tumbler, moves_only }
 import ./vector { Vector }
 
 pub const fishing_seconds = 3
@@ -35,8 +36,35 @@ pub type Game {
   claim if @phase == :won {
     every sock in @tumbler.laundry.socks { sock.place == :vented }
   }
+  // The socks are the ones that were dealt.
+  claim @tumbler.laundry.socks.size == 2 * @load.pairs
+  claim every id, sock in @tumbler.laundry.socks {
+    sock.pattern == @load.deal(@seed).socks[id].pattern
+  }
+  // Until the start, each sock is where it was dealt, so there's no pair in the drum to leave.
+  claim if @phase == :ready {
+    @tumbler.in_flight is none
+      and every id, sock in @tumbler.laundry.socks { sock.place == @load.starting_place(id) }
+  }
+  // The sock in hand can always be tossed.
+  claim if @picked is some(id) { @tumbler.laundry.is_in(id, :basket) }
+  // These cover all that the page can do to a game, including a method that's added later.
+  claim every pub method {
+    rules.leave_only_in_pairs(old @tumbler.laundry, @tumbler.laundry, @tumbler.cloths)
+      and rules.join_only_by_meeting(old @tumbler.laundry, @tumbler.laundry, @tumbler.cloths)
+  }
+  // Only a tick sends a sock out, and nothing brings one back.
+  claim every pub method except [tick] {
+    every id: Int {
+      @tumbler.laundry.is_in(id, :vented) == old @tumbler.laundry.is_in(id, :vented)
+    }
+  }
+  // No clump comes apart, except when the load is laid out afresh for the start.
+  claim every pub method except [start] { rules.stay_stuck(old @tumbler.laundry, @tumbler.laundry) }
 
 pub fn Game.new(load: Load, seed: Int) -> Game {
+  claim result.load == load and result.phase == :ready
+
   turning = Drum { paddles: load.paddles, speed: load.speed }
   Game {
     load,
@@ -48,6 +76,9 @@ pub fn Game.new(load: Load, seed: Int) -> Game {
 
 // This lays the load out afresh, in case socks have tangled while the player was reading.
 pub fn Game.start(edit self) {
+  claim if old @phase == :ready { @phase == :running } else { identical(self, old self) }
+  claim rules.stay_put_or_leave(old @tumbler.laundry, @tumbler.laundry)
+
   if @phase == :ready {
     self = Game { ..Game(@load, @seed), phase: :running, picked: @picked }
   }
@@ -70,6 +101,9 @@ pub fn Game.goals_met(self) -> List<Goal> {
 
 // The sock to toss next. Unless the player has picked one, it's one whose partner is in the drum.
 pub fn Game.in_hand(self) -> Int? {
+  claim if result is some(id) { @basket().has(id) } else { @basket().is_empty() }
+  claim @picked is none or result == @picked
+
   if @picked is not none { return @picked }
   basket = @basket()
   useful = basket.first_where(id => @tumbler.laundry.is_in(partner(id), :drum))
@@ -77,6 +111,9 @@ pub fn Game.in_hand(self) -> Int? {
 }
 
 pub fn Game.pick(edit self, id: Int) {
+  claim identical(self, Game { ..old self, picked: @picked })
+  claim @picked == if @tumbler.laundry.is_in(id, :basket) { id } else { old @picked }
+
   if @tumbler.laundry.is_in(id, :basket) { @picked = id }
 }
 
@@ -93,6 +130,15 @@ pub fn Game.can_toss(self) -> Bool {
 
 // Returns false if there's nothing to toss just now.
 pub fn Game.toss(edit self, how: Aim) -> Bool {
+  claim result == old @can_toss()
+  claim if result {
+    old @in_hand() is some(id)
+      and @tumbler.in_flight == id
+      and moves_only(old @tumbler, @tumbler, [id], :drum)
+  } else {
+    identical(self, old self)
+  }
+
   id = @in_hand() else return false
   if @phase != :running or not @tumbler.toss(id, how) { return false }
   @picked = none
@@ -108,12 +154,29 @@ pub fn Game.can_fish(self) -> Bool {
 
 // Returns the socks that went back in the basket. It costs no time if there were none.
 pub fn Game.fish_out(edit self) -> List<Int> {
+  claim result.is_empty() == not old @can_fish()
+  claim if result.is_empty() {
+    identical(self, old self)
+  } else {
+    result == old @tumbler.worst_snag()
+  }
+
+  claim moves_only(old @tumbler, @tumbler, result, :basket)
+
   if not @can_fish() { return [] }
   @spend(fishing_seconds * ticks_per_second)
   @tumbler.fish_out()
 }
 
 pub fn Game.tick(edit self) -> List<Highlight> {
+  claim rules.stay_put_or_leave(old @tumbler.laundry, @tumbler.laundry)
+  claim if old @phase == :timed_out {
+    identical(self, old self)
+  } else {
+    rules.leave_on_meeting(@tumbler.laundry, @tumbler.cloths)
+      and rules.clump_on_meeting(@tumbler.laundry, @tumbler.cloths)
+  }
+
   if @phase == :timed_out { return [] }
   tossed = @tumbler.in_flight
   met = @tumbler.tick()

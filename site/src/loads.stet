@@ -51,6 +51,8 @@ pub fn Load.deal(self, seed: Int) -> Laundry {
   claim every id in 0..result.socks.size { rules.is_alone(result, id) }
   claim every id, sock in result.socks { sock.place == @starting_place(id) }
 
+  claim never panics
+
   var dealt = Laundry(@patterns(seed))
   for pair in 0..min(@paddles, dealt.socks.size / 2) { dealt.put_in_drum(2 * pair) }
   dealt

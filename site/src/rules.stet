@@ -15,6 +15,39 @@ pub spec fn touch_in_air(cloths: [Cloth], a: Int, b: Int) -> Bool {
     and cloths[a].touches(cloths[b])
 }
 
+// No sock ever leaves without one that matches it, which it's touching while both are airborne.
+pub spec fn leave_only_in_pairs(before: Laundry, after: Laundry, cloths: [Cloth]) -> Bool {
+  every a, one in after.socks {
+    if has_left(before, after, a) {
+      any b, other in after.socks {
+        has_left(before, after, b)
+          and one.pattern == other.pattern
+          and (touch_in_air(cloths, a, b) or touch_in_air(cloths, b, a))
+      }
+    }
+  }
+}
+
+// Matching socks that touch in the air never stay.
+pub spec fn leave_on_meeting(after: Laundry, cloths: [Cloth]) -> Bool {
+  every a, one in after.socks {
+    every b, other in after.socks {
+      if one.place == :drum and other.place == :drum and touch_in_air(cloths, a, b) {
+        one.pattern != other.pattern
+      }
+    }
+  }
+}
+
+// They're the same socks, and each is where it was, unless it has gone from the drum to the vent.
+pub spec fn stay_put_or_leave(before: Laundry, after: Laundry) -> Bool {
+  after.socks.size == before.socks.size and every id, was in before.socks {
+    now = after.socks[id]
+    now.pattern == was.pattern
+      and (now.place == was.place or (was.place == :drum and now.place == :vented))
+  }
+}
+
 pub spec fn are_stuck(load: Laundry, a: Int, b: Int) -> Bool {
   load.is_in(a, :drum) and load.is_in(b, :drum) and load.socks[a].clump == load.socks[b].clump
 }

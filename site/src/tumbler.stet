@@ -5,7 +5,7 @@ import ./cloth { Cloth, tick_seconds }
 import ./drum { Drum }
 import ./laundry { Laundry, Place, partner }
 import ./meetings { Meeting }
-import ./rules { has_left }
+import ./rules
 
 const toss_spin = -5.0
 
@@ -23,7 +23,7 @@ pub type Tumbler {
 
 // The socks that are already in the drum are flung at the wall, far enough apart not to meet.
 pub fn Tumbler.new(take load: Laundry, turning: Drum) -> Tumbler {
-  claim identical(result.laundry, load)
+  claim identical(result.laundry, load) and result.in_flight is none
 
   var cloths = load.socks.map(sock => Cloth(sock.pattern.fabric, aim.hand))
   for i, id in load.ids_in(:drum) {
@@ -72,23 +72,9 @@ pub spec fn moves_only(before: Tumbler, after: Tumbler, ids: [Int], place: Place
 }
 
 pub fn Tumbler.tick(edit self) -> List<Meeting> {
-  // No sock ever leaves without one that matches it, which it's touching while both are airborne.
-  claim every a, one in @laundry.socks {
-    if has_left(old @laundry, @laundry, a) {
-      any b, other in @laundry.socks {
-        b != a
-          and has_left(old @laundry, @laundry, b)
-          and one.pattern == other.pattern
-          and @cloths[a].is_airborne()
-          and @cloths[b].is_airborne()
-          and (@cloths[a].touches(@cloths[b]) or @cloths[b].touches(@cloths[a]))
-      }
-    }
-  }
-
-  // Partners that touch in the air never stay.
-  claim every id in 0..@cloths.size { not meetings.meet_in_air(@laundry, @cloths, id, partner(id)) }
-
+  claim rules.leave_only_in_pairs(old @laundry, @laundry, @cloths)
+  claim rules.stay_put_or_leave(old @laundry, @laundry)
+  claim rules.leave_on_meeting(@laundry, @cloths)
   claim rules.clump_on_meeting(@laundry, @cloths)
   claim rules.stay_stuck(old @laundry, @laundry)
   claim rules.join_only_by_meeting(old @laundry, @laundry, @cloths)
@@ -107,6 +93,8 @@ pub fn Tumbler.tick(edit self) -> List<Meeting> {
       meeting.outcome == :tangled or result[earlier].outcome == :matched
     }
   }
+
+  claim @in_flight is none or @in_flight == old @in_flight
 
   @drum.turned += @drum.speed * tick_seconds
   move_socks(@laundry, edit @cloths, @drum)
