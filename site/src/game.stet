@@ -6,6 +6,7 @@ import ./drum { Drum }
 import ./laundry { partner }
 import ./loads { Load }
 import ./meetings { Meeting }
+import ./pairs
 import ./pattern { Pattern }
 import ./rules
 import ./tally { Feat, Goal, Tally }
@@ -32,15 +33,16 @@ pub type Game {
   picked: Int? = none,
 }
   claim @ticks_left >= 0
-  // Nobody wins with a sock left over.
-  claim if @phase == :won {
-    every sock in @tumbler.laundry.socks { sock.place == :vented }
-  }
+  claim (@phase == :timed_out) == (@ticks_left == 0)
+  // Nobody wins with a sock left over, and everybody wins with none.
+  claim (@phase == :won) == every sock in @tumbler.laundry.socks { sock.place == :vented }
   // The socks are the ones that were dealt.
   claim @tumbler.laundry.socks.size == 2 * @load.pairs
   claim every id, sock in @tumbler.laundry.socks {
     sock.pattern == @load.deal(@seed).socks[id].pattern
   }
+  // The clothesline has each pair that has left, once, and nothing else.
+  claim pairs.are_those_that_left(@paired, @tumbler.laundry)
   // Until the start, each sock is where it was dealt, so there's no pair in the drum to leave.
   claim if @phase == :ready {
     @tumbler.in_flight is none
@@ -61,6 +63,14 @@ pub type Game {
   }
   // No clump comes apart, except when the load is laid out afresh for the start.
   claim every pub method except [start] { rules.stay_stuck(old @tumbler.laundry, @tumbler.laundry) }
+
+// The count above the clothesline is of the pairs that have left, and it's full just on a win.
+pub proof fn pair_count_is_true(game: Game) {
+  claim 2 * game.paired.size == game.tumbler.laundry.socks.count(sock => sock.place == :vented)
+  claim (game.paired.size == game.load.pairs) == (game.phase == :won)
+
+  pairs.are_half_the_socks(game.paired, game.tumbler.laundry)
+}
 
 pub fn Game.new(load: Load, seed: Int) -> Game {
   claim result.load == load and result.phase == :ready
@@ -182,9 +192,10 @@ pub fn Game.tick(edit self) -> List<Highlight> {
   met = @tumbler.tick()
   if @phase != :running { return [] }
 
+  proof pairs.follow_the_meetings(@paired, met, old @tumbler.laundry, @tumbler.laundry)
+  pairs.hang_up(edit @paired, met, @tumbler.laundry)
   var highlights = List<Highlight>()
   for meeting in met {
-    if meeting.outcome == :matched { @paired.push(@pattern(meeting.a)) }
     feat = feat_of(meeting, tossed)
     socks: List<Int> = [meeting.a, meeting.b]
     position = cling.center_of(socks, @tumbler.cloths)
@@ -201,6 +212,8 @@ fn feat_of(meeting: Meeting, tossed: Int?) -> Feat {
 }
 
 fn Game.spend(edit self, ticks: Size) {
+  proved require @phase == :running
+
   @ticks_left = max(@ticks_left - ticks, 0)
   if @ticks_left == 0 { @phase = :timed_out }
 }
