@@ -1,6 +1,7 @@
 // The short animations that follow a match, a clump or fishing out. They never affect the game.
-import ./game { Game, Highlight }
+import ./game { Game }
 import ./pattern { Pattern }
+import ./scoring { Highlight }
 import ./vector { Vector }
 
 const lifetime_seconds = 1.2

@@ -1,25 +1,20 @@
 // One load being played against the dryer's timer.
 import ./aim { Aim }
-import ./cling
 import ./cloth { ticks_per_second }
 import ./drum { Drum }
 import ./laundry { partner }
 import ./loads { Load }
-import ./meetings { Meeting }
 import ./pairs
 import ./pattern { Pattern }
 import ./rules
-import ./tally { Feat, Goal, Tally }
+import ./scoring { Highlight }
+import ./tally { Goal, Tally }
 import ./tumbler { Tumbler, moves_only }
-import ./vector { Vector }
 
 pub const fishing_seconds = 3
 
 // Until it's started, the drum turns just for show. It stops if the timer runs out.
 pub type Phase = ready | running | won | timed_out
-
-// Something to show and to sound.
-pub data Highlight { feat: Feat, points: Int, socks: List<Int>, position: Vector }
 
 pub type Game {
   pub readonly load: Load,
@@ -46,6 +41,7 @@ pub type Game {
   // Until the start, each sock is where it was dealt, so there's no pair in the drum to leave.
   claim if @phase == :ready {
     @tumbler.in_flight is none
+      and @tally == Tally {}
       and every id, sock in @tumbler.laundry.socks { sock.place == @load.starting_place(id) }
   }
   // The sock in hand can always be tossed.
@@ -61,6 +57,7 @@ pub type Game {
       @tumbler.laundry.is_in(id, :vented) == old @tumbler.laundry.is_in(id, :vented)
     }
   }
+  claim every pub method except [tick] { @tally == old @tally and @paired == old @paired }
   // No clump comes apart, except when the load is laid out afresh for the start.
   claim every pub method except [start] { rules.stay_stuck(old @tumbler.laundry, @tumbler.laundry) }
 
@@ -187,6 +184,21 @@ pub fn Game.tick(edit self) -> List<Highlight> {
       and rules.clump_on_meeting(@tumbler.laundry, @tumbler.cloths)
   }
 
+  // The tally goes by the socks that really left or stuck, and only while the timer runs.
+  claim if old @phase == :running {
+    scoring.is_fair(
+      old @tally,
+      @tally,
+      @paired.size - old @paired.size,
+      scoring.is_caught(old @tumbler.in_flight, old @tumbler.laundry, @tumbler.laundry),
+      rules.have_newly_stuck(old @tumbler.laundry, @tumbler.laundry),
+    )
+  } else {
+    @tally == old @tally
+  }
+
+  claim result.sum(highlight => highlight.points) == @tally.points - old @tally.points
+
   if @phase == :timed_out { return [] }
   tossed = @tumbler.in_flight
   met = @tumbler.tick()
@@ -194,21 +206,10 @@ pub fn Game.tick(edit self) -> List<Highlight> {
 
   proof pairs.follow_the_meetings(@paired, met, old @tumbler.laundry, @tumbler.laundry)
   pairs.hang_up(edit @paired, met, @tumbler.laundry)
-  var highlights = List<Highlight>()
-  for meeting in met {
-    feat = feat_of(meeting, tossed)
-    socks: List<Int> = [meeting.a, meeting.b]
-    position = cling.center_of(socks, @tumbler.cloths)
-    highlights.push(Highlight { feat, points: @tally.record(feat), socks, position })
-  }
-
+  proof scoring.follows_the_meetings(met, tossed, old @tumbler.laundry, @tumbler.laundry)
+  highlights = scoring.record(edit @tally, met, tossed, @tumbler.cloths)
   if @tumbler.laundry.socks.all(sock => sock.place == :vented) { @phase = :won } else { @spend(1) }
   highlights
-}
-
-fn feat_of(meeting: Meeting, tossed: Int?) -> Feat {
-  if meeting.outcome == :tangled { return :clumped }
-  if tossed is some(id) and meeting.involves(id) { :caught } else { :tumbled }
 }
 
 fn Game.spend(edit self, ticks: Size) {

@@ -128,9 +128,3 @@ test "however it's played, pairs leave fairly and the other socks stay inside" (
     expect game.tumbler.cloths.all(sock => sock.spine().all(point => point.length() < drum.radius))
   }
 }
-
-test "a match is a catch only if the tossed sock makes it in flight" {
-  matched = Meeting { outcome: :matched, a: 2, b: 3 }
-  expect feat_of(matched, 2) == :caught and feat_of(matched, 3) == :caught
-  expect feat_of(matched, 5) == :tumbled and feat_of(matched, none) == :tumbled
-}

@@ -30,11 +30,7 @@ pub fn hang_up(edit line: List<Pattern>, met: [Meeting], load: Laundry) {
 
 pub proof fn follow_the_meetings(line: [Pattern], met: [Meeting], before: Laundry, after: Laundry) {
   require are_those_that_left(line, before), rules.stay_put_or_leave(before, after)
-  require every meeting in met {
-    meeting.a < meeting.b and rules.really_happened(meeting, before, after)
-  }
-
-  require rules.lists_every_match(met, before, after), met.all_distinct(meeting => meeting)
+  require rules.tells_what_happened(met, before, after)
   claim are_those_that_left(line + matched_in(met, after), after)
 
   added = matched_in(met, after)

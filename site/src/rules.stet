@@ -79,7 +79,7 @@ pub spec fn stay_stuck(before: Laundry, after: Laundry) -> Bool {
 }
 
 // Whether each clump is wholly inside the group or wholly outside it.
-pub spec fn splits_no_clump(group: Set<Int>, load: Laundry) -> Bool {
+pub spec fn splits_no_clump(group: [Int], load: Laundry) -> Bool {
   every a in 0..load.socks.size {
     every b in 0..load.socks.size {
       if are_stuck(load, a, b) { group.has(a) == group.has(b) }
@@ -91,19 +91,45 @@ pub spec fn splits_no_clump(group: Set<Int>, load: Laundry) -> Bool {
 // this says it of any group of whole clumps: if none of its socks meets one from outside, then none
 // ends up stuck to one from outside.
 pub spec fn join_only_by_meeting(before: Laundry, after: Laundry, cloths: [Cloth]) -> Bool {
-  every group: Set<Int> {
+  every group: List<Int> {
     if splits_no_clump(group, before) and keeps_to_itself(group, after, cloths) {
       splits_no_clump(group, after)
     }
   }
 }
 
-pub spec fn keeps_to_itself(group: Set<Int>, load: Laundry, cloths: [Cloth]) -> Bool {
+pub spec fn keeps_to_itself(group: [Int], load: Laundry, cloths: [Cloth]) -> Bool {
   every a, one in load.socks {
     every b, other in load.socks {
       if one.place == :drum and other.place == :drum and touch_in_air(cloths, a, b) {
         group.has(a) == group.has(b)
       }
+    }
+  }
+}
+
+pub spec fn have_newly_stuck(before: Laundry, after: Laundry) -> Bool {
+  any a in 0..after.socks.size {
+    any b in 0..after.socks.size {
+      a != b and are_stuck(after, a, b) and not are_stuck(before, a, b)
+    }
+  }
+}
+
+// The list has all that happened, nothing else, and nothing twice.
+pub spec fn tells_what_happened(met: [Meeting], before: Laundry, after: Laundry) -> Bool {
+  (every meeting in met {
+    meeting.a < meeting.b and really_happened(meeting, before, after)
+  })
+    and lists_every_match(met, before, after)
+    and lists_every_tangle(met, before, after)
+    and met.all_distinct(meeting => meeting)
+}
+
+pub spec fn has_matches_first(met: [Meeting]) -> Bool {
+  every later, meeting in met {
+    every earlier in 0..later {
+      meeting.outcome == :tangled or met[earlier].outcome == :matched
     }
   }
 }
@@ -130,14 +156,14 @@ pub spec fn lists_every_match(met: [Meeting], before: Laundry, after: Laundry) -
 
 // No clumps join except through tangles on the list. It's worded as `join_only_by_meeting` is.
 pub spec fn lists_every_tangle(met: [Meeting], before: Laundry, after: Laundry) -> Bool {
-  every group: Set<Int> {
+  every group: List<Int> {
     if splits_no_clump(group, before) and splits_no_tangle(group, met) {
       splits_no_clump(group, after)
     }
   }
 }
 
-pub spec fn splits_no_tangle(group: Set<Int>, met: [Meeting]) -> Bool {
+pub spec fn splits_no_tangle(group: [Int], met: [Meeting]) -> Bool {
   every meeting in met {
     meeting.outcome == :matched or group.has(meeting.a) == group.has(meeting.b)
   }

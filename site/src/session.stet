@@ -3,9 +3,10 @@ import storage
 import ./aim { Aim }
 import ./cloth { tick_seconds }
 import ./flourishes { Flourish }
-import ./game { Game, Highlight }
+import ./game { Game }
 import ./loads { Load }
 import ./records { Records }
+import ./scoring { Highlight }
 import ./sound
 
 pub var current = dealt(:warm_up)

@@ -79,20 +79,9 @@ pub fn Tumbler.tick(edit self) -> List<Meeting> {
   claim rules.stay_stuck(old @laundry, @laundry)
   claim rules.join_only_by_meeting(old @laundry, @laundry, @cloths)
 
-  // The list has just what happened, with nothing twice, and the matches come first.
-  claim every meeting in result {
-    rules.touch_in_air(@cloths, meeting.a, meeting.b)
-      and rules.really_happened(meeting, old @laundry, @laundry)
-  }
-
-  claim rules.lists_every_match(result, old @laundry, @laundry)
-  claim rules.lists_every_tangle(result, old @laundry, @laundry)
-  claim result.all_distinct(meeting => meeting)
-  claim every later, meeting in result {
-    every earlier in 0..later {
-      meeting.outcome == :tangled or result[earlier].outcome == :matched
-    }
-  }
+  claim rules.tells_what_happened(result, old @laundry, @laundry)
+    and rules.has_matches_first(result)
+  claim every meeting in result { rules.touch_in_air(@cloths, meeting.a, meeting.b) }
 
   claim @in_flight is none or @in_flight == old @in_flight
 
