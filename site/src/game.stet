@@ -42,7 +42,13 @@ pub type Game {
   claim if @phase == :ready {
     @tumbler.in_flight is none
       and @tally == Tally {}
+      and @ticks_left == @load.seconds * ticks_per_second
       and every id, sock in @tumbler.laundry.socks { sock.place == @load.starting_place(id) }
+  }
+  // Catches are of pairs that left, and no clump has gone uncounted.
+  claim 0 <= @tally.streak <= @tally.catches <= @paired.size and @tally.clumps >= 0
+  claim if @phase != :ready and @tally.clumps == 0 {
+    every id in 0..@tumbler.laundry.socks.size { rules.is_alone(@tumbler.laundry, id) }
   }
   // The sock in hand can always be tossed.
   claim if @picked is some(id) { @tumbler.laundry.is_in(id, :basket) }
@@ -57,7 +63,16 @@ pub type Game {
       @tumbler.laundry.is_in(id, :vented) == old @tumbler.laundry.is_in(id, :vented)
     }
   }
+  // Only a tick scores, and only ticks and fishing take time.
   claim every pub method except [tick] { @tally == old @tally and @paired == old @paired }
+  claim every pub method except [tick, fish_out] { @ticks_left == old @ticks_left }
+  claim every pub method { @load == old @load and @paired.starts_with(old @paired) }
+  // A result is final.
+  claim every pub method {
+    if old @phase is :won | :timed_out {
+      @phase == old @phase and @ticks_left == old @ticks_left and @tally == old @tally
+    }
+  }
   // No clump comes apart, except when the load is laid out afresh for the start.
   claim every pub method except [start] { rules.stay_stuck(old @tumbler.laundry, @tumbler.laundry) }
 
@@ -100,9 +115,21 @@ pub fn Game.time_bonus(self) -> Int {
   if @phase == :won { @seconds_left() * tally.points_per_spare_second } else { 0 }
 }
 
-pub fn Game.score(self) -> Int { @tally.points + @time_bonus() }
+pub fn Game.score(self) -> Int {
+  spec spare_seconds = if @phase == :won { @ticks_left.ceil_div(ticks_per_second) } else { 0 }
+  claim result == @tally.points + spare_seconds * tally.points_per_spare_second
+
+  @tally.points + @time_bonus()
+}
 
 pub fn Game.goals_met(self) -> List<Goal> {
+  spec is_finished = every sock in @tumbler.laundry.socks { sock.place == :vented }
+  claim result.has(:finish) == is_finished
+  claim result.has(:catch_half) == (is_finished and 2 * @tally.catches >= @paired.size)
+  claim result.has(:stay_tidy) == (is_finished and @tally.clumps == 0)
+  claim result.all_distinct(goal => goal)
+
+  proof pair_count_is_true(self)
   if @phase == :won { @tally.goals_met(@load.pairs) } else { [] }
 }
 
@@ -170,6 +197,10 @@ pub fn Game.fish_out(edit self) -> List<Int> {
 
   claim moves_only(old @tumbler, @tumbler, result, :basket)
 
+  // It costs its three seconds, but never the last of the time.
+  claim result.is_empty() or @ticks_left == old @ticks_left - fishing_seconds * ticks_per_second
+  claim @phase == old @phase
+
   if not @can_fish() { return [] }
   @spend(fishing_seconds * ticks_per_second)
   @tumbler.fish_out()
@@ -198,6 +229,10 @@ pub fn Game.tick(edit self) -> List<Highlight> {
   }
 
   claim result.sum(highlight => highlight.points) == @tally.points - old @tally.points
+
+  // The timer runs from the start until the end, and the winning tick is free.
+  claim @ticks_left == old @ticks_left - Int(old @phase == :running and @phase != :won)
+  claim (@phase == :ready) == (old @phase == :ready)
 
   if @phase == :timed_out { return [] }
   tossed = @tumbler.in_flight
