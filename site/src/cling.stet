@@ -20,7 +20,14 @@ pub fn attracts_partner(laundry: Laundry, cloths: [Cloth], id: Int) -> Bool {
     and cloths[id].center().distance_to(cloths[partner(id)].center()) < static_range
 }
 
+// A force only changes how socks move, and never makes one airborne.
+pub spec fn keep_time_aloft(before: [Cloth], after: [Cloth]) -> Bool {
+  after.size == before.size and every id, was in before { after[id].ticks_aloft == was.ticks_aloft }
+}
+
 pub fn draw_partners_in(laundry: Laundry, edit cloths: [Cloth]) {
+  claim keep_time_aloft(old cloths, cloths)
+
   for id in 0..cloths.size {
     if attracts_partner(laundry, cloths, id) {
       gap = cloths[partner(id)].center() - cloths[id].center()
@@ -31,6 +38,8 @@ pub fn draw_partners_in(laundry: Laundry, edit cloths: [Cloth]) {
 
 // Spreads out the socks that lie in a heap, so that none is hidden under another.
 pub fn make_room(laundry: Laundry, edit cloths: [Cloth]) {
+  claim keep_time_aloft(old cloths, cloths)
+
   lying = laundry.ids_in(:drum).filter(id => not cloths[id].is_airborne())
   centers = lying.map(id => cloths[id].center())
   for i, id in lying {
@@ -46,6 +55,9 @@ pub fn center_of(clump: [Int], cloths: [Cloth]) -> Vector {
 }
 
 pub fn hold_together(clump: [Int], edit cloths: [Cloth]) {
+  claim keep_time_aloft(old cloths, cloths)
+  claim every id, was in old cloths { clump.has(id) or identical(cloths[id], was) }
+
   center = center_of(clump, cloths)
   velocity = vector.mean(clump.map(id => cloths[id].velocity()))
   slack = 8.0 + 4.0 * F64(clump.size)

@@ -70,7 +70,16 @@ pub fn Cloth.accelerate(edit self, acceleration: Vector) {
   for edit bead in @beads { bead.velocity += acceleration * tick_seconds }
 }
 
-pub fn Cloth.is_airborne(self) -> Bool { @ticks_aloft >= ticks_to_take_off }
+pub fn Cloth.is_airborne(self) -> Bool {
+  claim result == (12 * @ticks_aloft >= ticks_per_second)
+
+  @ticks_aloft >= ticks_to_take_off
+}
+
+pub spec fn Cloth.is_clear_of(self, turning: Drum) -> Bool {
+  @held_bead is none
+    and every bead in @beads { turning.contact(bead.position, @fabric.girth) is none }
+}
 
 pub fn Cloth.touches(self, other: Cloth) -> Bool {
   reach = @fabric.girth + other.fabric.girth
@@ -79,6 +88,8 @@ pub fn Cloth.touches(self, other: Cloth) -> Bool {
 
 // Moves the sock for one tick, in which the drum has already turned.
 pub fn Cloth.step(edit self, turning: Drum, clump_grams: Size) {
+  claim @ticks_aloft == 0 or (@ticks_aloft == old @ticks_aloft + 1 and @is_clear_of(turning))
+
   before = @spine()
   for edit bead in @beads { bead.fly(@fabric) }
   @recall_shape()
@@ -92,6 +103,8 @@ pub fn Cloth.step(edit self, turning: Drum, clump_grams: Size) {
   is_touching = @rub_against(turning, before)
   @ticks_aloft = if is_touching or @held_bead is not none { 0 } else { @ticks_aloft + 1 }
   for i in 0..@beads.size {
+    invariant @ticks_aloft == 0 or @is_clear_of(turning)
+
     @beads[i].velocity = (@beads[i].position - before[i]) / tick_seconds
   }
 
@@ -124,6 +137,9 @@ fn Cloth.tighten_links(edit self) {
 
 // Keeps the beads inside the drum, which drags on those that touch it. Returns whether any did.
 fn Cloth.rub_against(edit self, turning: Drum, before: [Vector]) -> Bool {
+  claim identical(self, Cloth { ..old self, beads: @beads })
+  claim result or every bead in @beads { turning.contact(bead.position, @fabric.girth) is none }
+
   var is_touching = false
   for i in 0..@beads.size {
     contact = turning.contact(@beads[i].position, @fabric.girth) else continue

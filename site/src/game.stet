@@ -9,7 +9,7 @@ import ./pattern { Pattern }
 import ./rules
 import ./scoring { Highlight }
 import ./tally { Goal, Tally }
-import ./tumbler { Tumbler, moves_only }
+import ./tumbler { Tumbler, ends_flight_fairly, moves_only }
 
 pub const fishing_seconds = 3
 
@@ -86,6 +86,7 @@ pub proof fn pair_count_is_true(game: Game) {
 
 pub fn Game.new(load: Load, seed: Int) -> Game {
   claim result.load == load and result.phase == :ready
+  claim every sock in result.tumbler.cloths { sock.ticks_aloft == 0 }
 
   turning = Drum { paddles: load.paddles, speed: load.speed }
   Game {
@@ -98,7 +99,12 @@ pub fn Game.new(load: Load, seed: Int) -> Game {
 
 // This lays the load out afresh, in case socks have tangled while the player was reading.
 pub fn Game.start(edit self) {
-  claim if old @phase == :ready { @phase == :running } else { identical(self, old self) }
+  claim if old @phase == :ready {
+    @phase == :running and every sock in @tumbler.cloths { sock.ticks_aloft == 0 }
+  } else {
+    identical(self, old self)
+  }
+
   claim rules.stay_put_or_leave(old @tumbler.laundry, @tumbler.laundry)
 
   if @phase == :ready {
@@ -168,6 +174,7 @@ pub fn Game.toss(edit self, how: Aim) -> Bool {
   claim if result {
     old @in_hand() is some(id)
       and @tumbler.in_flight == id
+      and @tumbler.cloths[id].ticks_aloft == 0
       and moves_only(old @tumbler, @tumbler, [id], :drum)
   } else {
     identical(self, old self)
@@ -213,6 +220,13 @@ pub fn Game.tick(edit self) -> List<Highlight> {
   } else {
     rules.leave_on_meeting(@tumbler.laundry, @tumbler.cloths)
       and rules.clump_on_meeting(@tumbler.laundry, @tumbler.cloths)
+      and rules.count_time_aloft(
+        old @tumbler.laundry,
+        old @tumbler.cloths,
+        @tumbler.cloths,
+        @tumbler.drum,
+      )
+      and ends_flight_fairly(old @tumbler, @tumbler)
   }
 
   // The tally goes by the socks that really left or stuck, and only while the timer runs.

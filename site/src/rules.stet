@@ -1,6 +1,7 @@
 // The rules that `Tumbler` and `Game` both claim. Each compares the laundry before a step with the
 // laundry after it. They don't call the code in meetings.stet, so a slip there can't change them.
 import ./cloth { Cloth }
+import ./drum { Drum }
 import ./laundry { Laundry, partner }
 import ./meetings { Meeting }
 
@@ -13,6 +14,23 @@ pub spec fn touch_in_air(cloths: [Cloth], a: Int, b: Int) -> Bool {
     and cloths[a].is_airborne()
     and cloths[b].is_airborne()
     and cloths[a].touches(cloths[b])
+}
+
+// A sock's time aloft goes up by a tick only if its whole clump is clear of the drum, and otherwise
+// starts again. So an airborne sock's clump has been clear at each of the last ten ticks.
+pub spec fn count_time_aloft(
+  load: Laundry,
+  before: [Cloth],
+  after: [Cloth],
+  turning: Drum,
+) -> Bool {
+  before.size == load.socks.size and after.size == load.socks.size and every a in 0..after.size {
+    every b in 0..after.size {
+      if are_stuck(load, a, b) and after[a].ticks_aloft != 0 {
+        after[a].ticks_aloft == before[a].ticks_aloft + 1 and after[b].is_clear_of(turning)
+      }
+    }
+  }
 }
 
 // No sock ever leaves without one that matches it, which it's touching while both are airborne.

@@ -19,11 +19,13 @@ pub type Tumbler {
 }
   claim @cloths.size == @laundry.socks.size
   // The next toss never waits for a sock that's no longer in the drum, and so could never land.
-  claim if @in_flight is some(id) { @laundry.is_in(id, :drum) }
+  // Nor does a sock that has stuck to another go on to make a catch.
+  claim if @in_flight is some(id) { @laundry.is_in(id, :drum) and rules.is_alone(@laundry, id) }
 
 // The socks that are already in the drum are flung at the wall, far enough apart not to meet.
 pub fn Tumbler.new(take load: Laundry, turning: Drum) -> Tumbler {
   claim identical(result.laundry, load) and result.in_flight is none
+  claim every sock in result.cloths { sock.ticks_aloft == 0 }
 
   var cloths = load.socks.map(sock => Cloth(sock.pattern.fabric, aim.hand))
   for i, id in load.ids_in(:drum) {
@@ -38,7 +40,7 @@ pub fn Tumbler.new(take load: Laundry, turning: Drum) -> Tumbler {
 pub fn Tumbler.toss(edit self, id: Int, how: Aim) -> Bool {
   claim result == (old @laundry.is_in(id, :basket) and old @in_flight is none)
   claim if result {
-    @in_flight == id and @laundry.is_in(id, :drum)
+    @in_flight == id and @laundry.is_in(id, :drum) and @cloths[id].ticks_aloft == 0
   } else {
     identical(self, old self)
   }
@@ -83,12 +85,20 @@ pub fn Tumbler.tick(edit self) -> List<Meeting> {
     and rules.has_matches_first(result)
   claim every meeting in result { rules.touch_in_air(@cloths, meeting.a, meeting.b) }
 
-  claim @in_flight is none or @in_flight == old @in_flight
+  claim ends_flight_fairly(old self, self)
+  claim rules.count_time_aloft(old @laundry, old @cloths, @cloths, @drum)
 
   @drum.turned += @drum.speed * tick_seconds
   move_socks(@laundry, edit @cloths, @drum)
   matches = meetings.vent_matches(edit @laundry, @cloths)
   met = matches + meetings.tangle_the_rest(edit @laundry, @cloths)
+
+  // Unless it's in a meeting, the tossed sock is still a clump by itself.
+  proof if @in_flight is some(id) {
+    prove rules.splits_no_clump([id], old @laundry)
+    prove met.any(meeting => meeting.involves(id)) or rules.splits_no_tangle([id], met)
+  }
+
   if @in_flight is some(id)
       and (@cloths[id].ticks_aloft == 0 or met.any(meeting => meeting.involves(id))) {
     @in_flight = none
@@ -97,18 +107,54 @@ pub fn Tumbler.tick(edit self) -> List<Meeting> {
   met
 }
 
+// A tossed sock is in flight until it lands, leaves or sticks, and that's what makes a catch.
+pub spec fn ends_flight_fairly(before: Tumbler, after: Tumbler) -> Bool {
+  id = before.in_flight else return after.in_flight is none
+  flies_on = after.laundry.is_in(id, :drum)
+    and rules.is_alone(after.laundry, id)
+    and after.cloths[id].ticks_aloft != 0
+  after.in_flight == if flies_on { some(id) } else { none }
+}
+
 fn move_socks(load: Laundry, edit cloths: [Cloth], turning: Drum) {
+  proved require cloths.size == load.socks.size
+  claim rules.count_time_aloft(load, old cloths, cloths, turning)
+
   cling.draw_partners_in(load, edit cloths)
   cling.make_room(load, edit cloths)
-  for clump in load.clumps() {
-    cling.hold_together(clump, edit cloths)
-    grams = clump.sum(id => Int(cloths[id].fabric.grams))
-    for id in clump { cloths[id].step(turning, grams) }
-
-    // A sock that dangles from a clump on a paddle isn't airborne.
-    if clump.any(id => cloths[id].ticks_aloft == 0) {
-      for id in clump { cloths[id].ticks_aloft = 0 }
+  clumps = load.clumps()
+  for at, clump in clumps {
+    invariant every id in 0..cloths.size {
+      if clumps[..at].count(done => done.has(id)) == 0 {
+        cloths[id].ticks_aloft == old cloths[id].ticks_aloft
+      } else {
+        cloths[id].ticks_aloft == 0
+          or (cloths[id].ticks_aloft == old cloths[id].ticks_aloft + 1
+            and every other in 0..cloths.size {
+              not rules.are_stuck(load, id, other) or cloths[other].is_clear_of(turning)
+            })
+      }
     }
+
+    prove every id in clump { clumps[..at].count(done => done.has(id)) == 0 }
+    move_clump(clump, edit cloths, turning)
+  }
+}
+
+fn move_clump(clump: [Int], edit cloths: [Cloth], turning: Drum) {
+  proved require clump.all_distinct(id => id), every id in clump { 0 <= id < cloths.size }
+  claim every id, was in old cloths { clump.has(id) or identical(cloths[id], was) }
+  claim (every id in clump { cloths[id].ticks_aloft == 0 }) or every id in clump {
+    cloths[id].ticks_aloft == old cloths[id].ticks_aloft + 1 and cloths[id].is_clear_of(turning)
+  }
+
+  cling.hold_together(clump, edit cloths)
+  grams = clump.sum(id => Int(cloths[id].fabric.grams))
+  for id in clump { cloths[id].step(turning, grams) }
+
+  // A sock that dangles from a clump on a paddle isn't airborne.
+  if clump.any(id => cloths[id].ticks_aloft == 0) {
+    for id in clump { cloths[id].ticks_aloft = 0 }
   }
 }
 
