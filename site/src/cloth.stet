@@ -82,6 +82,13 @@ pub spec fn Cloth.is_clear_of(self, turning: Drum) -> Bool {
 }
 
 pub fn Cloth.touches(self, other: Cloth) -> Bool {
+  // Any part of one will do, against any part of the other.
+  claim result == any mine in @beads {
+    any theirs in other.beads {
+      mine.position.distance_to(theirs.position) <= @fabric.girth + other.fabric.girth
+    }
+  }
+
   reach = @fabric.girth + other.fabric.girth
   @beads.any(mine => other.beads.any(theirs => mine.position.distance_to(theirs.position) <= reach))
 }

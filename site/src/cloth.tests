@@ -55,6 +55,14 @@ test "a falling sock is airborne, and one that's lying or riding isn't" {
   }
 }
 
+test "a cuff or a toe is enough for a touch, whichever sock is asked" {
+  // The upper one's toe is 29 or 31 above the lower one's cuff, and their girths add up to 30.
+  lower = Cloth(:cotton, Vector {})
+  (y, is_touching) = each((-102.0, true), (-104.0, false))
+  upper = Cloth(:cotton, Vector(31.0, y))
+  expect lower.touches(upper) == is_touching and upper.touches(lower) == is_touching
+}
+
 test "socks touch when their widths overlap" {
   wool = Cloth(:wool, Vector {})
 

@@ -1,0 +1,111 @@
+// Watches games, and judges each tick by where the socks are. It never asks the game whether a sock
+// is airborne or touching, since the proofs take those answers on trust.
+import ./aim { Aim }
+import ./cloth { Cloth }
+import ./drum { Drum }
+import ./game { Game }
+import ./loads { Load }
+
+// A twelfth of a second.
+const take_off_ticks = 10
+
+// A sock that the drum has just pushed away can be this far from it, and still be touching it.
+const doubtful_gap = 2.0
+
+// For how many ticks a sock's whole clump has been off the drum, at the most and at the least.
+data TimeAloft { at_most: Int = 0, at_least: Int = 0 }
+
+data Referee { game: Game, aloft: List<TimeAloft>, tangles: Int = 0, matches: Int = 0 }
+
+fn Referee.new(load: Load, seed: Int) -> Referee {
+  var game = Game(load, seed)
+  game.start()
+  Referee { game, aloft: List.filled(2 * load.pairs, TimeAloft {}) }
+}
+
+fn is_off_drum(sock: Cloth, turning: Drum, gap: F64) -> Bool {
+  sock.spine().all(point => turning.contact(point, sock.fabric.girth + gap) is none)
+}
+
+// This is negative if the two overlap.
+fn gap_between(one: Cloth, other: Cloth) -> F64 {
+  var nearest = 1000.0
+  for p in one.spine() {
+    for q in other.spine() { nearest = min(nearest, (p.x - q.x).hypot(p.y - q.y)) }
+  }
+
+  nearest - one.fabric.girth - other.fabric.girth
+}
+
+fn Referee.tick(edit self) {
+  if @game.is_over() { return }
+  before = copy @game.tumbler.laundry
+  highlights = @game.tick()
+  (after, cloths, turning) = (@game.tumbler.laundry, @game.tumbler.cloths, @game.tumbler.drum)
+  playing = before.ids_in(:drum)
+  for id in before.ids_in(:basket) { @aloft[id] = TimeAloft {} }
+  for clump in before.clumps() {
+    may_be_off = clump.all(id => is_off_drum(cloths[id], turning, 0.0))
+    must_be_off = clump.all(id => is_off_drum(cloths[id], turning, doubtful_gap))
+    for id in clump {
+      @aloft[id].at_most = if may_be_off { @aloft[id].at_most + 1 } else { 0 }
+      @aloft[id].at_least = if must_be_off { @aloft[id].at_least + 1 } else { 0 }
+    }
+  }
+
+  // Whatever is scored was a meeting in the air.
+  for highlight in highlights {
+    (a, b) = (highlight.socks[0], highlight.socks[1])
+    expect min(@aloft[a].at_most, @aloft[b].at_most) >= take_off_ticks
+    expect gap_between(cloths[a], cloths[b]) < 0.001
+    expect (highlight.feat == :clumped) == (@game.pattern(a) != @game.pattern(b))
+    if highlight.feat == :clumped { @tangles += 1 } else { @matches += 1 }
+  }
+
+  // No meeting in the air is missed.
+  flying = playing.filter(id => after.is_in(id, :drum) and @aloft[id].at_least >= take_off_ticks)
+  for at, a in flying {
+    expect cloths[a].is_airborne()
+    for b in flying[..at] {
+      if gap_between(cloths[a], cloths[b]) < -0.001 {
+        expect @game.pattern(a) != @game.pattern(b) and after.are_clumped(a, b)
+      }
+    }
+  }
+}
+
+test "in a busy drum, socks cling exactly when they meet in the air" {
+  set_time_limit(120s)
+  var referee = Referee(each(Load.twins, Load.lost_and_found), 1), biggest_clump = 0
+  for turn in 0..24 {
+    _ = referee.game.toss(Aim.nearest(F64(turn * 37 % 90), 0.6))
+    for _ in 0..120 { referee.tick() }
+    for clump in referee.game.tumbler.laundry.clumps() {
+      biggest_clump = max(biggest_clump, clump.size)
+    }
+  }
+
+  // Otherwise the referee would have had little to judge.
+  expect referee.matches >= 2 and referee.tangles >= 2 and biggest_clump >= 3
+}
+
+type Move = toss(angle: i8, strength: u8) | next_sock | fish_out
+
+test "however it's dealt and played, socks cling exactly when they meet in the air" (
+  load: Load,
+  seed: Int,
+  moves: [Move; 6],
+) {
+  set_time_limit(120s)
+  var referee = Referee(load, seed)
+  for move in moves {
+    match move {
+      :toss(angle, strength) =>
+        _ = referee.game.toss(Aim.nearest(F64(angle), F64(strength) / 255.0))
+      :next_sock => referee.game.pick_along(1)
+      :fish_out => _ = referee.game.fish_out()
+    }
+
+    for _ in 0..120 { referee.tick() }
+  }
+}
