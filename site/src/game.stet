@@ -31,7 +31,8 @@ pub type Game {
   claim (@phase == :timed_out) == (@ticks_left == 0)
   // Nobody wins with a sock left over, and everybody wins with none.
   claim (@phase == :won) == every sock in @tumbler.laundry.socks { sock.place == :vented }
-  // The socks are the ones that were dealt.
+  // The drum is the load's own, and the socks are the ones that were dealt.
+  claim @tumbler.drum.paddles == @load.paddles and identical(@tumbler.drum.speed, @load.speed)
   claim @tumbler.laundry.socks.size == 2 * @load.pairs
   claim every id, sock in @tumbler.laundry.socks {
     sock.pattern == @load.deal(@seed).socks[id].pattern
@@ -105,7 +106,7 @@ pub fn Game.start(edit self) {
     identical(self, old self)
   }
 
-  claim rules.stay_put_or_leave(old @tumbler.laundry, @tumbler.laundry)
+  claim rules.stay_put_or_leave(old @tumbler.laundry, @tumbler.laundry) and @picked == old @picked
 
   if @phase == :ready {
     self = Game { ..Game(@load, @seed), phase: :running, picked: @picked }

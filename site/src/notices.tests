@@ -31,6 +31,10 @@ test "a clump costs a star, even once it's been pulled apart" {
   wait(1.5s)
   expect tab.texts(css("article li"))[0] == "Earned: Pair every sock"
   expect tab.texts(css("article li"))[2] == "Missed: Make no clumps"
+
+  // The stars that are lit, on the receipt and on the board, are the ones that were earned.
+  earned = tab.texts(css("article li")).filter(goal => goal.starts_with("Earned"))
+  expect tab.texts(css("article li.met")) == earned and tab.count(css("nav .earned")) == earned.size
 }
 
 test "running out of time says how far the player got" {

@@ -1,5 +1,6 @@
 // The player's best result on each load.
 import json { Json }
+import ./game { Game }
 import ./loads { Load }
 
 pub data Best { score: Int = 0, stars: Int = 0 }
@@ -11,7 +12,21 @@ pub Records is Json
 
 pub fn Records.best(self, load: Load) -> Best { @bests.get(load.name) else Best {} }
 
-pub fn Records.add(edit self, load: Load, score: Int, stars: Int) {
+// Only a win counts, and it counts for the load that was played.
+pub fn Records.add_game(edit self, played: Game) {
+  claim if played.phase == :won {
+    @best(played.load).score == max(played.score(), old @best(played.load).score)
+      and @best(played.load).stars == max(played.goals_met().size, old @best(played.load).stars)
+  } else {
+    identical(self, old self)
+  }
+
+  claim every other: Load { other == played.load or @best(other) == old @best(other) }
+
+  if played.phase == :won { @add(played.load, played.score(), played.goals_met().size) }
+}
+
+fn Records.add(edit self, load: Load, score: Int, stars: Int) {
   claim @best(load).score == max(score, old @best(load).score)
   claim @best(load).stars == max(stars, old @best(load).stars)
   claim every other: Load { other == load or @best(other) == old @best(other) }

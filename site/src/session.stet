@@ -45,8 +45,8 @@ fn finish() {
   wind_down()
   if @current.phase != :won { return sound.play(:buzzer) }
   sound.play(:win)
-  (load, score, stars) = (@current.load, @current.score(), @current.goals_met().size)
-  @saved.change(it => it.add(load, score, stars))
+  finished = @current
+  @saved.change(it => it.add_game(finished))
 }
 
 // The result waits for this, so that the last pair is seen to leave, and a late toss doesn't press
