@@ -9,6 +9,8 @@ test "a win is still on the board after a reload" {
   tab.reload()
   expect tab.texts(css("nav small"))[..2] == ["3 pairs · best 1,090", "4 pairs"]
   expect tab.count(css("nav .earned")) == 3
+  expect tab.count(css(`nav [aria-label="3 stars"]`)) == 1
+  expect tab.count(css(`nav [aria-label="0 stars"]`)) == 7
 }
 
 test "a worse game doesn't replace a better one, or touch another load's" {

@@ -1,5 +1,5 @@
 import test_tabs { css }
-import ./playing { catch_first_sock, start_game }
+import ./playing { basket_names, catch_first_sock, start_game, win_first_load }
 
 test "the pair that was caught is the one that's hung up" with test_tabs {
   tab = start_game()
@@ -8,4 +8,14 @@ test "the pair that was caught is the one that's hung up" with test_tabs {
   catch_first_sock(tab)
   expect tab.is_visible("1 of 3 pairs")
   expect tab.attribute(css(".clothesline [role=img]"), "aria-label") == tossed
+}
+
+test "each pair has a peg of its own, in the order that they left" with test_tabs {
+  tab = start_game()
+  tossed = basket_names(tab)
+  win_first_load(tab)
+  expect tab.is_visible("3 of 3 pairs")
+  for peg, name in tossed {
+    expect tab.name_of(css(".clothesline li:nth-child({peg + 1}) [role=img]")) == name
+  }
 }

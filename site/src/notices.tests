@@ -1,5 +1,8 @@
 import test_tabs { css, wait }
-import ./playing { basket_size, catch_first_sock, readouts, start_game, toss_at, win_first_load }
+import ./playing {
+  basket_names, basket_size, catch_first_sock, open_page, readouts, start_game, toss_at,
+  win_first_load,
+}
 
 with test_tabs
 
@@ -57,4 +60,15 @@ test "starting over from a pause gives a game that isn't paused" {
   tab.click("Start the dryer")
   wait(1.5s)
   expect readouts(tab) == ["1:14", "0"]
+}
+
+test "starting over deals the same load, with other socks" {
+  tab = open_page()
+  tab.click(css("nav button", showing: "Ski trip"))
+  first_deal = basket_names(tab)
+  tab.click("Start the dryer")
+  tab.press("p")
+  tab.click("Start over")
+  expect tab.is_visible("Load 3: Ski trip") and basket_size(tab) == 7
+  expect basket_names(tab) != first_deal
 }

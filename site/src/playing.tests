@@ -40,6 +40,10 @@ pub fn color_at(tab: BrowserTab, x: F64, y: F64) -> TestColor {
 
 pub fn basket_size(tab: BrowserTab) -> Int { tab.count(css(".wicker button")) }
 
+pub fn basket_names(tab: BrowserTab) -> List<Text> {
+  List.filled_by(basket_size(tab), at => tab.name_of(css(".wicker button:nth-child({at + 1})")))
+}
+
 pub fn fabric_in_hand(tab: BrowserTab) -> Text {
   tab.texts(css(".wicker [aria-pressed=true]")).join(" and ")
 }

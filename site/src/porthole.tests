@@ -45,6 +45,16 @@ test "a falling sock is drawn where it is, unless it has gone out of the vent" {
   expect shows(tab, color, -15.0, 180.0) == not is_caught
 }
 
+test "a sock glows while it's in the air, and not while the drum carries it" {
+  glow = "#b8f1ff"
+  tab = start_game()
+  color = picked_color(tab)
+  wait(2s)
+  expect shows(tab, color, -180.0, -205.0) and not shows(tab, glow, -180.0, -205.0)
+  wait(1s)
+  expect shows(tab, glow, -64.0, -235.0)
+}
+
 test "the dotted arc passes through the pointer" {
   tab = start_game()
   aim_at(tab, 100.0, 250.0)
