@@ -64,6 +64,8 @@ pub type Game {
       @tumbler.laundry.is_in(id, :vented) == old @tumbler.laundry.is_in(id, :vented)
     }
   }
+  // Nothing else moves a sock at all.
+  claim every pub method except [tick, toss, fish_out, start] { identical(@tumbler, old @tumbler) }
   // Only a tick scores, and only ticks and fishing take time.
   claim every pub method except [tick] { @tally == old @tally and @paired == old @paired }
   claim every pub method except [tick, fish_out] { @ticks_left == old @ticks_left }
