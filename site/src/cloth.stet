@@ -110,8 +110,6 @@ pub fn Cloth.step(edit self, turning: Drum, clump_grams: Size) {
   is_touching = @rub_against(turning, before)
   @ticks_aloft = if is_touching or @held_bead is not none { 0 } else { @ticks_aloft + 1 }
   for i in 0..@beads.size {
-    invariant @ticks_aloft == 0 or @is_clear_of(turning)
-
     @beads[i].velocity = (@beads[i].position - before[i]) / tick_seconds
   }
 

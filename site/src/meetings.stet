@@ -84,6 +84,7 @@ pub fn tangle_the_rest(edit laundry: Laundry, cloths: [Cloth]) -> List<Meeting> 
   var meetings = List<Meeting>()
   for b in 0..cloths.size {
     for a in 0..b {
+      // The socks that have been looked at so far are in one clump if they meet.
       invariant every j in 0..b {
         every i in 0..j { is_settled(old laundry, laundry, cloths, i, j) }
       }

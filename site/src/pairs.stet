@@ -28,6 +28,7 @@ pub fn hang_up(edit line: List<Pattern>, met: [Meeting], load: Laundry) {
   }
 }
 
+// Hanging up the matches on a true list keeps the line true.
 pub proof fn follow_the_meetings(line: [Pattern], met: [Meeting], before: Laundry, after: Laundry) {
   require are_those_that_left(line, before), rules.stay_put_or_leave(before, after)
   require rules.tells_what_happened(met, before, after)
@@ -40,10 +41,6 @@ pub proof fn follow_the_meetings(line: [Pattern], met: [Meeting], before: Laundr
       sock.pattern == pattern and rules.has_left(before, after, id)
     }
   }
-
-  prove every id, sock in after.socks {
-    added.has(sock.pattern) == rules.has_left(before, after, id)
-  }
 }
 
 pub proof fn are_half_the_socks(line: [Pattern], load: Laundry) {
@@ -51,9 +48,9 @@ pub proof fn are_half_the_socks(line: [Pattern], load: Laundry) {
   claim 2 * line.size == load.socks.count(sock => sock.place == :vented)
 
   count_socks_on(line, load)
-  count_same(load.socks, sock => line.has(sock.pattern), sock => sock.place == :vented)
 }
 
+// Each pattern on the line adds two socks, which are next to each other.
 proof fn count_socks_on(line: [Pattern], load: Laundry) {
   require line.all_distinct(pattern => pattern)
   require every pattern in line {

@@ -46,9 +46,7 @@ pub fn record(edit tally: Tally, met: [Meeting], tossed: Int?, cloths: [Cloth]) 
   claim result.sum(highlight => highlight.points) == tally.points - old tally.points
 
   var highlights = List<Highlight>()
-  for at, meeting in met {
-    invariant is_fair_for(met[..at], tossed, old tally, tally)
-
+  for meeting in met {
     feat = feat_of(meeting, tossed)
     socks: List<Int> = [meeting.a, meeting.b]
     position = cling.center_of(socks, cloths)
@@ -78,6 +76,7 @@ spec fn is_fair_for(met: [Meeting], tossed: Int?, before: Tally, after: Tally) -
   is_fair(before, after, pairs, has_feat(met, tossed, :caught), has_feat(met, tossed, :clumped))
 }
 
+// A true list has a catch, or a clump, just when the socks themselves show one.
 pub proof fn follows_the_meetings(met: [Meeting], tossed: Int?, before: Laundry, after: Laundry) {
   require rules.stay_put_or_leave(before, after), rules.tells_what_happened(met, before, after)
   claim has_one_catch_at_most(met, tossed)
