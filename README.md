@@ -27,26 +27,49 @@ lift and drop them together for a *tumble*, which is worth less.
 
 ## The rules, and how they're checked
 
-These are proved:
+These are proved of `Game`, which is all that the page calls, for every load, deal and order of
+play. The ones below the type in game.stet also bind any method that's added later. Most are worded
+in rules.stet.
 
 - **A sock leaves only with one whose pattern matches, and only if they touch while both are
-  airborne.** Partners that do so always leave, and neither tossing nor fishing sends a sock out
-  (`Tumbler.tick`, `toss` and `fish_out`). Working out from their shapes whether socks touch, or are
-  airborne, is only tested. A sock is airborne once its whole clump has been clear of the drum for a
-  twelfth of a second.
-- **Every sock is in exactly one clump, possibly by itself.** Outside the drum it's always by itself
-  (`Laundry` and `Laundry.clumps`). Socks that meet in the air and don't leave end up in one clump
-  (`tangle_the_rest`).
-- **Every sock that's dealt has exactly one partner,** and is never left behind by it (`Load.deal`
-  and `Laundry`). That a load has as many pairs as the board says is only tested.
-- A load is never won with a sock left over (`Game`).
-- Adding a result to the records never lowers a best, or changes another load's (`Records.add`).
-  Saving them is only tested.
+  airborne.** Partners that do so always leave. Tossing, fishing, picking and starting never send a
+  sock out, and nothing brings one back.
+- **Every sock is in exactly one clump, possibly by itself.** Outside the drum it's always by
+  itself. Odd socks that meet in the air end up in one clump, and nothing else joins two clumps.
+  Socks stay stuck for as long as both are in the drum, except that the start lays the load out
+  afresh.
+- **Every sock that's dealt has exactly one partner,** and is never left behind by it. A load has as
+  many pairs as the board says.
+- A sock is airborne only once its whole clump has been clear of the drum for a twelfth of a second.
+- A toss moves only the sock in hand. Fishing moves only the socks that it returns, which are the
+  biggest clump, or else one of a pair that's in the drum. Every other sock keeps its clump and its
+  motion.
+- The meetings that a tick reports are just the ones that happened, each once (`Tumbler.tick`).
+- The clothesline's list has each pair that has left, once, so the pair count is right. A load is
+  won exactly when no sock is left over.
+- Each pair that leaves is scored once. It's a catch just if one of the two was tossed, and hasn't
+  yet landed or stuck to another. The streak ends, and the star for no clumps is lost, just when
+  socks stick together after the start. Stars and the time bonus are only given for a win.
+- The timer loses a tick for each tick of play but the winning one, and three seconds for fishing,
+  which never ends a game. A finished game's score and stars never change.
+- Recording a game raises its own load's bests to its score and stars, if it was won. It never
+  lowers a best, or changes another load's (`Records.add_game`).
+- A heavier sock's slipping point is never higher than a lighter one's (`slip_degrees`).
 
-The rest is only tested: how socks move and where each fabric drops, aiming, the score and the
-timer, that a scripted player can earn every star, the controls, and what the page shows. The tests
-read back a few places on the canvas, and the rest of the picture was checked by eye. The sounds are
-played in the tests, but nobody has listened to them.
+The proofs are about calls that return, so they don't rule out a panic. They stop at these, which
+are only tested:
+
+- **The geometry.** The proofs take `Drum.contact` and the distance between two points on trust, and
+  don't say that a sock which is clear of the drum ever becomes airborne. referee.tests judges
+  generated games by the socks' positions, for meetings that are false and ones that are missed.
+- **Motion:** how socks move and where each fabric really drops, aiming, and that a scripted player
+  can earn every star.
+- **The terms of play:** when a toss or fishing is allowed, which sock is in hand if none is picked,
+  and the points that each feat is worth.
+- **The page:** the controls, pausing, that ticks keep up with the clock, saving the records and
+  reading them back, and what's shown. The tests read back the figures, the clothesline, the stars
+  and a few places on the canvas. The rest of the picture was checked by eye. The sounds are played
+  in the tests, but nobody has listened to them.
 
 ## The room
 
@@ -68,7 +91,8 @@ It's all in site/src, and the room is in site/style.css.
 
 | Part | Files |
 |-|-|
-| The rules | pattern, laundry, meetings, tumbler, loads, tally, game, records |
+| The rules | pattern, laundry, meetings, tumbler, loads, pairs, tally, scoring, game, records |
+| What the claims say | rules |
 | Motion | vector, drum, cloth, cling, aim |
 | The page's state | session, aiming, keyboard, sound |
 | Views | app, porthole, panel, basket, clothesline, portrait, board, notices, help, advice |
