@@ -128,3 +128,12 @@ test "however it's played, pairs leave fairly and the other socks stay inside" (
     expect game.tumbler.cloths.all(sock => sock.spine().all(point => point.length() < drum.radius))
   }
 }
+
+test "a partner that falls close to the hand can be caught" {
+  var game = started(:lost_and_found, 1)
+  for _ in 0..432 { _ = game.tick() }
+  expect game.tumbler.cloths[0].center().distance_to(aim.hand) < 150.0
+  expect game.in_hand() == 1 and game.toss(Aim { angle: 0.0, strength: 1.0 })
+  game.run(1)
+  expect game.paired == [game.pattern(0)] and game.tally.catches == 1
+}
