@@ -15,12 +15,19 @@ const doubtful_gap = 2.0
 // For how many ticks a sock's whole clump has been off the drum, at the most and at the least.
 data TimeAloft { at_most: Int = 0, at_least: Int = 0 }
 
+// A sock that's tossed has been off the drum all along.
+const from_the_hand = TimeAloft { at_most: take_off_ticks, at_least: take_off_ticks }
+
 data Referee { game: Game, aloft: List<TimeAloft>, tangles: Int = 0, matches: Int = 0 }
 
 fn Referee.new(load: Load, seed: Int) -> Referee {
   var game = Game(load, seed)
   game.start()
-  Referee { game, aloft: List.filled(2 * load.pairs, TimeAloft {}) }
+  aloft = game.tumbler.laundry.socks.map(sock => {
+    if sock.place == :basket { from_the_hand } else { TimeAloft {} }
+  })
+
+  Referee { game, aloft }
 }
 
 fn is_off_drum(sock: Cloth, turning: Drum, gap: F64) -> Bool {
@@ -43,7 +50,7 @@ fn Referee.tick(edit self) {
   highlights = @game.tick()
   (after, cloths, turning) = (@game.tumbler.laundry, @game.tumbler.cloths, @game.tumbler.drum)
   playing = before.ids_in(:drum)
-  for id in before.ids_in(:basket) { @aloft[id] = TimeAloft {} }
+  for id in before.ids_in(:basket) { @aloft[id] = from_the_hand }
   for clump in before.clumps() {
     may_be_off = clump.all(id => is_off_drum(cloths[id], turning, 0.0))
     must_be_off = clump.all(id => is_off_drum(cloths[id], turning, doubtful_gap))

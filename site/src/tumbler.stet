@@ -21,6 +21,8 @@ pub type Tumbler {
   // The next toss never waits for a sock that's no longer in the drum, and so could never land.
   // Nor does a sock that has stuck to another go on to make a catch.
   claim if @in_flight is some(id) { @laundry.is_in(id, :drum) and rules.is_alone(@laundry, id) }
+  // A tossed sock can cling at every point of its flight.
+  claim if @in_flight is some(id) { @cloths[id].is_airborne() }
 
 // The socks that are already in the drum are flung at the wall, far enough apart not to meet.
 pub fn Tumbler.new(take load: Laundry, turning: Drum) -> Tumbler {
