@@ -40,7 +40,9 @@ in rules.stet.
   afresh.
 - **Every sock that's dealt has exactly one partner,** and is never left behind by it. A load has as
   many pairs as the board says.
-- A sock is airborne only once its whole clump has been clear of the drum for a twelfth of a second.
+- A tossed sock is airborne from the moment that it leaves the hand until its flight ends. After
+  touching the drum, a sock is airborne only once its whole clump has been clear for a twelfth of a
+  second.
 - A toss moves only the sock in hand. Fishing moves only the socks that it returns, which are the
   biggest clump, or else one of a pair that's in the drum. Every other sock keeps its clump and its
   motion.

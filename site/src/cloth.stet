@@ -8,6 +8,7 @@ pub const ticks_per_second = 120
 pub const tick_seconds = 1.0 / F64(ticks_per_second)
 
 const gravity = 520.0
+const toss_spin = -5.0
 
 // The beads of a sock that's laid out flat, around their center. The fourth is the heel.
 pub const flat_shape: List<Vector> = [
@@ -58,6 +59,14 @@ pub fn Cloth.new(
   })
 
   Cloth { fabric, beads }
+}
+
+// A sock that leaves the hand is nowhere near the drum, so it's airborne from the first.
+pub fn Cloth.tossed(fabric: Fabric, center: Vector, velocity: Vector) -> Cloth {
+  Cloth {
+    ..Cloth(fabric, center, velocity: velocity, spin: toss_spin),
+    ticks_aloft: ticks_to_take_off,
+  }
 }
 
 pub fn Cloth.spine(self) -> List<Vector> { @beads.map(bead => bead.position) }

@@ -177,7 +177,7 @@ pub fn Game.toss(edit self, how: Aim) -> Bool {
   claim if result {
     old @in_hand() is some(id)
       and @tumbler.in_flight == id
-      and @tumbler.cloths[id].ticks_aloft == 0
+      and @tumbler.cloths[id].is_airborne()
       and moves_only(old @tumbler, @tumbler, [id], :drum)
   } else {
     identical(self, old self)

@@ -17,7 +17,8 @@ pub spec fn touch_in_air(cloths: [Cloth], a: Int, b: Int) -> Bool {
 }
 
 // A sock's time aloft goes up by a tick only if its whole clump is clear of the drum, and otherwise
-// starts again. So an airborne sock's clump has been clear at each of the last ten ticks.
+// starts again. So an airborne sock's clump has been clear for the last ten ticks, or since its
+// toss.
 pub spec fn count_time_aloft(
   load: Laundry,
   before: [Cloth],

@@ -7,8 +7,6 @@ import ./laundry { Laundry, Place, partner }
 import ./meetings { Meeting }
 import ./rules
 
-const toss_spin = -5.0
-
 // `cloths` has an entry for each sock, and only those in the drum move.
 pub type Tumbler {
   pub readonly laundry: Laundry,
@@ -42,7 +40,7 @@ pub fn Tumbler.new(take load: Laundry, turning: Drum) -> Tumbler {
 pub fn Tumbler.toss(edit self, id: Int, how: Aim) -> Bool {
   claim result == (old @laundry.is_in(id, :basket) and old @in_flight is none)
   claim if result {
-    @in_flight == id and @laundry.is_in(id, :drum) and @cloths[id].ticks_aloft == 0
+    @in_flight == id and @laundry.is_in(id, :drum) and @cloths[id].is_airborne()
   } else {
     identical(self, old self)
   }
@@ -55,7 +53,7 @@ pub fn Tumbler.toss(edit self, id: Int, how: Aim) -> Bool {
 
   if @in_flight is not none or not @laundry.is_in(id, :basket) { return false }
   @laundry.put_in_drum(id)
-  @cloths[id] = Cloth(@cloths[id].fabric, aim.hand, velocity: how.velocity(), spin: toss_spin)
+  @cloths[id] = Cloth.tossed(@cloths[id].fabric, aim.hand, how.velocity())
   @in_flight = id
   true
 }
