@@ -24,6 +24,9 @@ pub fn press(event: KeyEvent) {
     aiming.hold(event.key)
   }
 
+  // A click on the wall, or on a disabled button, leaves nothing with the focus.
+  if event.key == " " and event.target_is_self and session.is_playing { press_space(event) }
+
   match @listener.press(event, commands) else return {
     :previous_sock => session.pick_along(-1)
     :next_sock => session.pick_along(1)
@@ -32,4 +35,9 @@ pub fn press(event: KeyEvent) {
     :mute => session.toggle_mute()
     :help => help.open()
   }
+}
+
+pub fn press_space(event: KeyEvent) {
+  event.prevent_default()
+  if not event.repeat { session.toss(aiming.current) }
 }

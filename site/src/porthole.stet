@@ -3,6 +3,7 @@ import browser
 import ./aiming
 import ./art/dryer { door_radius }
 import ./art/scene
+import ./keyboard
 import ./session
 import ./vector { Vector }
 
@@ -48,7 +49,7 @@ pub view Porthole() {
     on.pointermove={aiming.point_at(place_of(event))}
     on.pointerup={let_go(event)}
     on.pointercancel={@pressed_pointer = none}
-    on.keydown.space.prevent={if not event.repeat { session.toss(aiming.current) }}
+    on.keydown.space={keyboard.press_space(event)}
   ></canvas>
 }
 

@@ -12,6 +12,7 @@ import ./sound
 pub var current = dealt(:warm_up)
 pub var effects = List<Flourish>()
 pub var is_paused = false
+pub live is_playing = @current.phase == :running and not @is_paused
 pub live can_fish = @current.can_fish() and not @is_paused
 
 live saved = storage.slot("records", Records {})
@@ -115,5 +116,5 @@ pub fn toggle_mute() {
 
 // During play, Space should toss a sock, and not press whichever button was last clicked.
 fn focus_drum() {
-  if @current.phase == :running and not @is_paused { Window.focus("drum") }
+  if @is_playing { Window.focus("drum") }
 }
