@@ -1,5 +1,5 @@
-import test_tabs { css }
-import ./playing { basket_size, fish_out, start_game }
+import test_tabs { BrowserTab, css, wait }
+import ./playing { basket_size, fish_out, readouts, start_game, toss_at }
 
 with test_tabs
 
@@ -47,4 +47,22 @@ test "Space presses a button that was reached by Tab, and tosses nothing" {
   tab.press("shift+tab")
   tab.press("space")
   expect tab.is_visible("Unmute") and basket_size(tab) == 3
+}
+
+test "holding F fishes once" {
+  tab = with_two_misses()
+  tab.key_down("f")
+  tab.key_repeat("f")
+  tab.key_up("f")
+  expect basket_size(tab) == 2 and readouts(tab) == ["1:11", "0"]
+}
+
+fn with_two_misses() -> BrowserTab {
+  tab = start_game()
+  for _ in 0..2 {
+    toss_at(tab, 100.0, 300.0)
+    wait(600ms)
+  }
+
+  tab
 }
