@@ -66,3 +66,14 @@ fn with_two_misses() -> BrowserTab {
 
   tab
 }
+
+test "a shortcut that's held acts once, unless it only runs along the basket" {
+  held = commands.filter(command => command.id is not (:previous_sock | :next_sock))
+  key = held[each(0..held.size)].keys
+  tab = with_two_misses()
+  before = tab.screen()
+  tab.key_down(key)
+  pressed_once = tab.screen()
+  tab.key_repeat(key)
+  expect pressed_once != before and tab.screen() == pressed_once
+}
