@@ -27,7 +27,11 @@ pub fn press(event: KeyEvent) {
   // A click on the wall, or on a disabled button, leaves nothing with the focus.
   if event.key == " " and event.target_is_self and session.is_playing { press_space(event) }
 
-  match @listener.press(event, commands) else return {
+  command = @listener.press(event, commands) else return
+
+  // A key that's held runs along the basket, but does anything else just once.
+  if event.repeat and command is not (:previous_sock | :next_sock) { return }
+  match command {
     :previous_sock => session.pick_along(-1)
     :next_sock => session.pick_along(1)
     :fish_out => session.fish_out()
