@@ -77,3 +77,10 @@ test "a shortcut that's held acts once, unless it only runs along the basket" {
   tab.key_repeat(key)
   expect pressed_once != before and tab.screen() == pressed_once
 }
+
+test "a tap on an arrow turns the aim, even if it's over before the next frame" {
+  tab = start_game()
+  tab.press("up")
+  wait(200ms)
+  expect tab.texts(css(".dial dd")) == ["41°", "70%"]
+}
