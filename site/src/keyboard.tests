@@ -84,3 +84,25 @@ test "a tap on an arrow turns the aim, even if it's over before the next frame" 
   wait(200ms)
   expect tab.texts(css(".dial dd")) == ["41°", "70%"]
 }
+
+test "each tap on an arrow moves its dial by one, however the frames fall" (
+  taps: [(Arrow, Bool); 6],
+) {
+  set_time_limit(120s)
+  tab = start_game()
+  var angle = 40, strength = 70
+  for (arrow, is_followed_by_frame) in taps {
+    tab.press(arrow.name)
+    if is_followed_by_frame { wait(100ms) }
+    match arrow {
+      :up => angle += 1
+      :down => angle -= 1
+      :left => strength += 1
+      :right => strength -= 1
+    }
+
+    expect tab.texts(css(".dial dd")) == ["{angle}°", "{strength}%"]
+  }
+}
+
+type Arrow = up | down | left | right
