@@ -85,24 +85,24 @@ test "a tap on an arrow turns the aim, even if it's over before the next frame" 
   expect tab.texts(css(".dial dd")) == ["41°", "70%"]
 }
 
-test "each tap on an arrow moves its dial by one, however the frames fall" (
-  taps: [(Arrow, Bool); 6],
-) {
-  set_time_limit(120s)
-  tab = start_game()
-  var angle = 40, strength = 70
-  for (arrow, is_followed_by_frame) in taps {
-    tab.press(arrow.name)
-    if is_followed_by_frame { wait(100ms) }
-    match arrow {
-      :up => angle += 1
-      :down => angle -= 1
-      :left => strength += 1
-      :right => strength -= 1
-    }
-
-    expect tab.texts(css(".dial dd")) == ["{angle}°", "{strength}%"]
-  }
+table Arrow | degrees: Int | percent: Int {
+  up        | 1            | 0
+  down      | -1           | 0
+  left      | 0            | 1
+  right     | 0            | -1
 }
 
-type Arrow = up | down | left | right
+test "each tap on an arrow moves its dial by one, however the frames fall" {
+  (first, has_frames) = (Arrow.all[each(0..4)], each(false, true))
+  tab = start_game()
+  var angle = 40, strength = 70
+  for second in Arrow.all {
+    for arrow in [first, second] {
+      tab.press(arrow.name)
+      if has_frames { wait(100ms) }
+      angle += arrow.degrees
+      strength += arrow.percent
+      expect tab.texts(css(".dial dd")) == ["{angle}°", "{strength}%"]
+    }
+  }
+}
