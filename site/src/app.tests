@@ -71,6 +71,20 @@ test "a double click on the start button doesn't toss a sock" {
   expect tab.is_enabled("Pause") and basket_size(tab) == 3
 }
 
+test "a double tap on the start button doesn't toss a sock" {
+  tab = open_page()
+  (button, door) = (tab.bounding_box("Start the dryer"), tab.bounding_box(css("#drum")))
+  tab.tap("Start the dryer")
+  wait(150ms)
+  tab.finger_down(
+    css("#drum"),
+    button.x + button.width / 2.0 - door.x,
+    button.y + button.height / 2.0 - door.y,
+  )
+  tab.finger_up()
+  expect tab.is_enabled("Pause") and basket_size(tab) == 3
+}
+
 test "nothing that's clicked or pressed breaks the page" {
   set_time_limit(120s)
   open_page().run_random_steps(40)
