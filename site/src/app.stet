@@ -18,7 +18,7 @@ view Page() {
       <Panel/>
       <div class="door">
         <Porthole/>
-        <Notice/>
+        <div on.pointerup={porthole.note_click_on_notice(event)}><Notice/></div>
       </div>
     </section>
     <div class="laundry">
