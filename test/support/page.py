@@ -17,7 +17,7 @@ class PageTest(unittest.TestCase):
     def setUpClass(cls):
         cls.tab = cls.enterClassContext(chromium.open_tab())
         cls.tab.send("Page.enable")
-        for name in ["steps.js", "measure.js"]:
+        for name in ["steps.js", "measure.js", "canvas.js"]:
             source = pathlib.Path(__file__).with_name(name).read_text()
             cls.tab.send("Page.addScriptToEvaluateOnNewDocument", source=source)
 
@@ -60,12 +60,16 @@ class PageTest(unittest.TestCase):
     def click(self, label):
         self.click_at(self.point_at("button", label))
 
+    def toss_at(self, x, y):
+        """The place is measured from the axle, in the drum's units."""
+        self.click_at(self.point_at("#drum", across=0.5 + x / 740, down=0.5 + y / 740))
+
     def win_first_load(self):
         """These are the tosses of win_first_load in site/src/playing.tests."""
         self.click("Start the dryer")
         for seconds, x, y in [(3, -31, -136), (1.8, -42, 20), (2.2, -27, -183)]:
             self.play_for(seconds)
-            self.click_at(self.point_at("#drum", across=0.5 + x / 740, down=0.5 + y / 740))
+            self.toss_at(x, y)
         self.play_for(2.5)
         self.wait_for("article", "All paired up!")
 
