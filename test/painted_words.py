@@ -1,5 +1,7 @@
 #!/usr/bin/env -S python3 -B
 """Each word that's painted on the canvas is shown whole."""
+import math
+import random
 import unittest
 
 from support.page import PageTest
@@ -17,6 +19,26 @@ class PaintedWords(PageTest):
         self.play_for(2.5)
         self.assertIn("Catch! +200", self.words("paintedWords"))
         self.assertEqual(self.words("cutOffWords"), [])
+
+    def test_games_that_are_played_where_the_socks_drop(self):
+        draw, kinds = random.Random(1), set()
+        for load, window in [("Lost & found", (1280, 800)), ("Team kit", (390, 800)),
+                             ("Roommates", (844, 390))]:
+            with self.subTest(load):
+                self.open(*window)
+                self.click(load)
+                self.click("Start the dryer")
+                for turn in range(40):
+                    bearing = math.radians(draw.uniform(90, 180))
+                    self.toss_at(-260 * math.sin(bearing), 260 * math.cos(bearing))
+                    self.play_for(1)
+                    if turn % 4 == 3:
+                        self.click("Fish out")
+                kinds |= {words.split()[0] for words in self.words("paintedWords")}
+                self.assertEqual(self.words("cutOffWords"), [])
+
+        # Otherwise there would have been little to judge.
+        self.assertLessEqual({"Catch!", "Tumble!", "Clump!", "−3", "WOOL"}, kinds)
 
 
 unittest.main()
