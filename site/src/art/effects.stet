@@ -10,6 +10,9 @@ import ./sock
 // Fished socks fly off toward the basket.
 const way_out = Vector(330.0, 260.0)
 
+// The canvas is trimmed to a circle. A caption that starts this near the axle has room to rise.
+const farthest_caption = 205.0
+
 // Things that are this far apart in angle never line up, so they look scattered.
 const golden_angle = 2.39996
 
@@ -70,13 +73,14 @@ fn paint_burst(pen: Pen, center: Vector, progress: F64, color: Str) {
 }
 
 fn paint_caption(pen: Pen, flourish: Flourish, color: Str) {
-  start = Vector(flourish.position.x.clamp(-210.0, 210.0), max(flourish.position.y, -220.0))
+  above = flourish.position - Vector(0.0, 70.0)
+  start = above.with_length(min(above.length(), farthest_caption))
   pen.line_join = :round
   layer(pen, origin: start, opacity: 1.0 - flourish.progress.powi(5), () => {
     label(
       pen,
       flourish.caption,
-      Vector(0.0, -70.0 - 40.0 * flourish.progress),
+      Vector(0.0, -40.0 * flourish.progress),
       30,
       color,
       is_outlined: true,
