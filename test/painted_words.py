@@ -8,6 +8,8 @@ from support.page import PageTest
 
 
 class PaintedWords(PageTest):
+    scripts = [*PageTest.scripts, "canvas.js"]
+
     def words(self, kind):
         return self.tab.evaluate(f"[...{kind}]")
 
@@ -19,6 +21,18 @@ class PaintedWords(PageTest):
         self.play_for(2.5)
         self.assertIn("Catch! +200", self.words("paintedWords"))
         self.assertEqual(self.words("cutOffWords"), [])
+
+    def test_a_new_deal_shows_nothing_of_the_last_game(self):
+        self.open(1280, 800)
+        self.click("Start the dryer")
+        self.play_for(2)
+        self.toss_at(-140, -250)
+        self.play_for(1)
+        self.assertIn("Catch! +200", self.words("paintedWords"))
+        self.click("Gym bag")
+        self.tab.evaluate("paintedWords.clear()")
+        self.play_for(0.2)
+        self.assertEqual(self.words("paintedWords"), ["WOOL", "COTTON", "NYLON"])
 
     def test_games_that_are_played_where_the_socks_drop(self):
         draw, kinds = random.Random(1), set()

@@ -25,6 +25,14 @@ test "a worse game doesn't replace a better one, or touch another load's" {
   expect tab.count(css("nav .earned")) == 5
 }
 
+test "a win keeps what another tab has just saved, even before this one has heard of it" {
+  tab = start_game()
+  tab.store(:local, "records", `{"bests":{"gym_bag":{"score":500,"stars":2}}}`, is_heard: false)
+  win_first_load(tab)
+  tab.reload()
+  expect tab.texts(css("nav small"))[..2] == ["3 pairs · best 1,090", "4 pairs · best 500"]
+}
+
 test "choosing another load in mid-toss leaves nothing of the last" {
   tab = start_game()
   toss_at(tab, 0.0, -200.0)

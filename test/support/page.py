@@ -13,11 +13,14 @@ DARK, PALE, WHITE = 0.165, 0.3, 0.8
 
 
 class PageTest(unittest.TestCase):
+    # These run in the page before it loads.
+    scripts = ["steps.js", "measure.js"]
+
     @classmethod
     def setUpClass(cls):
         cls.tab = cls.enterClassContext(chromium.open_tab())
         cls.tab.send("Page.enable")
-        for name in ["steps.js", "measure.js", "canvas.js"]:
+        for name in cls.scripts:
             source = pathlib.Path(__file__).with_name(name).read_text()
             cls.tab.send("Page.addScriptToEvaluateOnNewDocument", source=source)
 
