@@ -20,13 +20,15 @@ pub fn attracts_partner(laundry: Laundry, cloths: [Cloth], id: Int) -> Bool {
     and cloths[id].center().distance_to(cloths[partner(id)].center()) < static_range
 }
 
-// A force only changes how socks move, and never makes one airborne.
-pub spec fn keep_time_aloft(before: [Cloth], after: [Cloth]) -> Bool {
-  after.size == before.size and every id, was in before { after[id].ticks_aloft == was.ticks_aloft }
+// A force never makes a sock airborne, or changes what it's made of.
+pub spec fn change_only_motion(before: [Cloth], after: [Cloth]) -> Bool {
+  after.size == before.size and every id, was in before {
+    after[id].ticks_aloft == was.ticks_aloft and after[id].fabric == was.fabric
+  }
 }
 
 pub fn draw_partners_in(laundry: Laundry, edit cloths: [Cloth]) {
-  claim keep_time_aloft(old cloths, cloths)
+  claim change_only_motion(old cloths, cloths)
 
   for id in 0..cloths.size {
     if attracts_partner(laundry, cloths, id) {
@@ -38,7 +40,7 @@ pub fn draw_partners_in(laundry: Laundry, edit cloths: [Cloth]) {
 
 // Spreads out the socks that lie in a heap, so that none is hidden under another.
 pub fn make_room(laundry: Laundry, edit cloths: [Cloth]) {
-  claim keep_time_aloft(old cloths, cloths)
+  claim change_only_motion(old cloths, cloths)
 
   lying = laundry.ids_in(:drum).filter(id => not cloths[id].is_airborne())
   centers = lying.map(id => cloths[id].center())
@@ -55,7 +57,7 @@ pub fn center_of(clump: [Int], cloths: [Cloth]) -> Vector {
 }
 
 pub fn hold_together(clump: [Int], edit cloths: [Cloth]) {
-  claim keep_time_aloft(old cloths, cloths)
+  claim change_only_motion(old cloths, cloths)
   claim every id, was in old cloths { clump.has(id) or identical(cloths[id], was) }
 
   center = center_of(clump, cloths)

@@ -105,6 +105,7 @@ pub fn Cloth.touches(self, other: Cloth) -> Bool {
 // Moves the sock for one tick, in which the drum has already turned.
 pub fn Cloth.step(edit self, turning: Drum, clump_grams: Size) {
   claim @ticks_aloft == 0 or (@ticks_aloft == old @ticks_aloft + 1 and @is_clear_of(turning))
+  claim @fabric == old @fabric
 
   before = @spine()
   for edit bead in @beads { bead.fly(@fabric) }

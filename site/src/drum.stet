@@ -1,5 +1,6 @@
 // The shape of the drum and its paddles. It turns clockwise, so socks rise on the left.
 import math { tau }
+import ./pattern { Fabric }
 import ./vector { Vector }
 
 pub const radius = 300.0
@@ -32,6 +33,13 @@ pub fn slip_degrees(grams: Size) -> Int {
 
 pub proof fn heavier_never_slips_later(light: Size, heavy: Size) {
   claim if light <= heavy { slip_degrees(heavy) <= slip_degrees(light) }
+}
+
+// Wool slips no higher than the axle, nylon within 20 degrees of the top, and cotton in between.
+pub proof fn each_fabric_slips_in_its_place() {
+  claim slip_degrees(Fabric.wool.grams) <= 90
+  claim 90 < slip_degrees(Fabric.cotton.grams) < 160
+  claim slip_degrees(Fabric.nylon.grams) >= 160
 }
 
 pub type Surface = wall | paddle

@@ -16,6 +16,8 @@ pub type Tumbler {
   pub readonly in_flight: Int? = none,
 }
   claim @cloths.size == @laundry.socks.size
+  // A sock moves as the fabric that it's shown to be.
+  claim every id, sock in @laundry.socks { @cloths[id].fabric == sock.pattern.fabric }
   // The next toss never waits for a sock that's no longer in the drum, and so could never land.
   // Nor does a sock that has stuck to another go on to make a catch.
   claim if @in_flight is some(id) { @laundry.is_in(id, :drum) and rules.is_alone(@laundry, id) }
@@ -119,6 +121,7 @@ pub spec fn ends_flight_fairly(before: Tumbler, after: Tumbler) -> Bool {
 fn move_socks(load: Laundry, edit cloths: [Cloth], turning: Drum) {
   proved require cloths.size == load.socks.size
   claim rules.count_time_aloft(load, old cloths, cloths, turning)
+  claim every id, was in old cloths { cloths[id].fabric == was.fabric }
 
   cling.draw_partners_in(load, edit cloths)
   cling.make_room(load, edit cloths)
@@ -144,6 +147,7 @@ fn move_socks(load: Laundry, edit cloths: [Cloth], turning: Drum) {
 fn move_clump(clump: [Int], edit cloths: [Cloth], turning: Drum) {
   proved require clump.all_distinct(id => id), every id in clump { 0 <= id < cloths.size }
   claim every id, was in old cloths { clump.has(id) or identical(cloths[id], was) }
+  claim every id, was in old cloths { cloths[id].fabric == was.fabric }
   claim (every id in clump { cloths[id].ticks_aloft == 0 }) or every id in clump {
     cloths[id].ticks_aloft == old cloths[id].ticks_aloft + 1 and cloths[id].is_clear_of(turning)
   }
