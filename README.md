@@ -9,8 +9,27 @@ It's written in Stet, whose pages are experimental. It has only been tried in Ch
 
     stet run --watch      # serves the page, and prints its address
     stet test             # the page's tests need Chromium
-    stet test --scripts   # also measures pictures of the page, which needs Python 3.11
+    stet test --scripts   # also measures the page's pictures and sound, which needs Python 3.11
     stet prove
+
+## Open questions
+
+The spec doesn't settle these.
+
+- **Is a sock airborne as soon as it slips off?** Today it has to be clear of the drum for a twelfth
+  of a second, so that a skip along the wall doesn't count. A toss that crosses it only in that time
+  passes through, as about 1 in 40 hits did in random play. A shorter wait would give more catches,
+  and more clumps among socks that are just bouncing.
+- **Should a clump that the player didn't cause cost the star?** Today it does. If nothing is
+  tossed, the first socks clump by themselves after 9 seconds in each of the last three loads.
+- **Should choosing a load in mid-game ask first?** Today the game is dropped at once, as it is by a
+  reload.
+- **Should a pause stop aiming and picking?** Today both go on, so a player can line up each toss
+  while the timer is stopped.
+- **What should give way in a short window, on the last load?** Today the page grows to hold the
+  basket. At 1280 by 600, the dryer moves up 24 pixels when the basket loses a row, and at 375 by
+  667, Fish out starts partly below the screen. Smaller socks, or a basket that scrolls, would avoid
+  both.
 
 ## Playing
 
@@ -24,6 +43,9 @@ It's written in Stet, whose pages are experimental. It has only been tried in Ch
 
 Hit a falling sock with its partner for a *catch*. Or land the two side by side, and let the drum
 lift and drop them together for a *tumble*, which is worth less.
+
+A tap on an arrow moves its dial by one. Only the arrows, A and D keep acting while they're held. A
+double click or tap on a notice's button never tosses a sock.
 
 ## The rules, and how they're checked
 
@@ -40,9 +62,9 @@ in rules.stet.
   afresh.
 - **Every sock that's dealt has exactly one partner,** and is never left behind by it. A load has as
   many pairs as the board says.
-- A tossed sock is airborne from the moment that it leaves the hand until its flight ends. After
-  touching the drum, a sock is airborne only once its whole clump has been clear for a twelfth of a
-  second.
+- A tossed sock is airborne from the moment that it leaves the hand until its flight ends. At the
+  start, and after touching the drum, a sock is airborne only once its whole clump has been clear
+  for a twelfth of a second.
 - A toss moves only the sock in hand. Fishing moves only the socks that it returns, which are the
   biggest clump, or else one of a pair that's in the drum. Every other sock keeps its clump and its
   motion.
@@ -56,22 +78,25 @@ in rules.stet.
   which never ends a game. A finished game's score and stars never change.
 - Recording a game raises its own load's bests to its score and stars, if it was won. It never
   lowers a best, or changes another load's (`Records.add_game`).
-- A heavier sock's slipping point is never higher than a lighter one's (`slip_degrees`).
+- A sock's motion is worked out for the fabric in its pattern. A heavier sock's slipping point is
+  never higher than a lighter one's. Wool's is no higher than the axle, nylon's is within 20 degrees
+  of the top, and cotton's is in between (`slip_degrees`).
 
 The proofs are about calls that return, so they don't rule out a panic. They stop at these, which
 are only tested:
 
 - **The geometry.** The proofs take `Drum.contact` and the distance between two points on trust, and
-  don't say that a sock which is clear of the drum ever becomes airborne. referee.tests judges
-  generated games by the socks' positions, for meetings that are false and ones that are missed.
+  don't say that a sock which is clear of the drum becomes airborne, or stays so. referee.tests
+  judges generated games by the socks' positions, for meetings that are false and ones that are
+  missed.
 - **Motion:** how socks move and where each fabric really drops, aiming, and that a scripted player
   can earn every star.
 - **The terms of play:** when a toss or fishing is allowed, which sock is in hand if none is picked,
   and the points that each feat is worth.
 - **The page:** the controls, pausing, that ticks keep up with the clock, saving the records and
   reading them back, and what's shown. The tests read back the figures, the clothesline, the stars
-  and a few places on the canvas. The rest of the picture was checked by eye. The sounds are played
-  in the tests, but nobody has listened to them.
+  and a few places on the canvas. The rest of the picture was checked by eye. test/sound.py records
+  a win, and checks that it's audible, doesn't clip and can be muted, but nobody has listened to it.
 
 ## The room
 
@@ -82,10 +107,11 @@ These rules are only tested:
 - The page looks the same in light and dark mode.
 - Against what's really behind it, including its own glow, each word has a contrast of at least 4.5
   to 1. The title, the clothesline and a disabled button have at least 3 to 1.
+- No word that's painted on the canvas is cut off by its edge.
 
 The scripts in test/ measure pictures of the built site, since a page test can read only a canvas's
-pixels. They find the words themselves, but a new screen needs a case in test/every_word.py. Words
-that are painted on the canvas were only checked by eye.
+pixels. They find the words themselves, but a new screen needs a case in test/every_word.py. The
+contrast of the words on the canvas was only checked by eye.
 
 ## The code
 
