@@ -12,25 +12,6 @@ It's written in Stet, whose pages are experimental. It has only been tried in Ch
     stet test --scripts   # also measures the page's pictures and sound, which needs Python 3.11
     stet prove
 
-## Open questions
-
-The spec doesn't settle these.
-
-- **Is a sock airborne as soon as it slips off?** Today it has to be clear of the drum for a twelfth
-  of a second, so that a skip along the wall doesn't count. A toss that crosses it only in that time
-  passes through, as about 1 in 40 hits did in random play. A shorter wait would give more catches,
-  and more clumps among socks that are just bouncing.
-- **Should a clump that the player didn't cause cost the star?** Today it does. If nothing is
-  tossed, the first socks clump by themselves after 9 seconds in each of the last three loads.
-- **Should choosing a load in mid-game ask first?** Today the game is dropped at once, as it is by a
-  reload.
-- **Should a pause stop aiming and picking?** Today both go on, so a player can line up each toss
-  while the timer is stopped.
-- **What should give way in a short window, on the last load?** Today the page grows to hold the
-  basket. At 1280 by 600, the dryer moves up 24 pixels when the basket loses a row, and at 375 by
-  667, Fish out starts partly below the screen. Smaller socks, or a basket that scrolls, would avoid
-  both.
-
 ## Playing
 
 | To | Mouse or finger | Keyboard |
@@ -44,8 +25,16 @@ The spec doesn't settle these.
 Hit a falling sock with its partner for a *catch*. Or land the two side by side, and let the drum
 lift and drop them together for a *tumble*, which is worth less.
 
-A tap on an arrow moves its dial by one. Only the arrows, A and D keep acting while they're held. A
-double click or tap on a notice's button never tosses a sock.
+- When socks stick, it counts against you only if the clump that they make holds a sock that you've
+  tossed in this game, whether or not it has since landed. That ends the streak and costs the star
+  for no clumps. Any other clump is the dryer's. It acts like any clump, but has its own caption and
+  costs neither, unless a sock that you tossed joins it later.
+- A sock that leaves the drum is airborne only after a twelfth of a second, since shorter skips are
+  common. It glows once it can cling.
+- Choosing a load drops the game at once, since games are short.
+- Aiming and picking go on during a pause.
+- A tap on an arrow moves its dial by one. Only the arrows, A and D keep acting while they're held.
+- A double click or tap on a notice's button never tosses a sock.
 
 ## The rules, and how they're checked
 
@@ -107,7 +96,15 @@ These rules are only tested:
 - The page looks the same in light and dark mode.
 - Against what's really behind it, including its own glow, each word has a contrast of at least 4.5
   to 1. The title, the clothesline and a disabled button have at least 3 to 1.
-- No word that's painted on the canvas is cut off by its edge.
+- No word that's painted on the canvas is cut off by its edge. Each has a contrast of at least 4.5
+  to 1 too, which for a caption is at full strength and against its outline.
+- During play, the timer, the score, the pair count, the drum, every sock in the basket and Fish out
+  are wholly on the screen together, however full the basket is. That holds in any window of at
+  least 320 by 568, or at least 667 by 375. The title, advice, clothesline and board may shrink or
+  move below.
+- The drum and Fish out keep their place and size from the start of a game to its end.
+- The drum's canvas is at least 250 pixels wide. Each sock's button is at least 32 pixels each way,
+  and lookalikes can be told apart.
 
 The scripts in test/ measure pictures of the built site, since a page test can read only a canvas's
 pixels. They find the words themselves, but a new screen needs a case in test/every_word.py. The
