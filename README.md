@@ -61,8 +61,10 @@ in rules.stet.
 - The clothesline's list has each pair that has left, once, so the pair count is right. A load is
   won exactly when no sock is left over.
 - Each pair that leaves is scored once. It's a catch just if one of the two was tossed, and hasn't
-  yet landed or stuck to another. The streak ends, and the star for no clumps is lost, just when
-  socks stick together after the start. Stars and the time bonus are only given for a win.
+  yet landed or stuck to another. Stars and the time bonus are only given for a win.
+- The streak ends, and the star for no clumps is lost, just when socks stick in a clump that holds
+  one which was tossed in this game. A game starts with none tossed, and a player who tosses nothing
+  is never blamed.
 - The timer loses a tick for each tick of play but the winning one, and three seconds for fishing,
   which never ends a game. A finished game's score and stars never change.
 - Recording a game raises its own load's bests to its score and stars, if it was won. It never

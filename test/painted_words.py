@@ -34,6 +34,20 @@ class PaintedWords(PageTest):
         self.play_for(0.2)
         self.assertEqual(self.words("paintedWords"), ["WOOL", "COTTON", "NYLON"])
 
+    def test_the_dryers_clump_has_its_own_caption_until_a_tossed_sock_joins_it(self):
+        self.open(1280, 800)
+        self.click("Express")
+        self.click("Start the dryer")
+        self.play_for(10)
+        self.assertEqual(self.words("paintedWords"), ["WOOL", "COTTON", "NYLON", "Dryer's clump"])
+        self.play_for(3.7)
+        self.click_at(self.point_at(".wicker button:last-child"))
+        self.tab.evaluate("paintedWords.clear()")
+        self.toss_at(-150, 100)
+        self.play_for(1)
+        self.assertEqual(self.words("paintedWords"), ["WOOL", "COTTON", "NYLON", "Clump!"])
+        self.assertEqual(self.words("cutOffWords"), [])
+
     def test_games_that_are_played_where_the_socks_drop(self):
         draw, kinds = random.Random(1), set()
         for load, window in [("Lost & found", (1280, 800)), ("Team kit", (390, 800)),

@@ -9,7 +9,7 @@ const lifetime_seconds = 1.2
 // A sock that has left the game, as it last looked. Its spine is measured from the flourish.
 pub data Ghost { pattern: Pattern, spine: List<Vector> }
 
-pub type Kind = escape | tangle | fishing
+pub type Kind = escape | tangle | dryer_tangle | fishing
 
 // `progress` runs from 0 to 1.
 pub data Flourish {
@@ -24,6 +24,10 @@ pub fn for_highlight(highlight: Highlight, played: Game) -> Flourish {
   position = highlight.position
   if highlight.feat == :clumped {
     return Flourish { kind: :tangle, caption: "Clump!", position }
+  }
+
+  if highlight.feat == :dryer_clumped {
+    return Flourish { kind: :dryer_tangle, caption: "Dryer's clump", position }
   }
 
   cheer = if highlight.feat == :caught { "Catch!" } else { "Tumble!" }

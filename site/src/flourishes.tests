@@ -5,6 +5,7 @@ test "a flourish says what happened, shows only the socks that left, and then en
     (tally.Feat.caught, "Catch! +250", 2),
     (tally.Feat.tumbled, "Tumble! +250", 2),
     (tally.Feat.clumped, "Clump!", 0),
+    (tally.Feat.dryer_clumped, "Dryer's clump", 0),
   )
   highlight = Highlight { feat, points: 250, socks: [0, 1], position: Vector {} }
   var shown: List<Flourish> = [for_highlight(highlight, Game(:warm_up, 1))]

@@ -7,7 +7,7 @@ import ./loads { Load }
 import ./pairs
 import ./pattern { Pattern }
 import ./rules
-import ./scoring { Highlight }
+import ./scoring { Highlight, Tosses }
 import ./tally { Goal, Tally }
 import ./tumbler { Tumbler, ends_flight_fairly, moves_only }
 
@@ -23,6 +23,8 @@ pub type Game {
   pub readonly tally: Tally = Tally {},
   // The pairs that have left, in the order that they went.
   pub readonly paired: List<Pattern> = [],
+  // The socks that the player has tossed in this game, wherever they are now.
+  tossed: Set<Int> = Set(),
   seed: Int,
   ticks_left: Int,
   picked: Int? = none,
@@ -42,14 +44,22 @@ pub type Game {
   // Until the start, each sock is where it was dealt, so there's no pair in the drum to leave.
   claim if @phase == :ready {
     @tumbler.in_flight is none
+      and @tossed.is_empty()
       and @tally == Tally {}
       and @ticks_left == @load.seconds * ticks_per_second
       and every id, sock in @tumbler.laundry.socks { sock.place == @load.starting_place(id) }
   }
-  // Catches are of pairs that left, and no clump has gone uncounted.
+  // Catches are of pairs that left.
   claim 0 <= @tally.streak <= @tally.catches <= @paired.size and @tally.clumps >= 0
-  claim if @phase != :ready and @tally.clumps == 0 {
-    every id in 0..@tumbler.laundry.socks.size { rules.is_alone(@tumbler.laundry, id) }
+  // A player who has tossed nothing is blamed for nothing.
+  claim if @tossed.is_empty() { @tally.clumps == 0 }
+  // No clump of the player's has gone uncounted.
+  claim if @tally.clumps == 0 {
+    every id in @tossed { rules.is_alone(@tumbler.laundry, id) }
+  }
+  // Each sock in the drum was tossed there, or dealt there.
+  claim every id, sock in @tumbler.laundry.socks {
+    sock.place != :drum or @tossed.has(id) or @load.starting_place(id) == :drum
   }
   // The sock in hand can always be tossed.
   claim if @picked is some(id) { @tumbler.laundry.is_in(id, :basket) }
@@ -66,6 +76,10 @@ pub type Game {
   }
   // Nothing else moves a sock at all.
   claim every pub method except [tick, toss, fish_out, start] { identical(@tumbler, old @tumbler) }
+  // Only a toss makes a sock the player's, and it stays theirs.
+  claim every pub method except [toss] {
+    every id: Int { @tossed.has(id) == old @tossed.has(id) }
+  }
   // Only a tick scores, and only ticks and fishing take time.
   claim every pub method except [tick] { @tally == old @tally and @paired == old @paired }
   claim every pub method except [tick, fish_out] { @ticks_left == old @ticks_left }
@@ -179,12 +193,16 @@ pub fn Game.toss(edit self, how: Aim) -> Bool {
       and @tumbler.in_flight == id
       and @tumbler.cloths[id].is_airborne()
       and moves_only(old @tumbler, @tumbler, [id], :drum)
+      and every other: Int {
+        @tossed.has(other) == (other == id or old @tossed.has(other))
+      }
   } else {
     identical(self, old self)
   }
 
   id = @in_hand() else return false
   if @phase != :running or not @tumbler.toss(id, how) { return false }
+  @tossed.add(id)
   @picked = none
   true
 }
@@ -239,7 +257,7 @@ pub fn Game.tick(edit self) -> List<Highlight> {
       @tally,
       @paired.size - old @paired.size,
       scoring.is_caught(old @tumbler.in_flight, old @tumbler.laundry, @tumbler.laundry),
-      rules.have_newly_stuck(old @tumbler.laundry, @tumbler.laundry),
+      rules.is_players_clump(@tossed, old @tumbler.laundry, @tumbler.laundry),
     )
   } else {
     @tally == old @tally
@@ -252,14 +270,14 @@ pub fn Game.tick(edit self) -> List<Highlight> {
   claim (@phase == :ready) == (old @phase == :ready)
 
   if @phase == :timed_out { return [] }
-  tossed = @tumbler.in_flight
+  tosses = Tosses { in_flight: @tumbler.in_flight, so_far: @tossed }
   met = @tumbler.tick()
   if @phase != :running { return [] }
 
   proof pairs.follow_the_meetings(@paired, met, old @tumbler.laundry, @tumbler.laundry)
   pairs.hang_up(edit @paired, met, @tumbler.laundry)
-  proof scoring.follows_the_meetings(met, tossed, old @tumbler.laundry, @tumbler.laundry)
-  highlights = scoring.record(edit @tally, met, tossed, @tumbler.cloths)
+  proof scoring.follows_the_meetings(met, tosses, old @tumbler.laundry, @tumbler.laundry)
+  highlights = scoring.record(edit @tally, met, tosses, @tumbler.laundry, @tumbler.cloths)
   if @tumbler.laundry.socks.all(sock => sock.place == :vented) { @phase = :won } else { @spend(1) }
   highlights
 }

@@ -1,3 +1,5 @@
+import ./vector { Vector }
+
 fn started(load: Load, seed: Int) -> Game {
   var game = Game(load, seed)
   game.start()
@@ -30,13 +32,16 @@ fn Game.take_turn(edit self) {
   _ = @toss(Aim.through(guess.position, @pattern(falling).fabric))
 }
 
+fn Game.play_out(edit self) {
+  while not @is_over() {
+    @take_turn()
+    _ = @tick()
+  }
+}
+
 test "a careful player can earn every star on every load" {
   var game = started(Load.all[each(0..Load.all.size)], 1)
-  while not game.is_over() {
-    game.take_turn()
-    _ = game.tick()
-  }
-
+  game.play_out()
   expect game.phase == :won and game.paired.size == game.load.pairs
   expect game.goals_met().size == 3
   expect game.score() == game.tally.points + 5 * game.seconds_left()
@@ -119,7 +124,7 @@ test "however it's played, pairs leave fairly and the other socks stay inside" (
     }
 
     for _ in 0..ticks_per_second {
-      for highlight in game.tick().filter(it => it.feat != :clumped) {
+      for highlight in game.tick().filter(it => not it.feat.is_clump()) {
         expect left_fairly(game, highlight.socks[0], highlight.socks[1])
       }
     }
@@ -136,4 +141,62 @@ test "a partner that falls close to the hand can be caught" {
   expect game.in_hand() == 1 and game.toss(Aim { angle: 0.0, strength: 1.0 })
   game.run(1)
   expect game.paired == [game.pattern(0)] and game.tally.catches == 1
+}
+
+// Runs the game until socks meet, with the careful player's help or with nobody tossing.
+fn Game.next_meeting(edit self, is_playing: Bool = false) -> Highlight {
+  while not @is_over() {
+    if is_playing { @take_turn() }
+    if @tick().first() is some(highlight) { return highlight }
+  }
+
+  panic("the game ended before any socks met")
+}
+
+fn Game.points_for_next_catch(edit self) -> Int {
+  highlight = @next_meeting(is_playing: true)
+  expect highlight.feat == :caught
+  highlight.points
+}
+
+test "the dryer's clump is fished out like any other, and leaves the star" {
+  var game = started(:express, 1)
+  game.run(10)
+  expect game.tumbler.laundry.clump_of(2) == [2, 4]
+  expect game.fish_out() == [2, 4] and game.seconds_left() == 40 - 10 - 3
+  game.play_out()
+  expect game.goals_met().has(:stay_tidy)
+}
+
+test "the dryer's clump leaves the streak" {
+  var game = started(:express, 1)
+  expect game.points_for_next_catch() == 200
+  expect game.next_meeting().feat == :dryer_clumped
+  expect game.points_for_next_catch() == 250
+}
+
+test "a tossed sock that lands, and later falls on an odd one, costs the streak and the star" {
+  var game = started(:gym_bag, 1)
+  expect game.points_for_next_catch() == 200
+  game.run(1)
+  game.pick(6)
+  expect game.toss(drop_straight_down)
+  game.run(2)
+  expect game.tumbler.in_flight is none and game.tally.streak == 1
+  clump = game.next_meeting()
+  expect clump.feat == :clumped and clump.socks == [2, 6]
+  expect game.points_for_next_catch() == 200
+  game.play_out()
+  expect game.phase == :won and not game.goals_met().has(:stay_tidy)
+}
+
+test "an odd sock that's tossed into the dryer's clump costs the star" {
+  var game = started(:express, 1)
+  expect game.next_meeting().feat == :dryer_clumped
+  while not (game.seconds_left() < 28 and game.tumbler.cloths[4].is_airborne()) { _ = game.tick() }
+  game.pick(8)
+  expect game.toss(Aim.through(Vector(-150.0, 100.0), game.pattern(8).fabric))
+  expect game.next_meeting().feat == :clumped and game.tumbler.laundry.clump_of(8) == [2, 4, 8]
+  game.play_out()
+  expect game.phase == :won and not game.goals_met().has(:stay_tidy)
 }

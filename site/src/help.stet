@@ -32,7 +32,7 @@ view Rules() {
     <p>
       <b>"Catch. "</b>
       "Hit a falling sock with its partner for {catch_points} points, plus {streak_points} for "
-      "each earlier catch since the last clump."
+      "each earlier catch since your last clump."
     </p>
     <p>
       <b>"Tumble. "</b>
@@ -40,7 +40,8 @@ view Rules() {
     </p>
     <p>
       <b>"Clump. "</b>
-      "Odd socks stick together, and their weight makes them drop early."
+      "Odd socks stick together, and their weight makes them drop early. A clump counts against you "
+      "only if it holds a sock that you've tossed."
     </p>
     <p>
       <b>"Fish out. "</b>

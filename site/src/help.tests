@@ -8,6 +8,7 @@ test "reading the instructions costs no time" {
   tab.click("How to play")
   wait(3s)
   expect tab.has_text(role(:dialog), "for 200 points, plus 50")
+  expect tab.has_text(role(:dialog), "against you only if it holds a sock that you've tossed.")
   tab.click("Got it")
   tab.click("Keep going")
   wait(1.5s)

@@ -71,6 +71,11 @@ pub fn Laundry.ids_in(self, place: Place) -> List<Int> {
 
 pub fn Laundry.are_clumped(self, a: Int, b: Int) -> Bool { @socks[a].clump == @socks[b].clump }
 
+// Whether this sock is in the drum, and its clump holds one of the others, which may be itself.
+pub fn Laundry.clump_holds_any(self, id: Int, others: Set<Int>) -> Bool {
+  @is_in(id, :drum) and @clump_of(id).any(other => others.has(other))
+}
+
 // The socks that are in one clump with this one, which is among them.
 pub fn Laundry.clump_of(self, id: Int) -> List<Int> {
   require 0 <= id < @socks.size

@@ -18,7 +18,15 @@ data TimeAloft { at_most: Int = 0, at_least: Int = 0 }
 // A sock that's tossed has been off the drum all along.
 const from_the_hand = TimeAloft { at_most: take_off_ticks, at_least: take_off_ticks }
 
-data Referee { game: Game, aloft: List<TimeAloft>, tangles: Int = 0, matches: Int = 0 }
+data Referee {
+  game: Game,
+  aloft: List<TimeAloft>,
+  // A sock that has been seen in the basket can only have reached the drum by a toss.
+  seen_in_basket: Set<Int>,
+  players_tangles: Int = 0,
+  dryers_tangles: Int = 0,
+  matches: Int = 0,
+}
 
 fn Referee.new(load: Load, seed: Int) -> Referee {
   var game = Game(load, seed)
@@ -27,7 +35,7 @@ fn Referee.new(load: Load, seed: Int) -> Referee {
     if sock.place == :basket { from_the_hand } else { TimeAloft {} }
   })
 
-  Referee { game, aloft }
+  Referee { game, aloft, seen_in_basket: Set.of(game.basket()) }
 }
 
 fn is_off_drum(sock: Cloth, turning: Drum, gap: F64) -> Bool {
@@ -47,10 +55,15 @@ fn gap_between(one: Cloth, other: Cloth) -> F64 {
 fn Referee.tick(edit self) {
   if @game.is_over() { return }
   before = copy @game.tumbler.laundry
+  tally = copy @game.tally
   highlights = @game.tick()
   (after, cloths, turning) = (@game.tumbler.laundry, @game.tumbler.cloths, @game.tumbler.drum)
   playing = before.ids_in(:drum)
-  for id in before.ids_in(:basket) { @aloft[id] = from_the_hand }
+  for id in before.ids_in(:basket) {
+    @aloft[id] = from_the_hand
+    @seen_in_basket.add(id)
+  }
+
   for clump in before.clumps() {
     may_be_off = clump.all(id => is_off_drum(cloths[id], turning, 0.0))
     must_be_off = clump.all(id => is_off_drum(cloths[id], turning, doubtful_gap))
@@ -65,9 +78,25 @@ fn Referee.tick(edit self) {
     (a, b) = (highlight.socks[0], highlight.socks[1])
     expect min(@aloft[a].at_most, @aloft[b].at_most) >= take_off_ticks
     expect gap_between(cloths[a], cloths[b]) < 0.001
-    expect (highlight.feat == :clumped) == (@game.pattern(a) != @game.pattern(b))
-    if highlight.feat == :clumped { @tangles += 1 } else { @matches += 1 }
+    expect highlight.feat.is_clump() == (@game.pattern(a) != @game.pattern(b))
+    if highlight.feat.is_clump() {
+      is_players = after.clump_of(a).any(id => @seen_in_basket.has(id))
+      expect (highlight.feat == :clumped) == is_players
+      if is_players { @players_tangles += 1 } else { @dryers_tangles += 1 }
+    } else {
+      @matches += 1
+    }
   }
+
+  // The streak and the star go just when a clump that has a new member holds a tossed sock.
+  is_to_blame = after.clumps().any(clump => {
+    clump.any(id => not before.are_clumped(id, clump[0]))
+      and clump.any(id => @seen_in_basket.has(id))
+  })
+
+  catches = highlights.count(highlight => highlight.feat == :caught)
+  expect @game.tally.streak == if is_to_blame { 0 } else { tally.streak + catches }
+  expect (@game.tally.clumps > tally.clumps) == is_to_blame
 
   // No meeting in the air is missed.
   flying = playing.filter(id => after.is_in(id, :drum) and @aloft[id].at_least >= take_off_ticks)
@@ -93,7 +122,16 @@ test "in a busy drum, socks cling exactly when they meet in the air" {
   }
 
   // Otherwise the referee would have had little to judge.
-  expect referee.matches >= 2 and referee.tangles >= 2 and biggest_clump >= 3
+  expect referee.matches >= 2 and referee.players_tangles >= 2 and biggest_clump >= 3
+}
+
+test "a drum that's left alone never costs anything, though it clumps in the last three loads" {
+  set_time_limit(120s)
+  load = Load.all[each(0..Load.all.size)]
+  var referee = Referee(load, 1)
+  for _ in 0..20 * 120 { referee.tick() }
+  expect referee.players_tangles == 0 and referee.game.tally.clumps == 0
+  if load.number() >= 6 { expect referee.dryers_tangles > 0 }
 }
 
 type Move = toss(angle: i8, strength: u8) | next_sock | fish_out

@@ -127,10 +127,14 @@ pub spec fn keeps_to_itself(group: [Int], load: Laundry, cloths: [Cloth]) -> Boo
   }
 }
 
-pub spec fn have_newly_stuck(before: Laundry, after: Laundry) -> Bool {
+// Two socks have just stuck, and the clump that they're now in holds one that was tossed.
+pub spec fn is_players_clump(tossed: Set<Int>, before: Laundry, after: Laundry) -> Bool {
   any a in 0..after.socks.size {
     any b in 0..after.socks.size {
-      a != b and are_stuck(after, a, b) and not are_stuck(before, a, b)
+      a != b
+        and are_stuck(after, a, b)
+        and not are_stuck(before, a, b)
+        and any id in tossed { are_stuck(after, a, id) }
     }
   }
 }

@@ -1,12 +1,47 @@
+import ./samples { blue_cotton, pink_nylon, red_wool }
+
+// Each tangle joins the clumps of two socks, which are numbered from 0 to 5.
+fn tangled(tangles: [(Int, Int)]) -> Laundry {
+  var load = Laundry([pink_nylon, blue_cotton, red_wool])
+  for id in 0..6 { load.put_in_drum(id) }
+  for (a, b) in tangles { load.tangle(a, b) }
+  load
+}
+
+fn after_tossing(ids: [Int], in_flight: Int? = none) -> Tosses {
+  Tosses { in_flight, so_far: Set.of(ids) }
+}
+
 test "a match is a catch only if the tossed sock makes it in flight" {
   matched = Meeting { outcome: :matched, a: 2, b: 3 }
-  expect feat_of(matched, 2) == :caught and feat_of(matched, 3) == :caught
-  expect feat_of(matched, 5) == :tumbled and feat_of(matched, none) == :tumbled
+  (in_flight, feat) =
+    each((some(2), Feat.caught), (some(3), :caught), (some(5), :tumbled), (none, :tumbled))
+  expect feat_of(matched, after_tossing([2, 3, 5], in_flight: in_flight), tangled([])) == feat
+}
+
+test "a clump is the player's if any sock in it was tossed, even one that didn't touch" {
+  load = tangled([(0, 2), (2, 4), (1, 3)])
+  tangle = Meeting { outcome: :tangled, a: 2, b: 4 }
+  for id in [0, 2, 4] {
+    expect feat_of(tangle, after_tossing([id]), load) == :clumped
+  }
+
+  expect feat_of(tangle, after_tossing([]), load) == :dryer_clumped
+  expect feat_of(tangle, after_tossing([1, 3, 5], in_flight: 5), load) == :dryer_clumped
+}
+
+test "a clump is the dryer's again once its tossed sock has left, or been fished out" {
+  var load = tangled([(0, 2), (2, 4)])
+  if each(true, false) { load.vent_pair(0) } else { load.take_back(0) }
+  load.tangle(4, 3)
+  tangle = Meeting { outcome: :tangled, a: 3, b: 4 }
+  expect feat_of(tangle, after_tossing([0, 1]), load) == :dryer_clumped
 }
 
 test "a highlight is shown midway between the socks that met" {
   cloths = [0.0, 100.0, 140.0].map(x => Cloth(:wool, Vector(x, 50.0)))
   var tally = Tally {}
-  shown = record(edit tally, [Meeting { outcome: :tangled, a: 1, b: 2 }], none, cloths)
+  tangle = Meeting { outcome: :tangled, a: 1, b: 2 }
+  shown = record(edit tally, [tangle], after_tossing([]), tangled([(1, 2)]), cloths)
   expect shown[0].position.distance_to(Vector(120.0, 50.0)) < 1.0
 }

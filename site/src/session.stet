@@ -39,7 +39,7 @@ pub fn advance(seconds: F64) {
 
 fn announce(highlight: Highlight) {
   @effects.push(flourishes.for_highlight(highlight, @current))
-  sound.play(if highlight.feat == :clumped { :clump } else { :pair(@current.tally.streak) })
+  sound.play(if highlight.feat.is_clump() { :clump } else { :pair(@current.tally.streak) })
 }
 
 fn finish() {

@@ -6,9 +6,12 @@ pub const streak_points = 50
 pub const points_per_spare_second = 5
 
 // A catch is a match that's made by the tossed sock before it lands. Any other match is a tumble.
-pub type Feat = tumbled | caught | clumped
+// A clump is the player's if it holds a sock that they've tossed. Any other clump is the dryer's.
+pub type Feat = tumbled | caught | clumped | dryer_clumped
 
-// `streak` is the number of catches since the last clump.
+pub fn Feat.is_clump(self) -> Bool { self is :clumped | :dryer_clumped }
+
+// `clumps` counts only the player's, and `streak` is the number of catches since the last of those.
 pub data Tally { points: Int = 0, catches: Int = 0, streak: Int = 0, clumps: Int = 0 }
 
 // Returns the points that the feat earned.
@@ -25,6 +28,7 @@ pub fn Tally.record(edit self, feat: Feat) -> Int {
       @clumps += 1
       @streak = 0
     }
+    :dryer_clumped => {}
   }
 
   @points - before

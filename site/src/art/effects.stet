@@ -2,7 +2,7 @@
 import browser
 import math { tau }
 import ../cloth
-import ../flourishes { Flourish }
+import ../flourishes { Flourish, Kind }
 import ../vector { Vector }
 import ./brush { Pen, disc, label, layer, line, ring }
 import ./sock
@@ -16,14 +16,21 @@ const farthest_caption = 205.0
 // Things that are this far apart in angle never line up, so they look scattered.
 const golden_angle = 2.39996
 
+// Red is for what costs the player something.
+table color_of(kind: Kind) -> Str {
+  :escape             => "#ffe57a"
+  :tangle or :fishing => "#ff9d8f"
+  :dryer_tangle       => "#e6e0f2"
+}
+
 pub fn paint_flourish(pen: Pen, flourish: Flourish) {
-  color = if flourish.kind == :escape { "#ffe57a" } else { "#ff9d8f" }
+  color = color_of(flourish.kind)
   pen.line_cap = :round
   paint_burst(pen, flourish.position, min(flourish.progress * 2.2, 1.0), color)
   match flourish.kind {
     :escape => paint_escape(pen, flourish)
     :fishing => paint_fishing(pen, flourish)
-    :tangle => {}
+    :tangle | :dryer_tangle => {}
   }
 
   paint_caption(pen, flourish, color)
