@@ -32,9 +32,11 @@ class PageTest(unittest.TestCase):
         self.wait_for("article", "Load 1")
         self.play_for(0.2)
 
-    def resize(self, width, height):
+    def resize(self, width, height, has_scrollbar=None):
         """A phone's scrollbar is left out, since it takes no room, and fades between pictures."""
-        self.tab.send("Emulation.setScrollbarsHidden", hidden=min(width, height) < 450)
+        if has_scrollbar is None:
+            has_scrollbar = min(width, height) >= 450
+        self.tab.send("Emulation.setScrollbarsHidden", hidden=not has_scrollbar)
         self.tab.send("Emulation.setDeviceMetricsOverride", width=width, height=height,
                       deviceScaleFactor=1, mobile=False)
 

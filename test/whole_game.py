@@ -1,0 +1,115 @@
+#!/usr/bin/env -S python3 -B
+"""All that a player needs is on the screen, in every load and window, and the drum holds still."""
+import itertools
+import random
+import unittest
+
+from support.page import PageTest
+
+# Every window that's as large as one of these has to hold the whole game.
+SMALLEST = [(320, 568), (667, 375)]
+
+PAIRS = {"Warm-up": 3, "Gym bag": 4, "Ski trip": 5, "The twins": 5, "Roommates": 6, "Express": 5,
+         "Team kit": 7, "Lost & found": 9}
+
+# At this width and height, a sock's five motifs can still be told apart by eye.
+SMALLEST_PICTURE = (25, 35)
+
+
+def must_fit(window):
+    return any(window[0] >= width and window[1] >= height for width, height in SMALLEST)
+
+
+class WholeGame(PageTest):
+    scripts = [*PageTest.scripts, "fit.js"]
+
+    def edge_windows(self):
+        """These are the extremes, and each side of wherever the styles change the layout."""
+        def lengths(side, extremes):
+            edges = self.tab.call("breakpoints", side)
+            return sorted({round(edge) - less for edge in edges for less in [0, 1]} | extremes)
+
+        widths, heights = lengths("width", {320, 667, 2560}), lengths("height", {375, 568, 1440})
+        squares = [(side + more, side) for side in widths + heights for more in [0, 1]]
+        return list(filter(must_fit, [*itertools.product(widths, heights), *squares]))
+
+    def drawn_windows(self, draw, count):
+        windows = ((draw.randint(320, 1400), draw.randint(375, 1000)) for _ in itertools.count())
+        return list(itertools.islice(filter(must_fit, windows), count))
+
+    def count_socks(self):
+        return self.tab.evaluate("document.querySelectorAll('.wicker button').length")
+
+    def expect_whole_game(self, copies=0):
+        """Gives the places of the drum and Fish out."""
+        game = self.tab.call("readGame", copies)
+        self.assertEqual(game["hidden"], [])
+        self.assertGreaterEqual(game["boxes"]["drum"]["width"], 250)
+        for sock in game["socks"]:
+            self.assertTrue(sock["is_on_screen"], "a sock is covered or off the screen")
+            self.assertGreaterEqual(sock["least_side"], 32)
+            self.assertTrue(sock["is_whole"], "a sock or its fabric spills out of its button")
+            for length, least in zip(sock["picture"], SMALLEST_PICTURE):
+                self.assertGreaterEqual(length, least)
+        return game["boxes"]["drum"], game["boxes"]["fish"]
+
+    def test_each_load_from_a_full_basket_to_an_empty_one(self):
+        draw = random.Random(1)
+        for load, pairs in PAIRS.items():
+            self.open(1280, 800)
+            self.click(load)
+            self.click("Start the dryer")
+            windows = self.drawn_windows(draw, 10) + SMALLEST
+            # These two have the most socks of each size.
+            if load in ["Roommates", "Lost & found"]:
+                windows += self.edge_windows()
+            screens = list(itertools.product(windows, [False, True]))
+
+            at_start = {}
+            for window, has_scrollbar in screens:
+                with self.subTest(load, window=window, has_scrollbar=has_scrollbar):
+                    self.resize(*window, has_scrollbar)
+                    at_start[window, has_scrollbar] = places = self.expect_whole_game()
+                    self.assertEqual(self.expect_whole_game(2 * pairs - self.count_socks()), places)
+
+            self.resize(1280, 800)
+            for _ in range(self.count_socks()):
+                self.play_for(1)
+                self.toss_at(-100, 200)
+            self.assertEqual(self.count_socks(), 0)
+            for (window, has_scrollbar), places in at_start.items():
+                with self.subTest(load, window=window, has_scrollbar=has_scrollbar, basket="empty"):
+                    self.resize(*window, has_scrollbar)
+                    self.assertEqual(self.expect_whole_game(), places)
+
+    def test_every_turn_of_games_that_are_played_to_the_end(self):
+        draw = random.Random(2)
+        for window in SMALLEST + [(960, 544), (1280, 600)]:
+            with self.subTest(window=window):
+                self.open(*window)
+                self.click("Express")
+                self.click("Start the dryer")
+                places = self.expect_whole_game()
+                while self.tab.evaluate("document.querySelector('[aria-label=Pause]:enabled') !== null"):
+                    self.play_for(1.5)
+                    if draw.random() < 0.25:
+                        self.click("Fish out")
+                    else:
+                        self.toss_at(draw.uniform(-220, 0), draw.uniform(-200, 100))
+                    self.assertEqual(self.expect_whole_game(), places)
+
+    def test_play_brings_back_a_page_that_was_scrolled(self):
+        for window in SMALLEST:
+            with self.subTest(window=window):
+                self.open(*window)
+                self.click("Lost & found")
+                self.tab.call("scrollToStop", 120)
+                self.click("Start the dryer")
+                places = self.expect_whole_game()
+                self.click("Pause")
+                self.tab.call("scrollToStop", 120)
+                self.click("Keep going")
+                self.assertEqual(self.expect_whole_game(), places)
+
+
+unittest.main()
