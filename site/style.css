@@ -12,11 +12,12 @@
   --floor: 3.5rem;
   --radius: 0.7rem;
   --font-sans: ui-rounded, "Arial Rounded MT Bold", system-ui, sans-serif;
-  --machine: clamp(17rem, min(100dvh - 9.5rem, 100vw - 32rem), 58rem);
+  /* Unlike dvh, svh holds still as a phone's toolbar comes and goes. */
+  --machine: clamp(17rem, min(100svh - 9.5rem, 100vw - 32rem), 58rem);
 }
 
 body {
-  min-height: 100dvh;
+  min-height: 100svh;
   color: var(--ink);
 }
 
@@ -32,14 +33,17 @@ html {
     #17606a;
 }
 
+/* Nothing that changes in a game has a say in the size of a row or a column, so the drum and Fish
+   out hold still. */
 main {
   display: grid;
   grid-template:
     "sign  machine basket" auto
-    "loads machine basket" 1fr / minmax(0, 17rem) var(--machine) minmax(0, 17rem);
+    "loads machine basket" minmax(0, 1fr)
+    / minmax(0, 17rem) var(--machine) minmax(0, 17rem);
   gap: 1rem 1.5rem;
   place-content: end center;
-  min-height: 100dvh;
+  height: 100svh;
   padding: 1rem 1rem 1.5rem;
 }
 
@@ -89,17 +93,26 @@ h1 {
 
 .laundry {
   grid-area: basket;
-  display: flex;
-  flex-direction: column;
-  justify-content: end;
-  gap: 1rem;
+  display: grid;
+  grid-template:
+    "count"
+    "line"
+    "." 1fr
+    "advice"
+    "socks" minmax(0, auto)
+    "fish" / minmax(0, 1fr);
+  gap: 0.6rem;
+  container-type: inline-size;
+
+  section { display: contents }
 }
 
 .advice {
+  grid-area: advice;
   display: grid;
   align-items: center;
   min-height: 4.6rem;
-  margin: auto 0 0;
+  margin: 0;
   padding: 0.4rem 0.8rem;
   border-radius: var(--radius);
   background: #06222acc;
@@ -119,42 +132,85 @@ button:not(.plain) {
   &:disabled { opacity: 1; color: #6a6f7d; background: #d5d6d2 }
 }
 
-/* On a phone, the basket goes straight under the dryer, where a thumb can reach both. */
-@media (width < 60rem) and (orientation: portrait), (width < 38rem) {
-  :root { --floor: 2.5rem }
+/* A small window shows the dryer, the basket, the pair count and Fish out. The rest goes below. */
+@media (width < 60rem), (height < 34rem) {
+  /* A scrollbar that came and went, as it would for the instructions, would shift the drum. */
+  html { overflow-y: scroll }
 
   main {
-    grid-template: "sign" "machine" "basket" "loads" / minmax(0, max(62dvh, 22rem));
-    gap: 0.7rem;
     align-content: start;
-    padding: 0.5rem 0.5rem 4rem;
+    height: auto;
   }
 
-  h1 {
-    margin: 0.2rem 0 0;
-    font-size: 1.5rem;
-    rotate: none;
-
-    small { display: inline }
+  .laundry {
+    --columns: 6;
+    grid-template:
+      "socks  socks"
+      "count  fish"
+      "line   line"
+      "advice advice" / minmax(0, 1fr) auto;
+    align-content: start;
+    gap: 0.4rem;
   }
 
-  .laundry { flex-direction: column-reverse }
   .advice { min-height: 3.4rem }
 }
 
-/* A phone on its side has room for just those two, so the rest goes below. */
+/* On a phone, the basket goes straight under the dryer, where a thumb can reach both. */
+@media (width < 60rem) and (orientation: portrait), (width < 38rem) {
+  :root {
+    --floor: 2.5rem;
+    --column: min(100vw - 1rem, max(62svh, 22rem));
+    /* This much of the height goes to the title, the dryer's panel, Fish out and the gaps. */
+    --trimmings: 12.25rem;
+    --machine: min(max(17.5rem, 100svh - var(--trimmings) - 12rem), var(--column));
+    --basket-room: max(9rem, 100svh - var(--trimmings) - var(--machine));
+  }
+
+  main {
+    grid-template: "sign" "machine" "basket" "loads" / minmax(0, var(--column));
+    gap: 0.4rem;
+    padding: 0.25rem 0.5rem 4rem;
+  }
+
+  h1 {
+    margin: 0.4rem 0 0.2rem;
+    font-size: 1.5rem;
+    rotate: none;
+
+    small { display: inline; line-height: 1 }
+  }
+
+  .machine {
+    justify-self: center;
+    width: min(var(--machine), 100%);
+  }
+
+  .advice { margin-bottom: 0.4rem }
+
+  @media (height < 44rem) {
+    :root { --trimmings: 7.6rem }
+    .laundry .fish { min-height: 2.3rem }
+    main { grid-template-areas: "machine" "basket" "sign" "loads" }
+  }
+}
+
+/* A phone on its side has the two next to each other. */
 @media (38rem <= width < 60rem) and (orientation: landscape), (width >= 38rem) and (height < 34rem) {
+  :root {
+    --machine: clamp(18rem, 100svh - 6rem, min(56vw, 100vw - 22rem));
+    --basket-room: max(9rem, 100svh - 4rem);
+  }
+
   main {
     grid-template:
       "machine basket"
-      "loads   sign" / clamp(18rem, 100dvh - 6rem, 56vw) minmax(0, 22rem);
-    align-content: start;
-    padding: 0.4rem 1rem 4.5rem;
+      "loads   sign" / var(--machine) minmax(0, 22rem);
+    gap: 1rem;
+    padding: 0.4rem 0.8rem 4.5rem;
   }
 
-  .machine { align-self: start }
-  .laundry { flex-direction: column-reverse; justify-content: start }
-  .advice { margin: 0 }
+  h1, .machine { align-self: start }
 }
 
 @media (prefers-reduced-motion: reduce) {

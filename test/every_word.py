@@ -11,6 +11,9 @@ LAYOUTS = [(1280, 800), (390, 800), (844, 390)]
 ODD_WINDOWS = [(280, 560), (2560, 1440), (1000, 1800), (1920, 300), (607, 500), (608, 500),
                (959, 700), (960, 700), (959, 1000), (1280, 543), (1280, 544)]
 
+# These are the smallest that hold the whole game.
+SMALL_WINDOWS = [(320, 568), (667, 375)]
+
 # These need a contrast of 3 to 1, and every other word needs 4.5.
 MAY_BE_FAINTER = "h1, .clothesline, :disabled"
 
@@ -37,12 +40,12 @@ class EveryWord(PageTest):
     def test_the_fullest_load(self):
         self.open(1280, 800)
         self.click("Lost & found")
-        self.expect_clear("ready", LAYOUTS + ODD_WINDOWS)
+        self.expect_clear("ready", LAYOUTS + ODD_WINDOWS + SMALL_WINDOWS)
 
     def test_a_load_that_is_won(self):
         self.open(1280, 800)
         self.win_first_load()
-        self.expect_clear("won")
+        self.expect_clear("won", LAYOUTS + SMALL_WINDOWS)
 
     def test_a_load_that_is_paused_and_then_lost(self):
         self.open(1280, 800)

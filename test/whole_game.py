@@ -9,6 +9,9 @@ from support.page import PageTest
 # Every window that's as large as one of these has to hold the whole game.
 SMALLEST = [(320, 568), (667, 375)]
 
+# The first has the least room for a sock beside its name, and the second a tall place for the title.
+TIGHT = [(320, 595), (762, 738)]
+
 PAIRS = {"Warm-up": 3, "Gym bag": 4, "Ski trip": 5, "The twins": 5, "Roommates": 6, "Express": 5,
          "Team kit": 7, "Lost & found": 9}
 
@@ -44,6 +47,7 @@ class WholeGame(PageTest):
         """Gives the places of the drum and Fish out."""
         game = self.tab.call("readGame", copies)
         self.assertEqual(game["hidden"], [])
+        self.assertFalse(game["scrolls_sideways"])
         self.assertGreaterEqual(game["boxes"]["drum"]["width"], 250)
         for sock in game["socks"]:
             self.assertTrue(sock["is_on_screen"], "a sock is covered or off the screen")
@@ -55,29 +59,29 @@ class WholeGame(PageTest):
 
     def test_each_load_from_a_full_basket_to_an_empty_one(self):
         draw = random.Random(1)
-        for load, pairs in PAIRS.items():
-            self.open(1280, 800)
+        # Chromium can be slow to add or remove a scrollbar, so each kind has a game of its own.
+        for (load, pairs), has_scrollbar in itertools.product(PAIRS.items(), [False, True]):
+            self.open(1280, 800, has_scrollbar=has_scrollbar)
             self.click(load)
             self.click("Start the dryer")
-            windows = self.drawn_windows(draw, 10) + SMALLEST
+            windows = self.drawn_windows(draw, 10) + SMALLEST + TIGHT
             # These two have the most socks of each size.
             if load in ["Roommates", "Lost & found"]:
                 windows += self.edge_windows()
-            screens = list(itertools.product(windows, [False, True]))
 
             at_start = {}
-            for window, has_scrollbar in screens:
+            for window in windows:
                 with self.subTest(load, window=window, has_scrollbar=has_scrollbar):
                     self.resize(*window, has_scrollbar)
-                    at_start[window, has_scrollbar] = places = self.expect_whole_game()
+                    at_start[window] = places = self.expect_whole_game()
                     self.assertEqual(self.expect_whole_game(2 * pairs - self.count_socks()), places)
 
-            self.resize(1280, 800)
+            self.resize(1280, 800, has_scrollbar)
             for _ in range(self.count_socks()):
                 self.play_for(1)
                 self.toss_at(-100, 200)
             self.assertEqual(self.count_socks(), 0)
-            for (window, has_scrollbar), places in at_start.items():
+            for window, places in at_start.items():
                 with self.subTest(load, window=window, has_scrollbar=has_scrollbar, basket="empty"):
                     self.resize(*window, has_scrollbar)
                     self.assertEqual(self.expect_whole_game(), places)
@@ -97,6 +101,16 @@ class WholeGame(PageTest):
                     else:
                         self.toss_at(draw.uniform(-220, 0), draw.uniform(-200, 100))
                     self.assertEqual(self.expect_whole_game(), places)
+
+    def test_the_instructions_move_nothing(self):
+        for window in SMALLEST + [(1280, 600)]:
+            with self.subTest(window=window):
+                self.open(*window, has_scrollbar=True)
+                self.click("Start the dryer")
+                boxes = self.tab.call("readGame", 0)["boxes"]
+                self.click("How to play")
+                self.wait_for("dialog", "")
+                self.assertEqual(self.tab.call("readGame", 0)["boxes"], boxes)
 
     def test_play_brings_back_a_page_that_was_scrolled(self):
         for window in SMALLEST:

@@ -14,7 +14,7 @@ import ./session
 view Page() {
   <main on.keydown={keyboard.press(event)} on.keyup={aiming.release(event.key)}>
     <h1>"Socks " <small>"in the"</small> " Tumbler"</h1>
-    <section id="dryer" class="machine" aria-label="Dryer">
+    <section class="machine" aria-label="Dryer">
       <Panel/>
       <div class="door">
         <Porthole/>

@@ -1,17 +1,20 @@
-section {
-  display: grid;
-  gap: 0.6rem;
-}
-
+/* Fishing can bring back a whole load, so the basket has a place for each of its `--socks`. Its size
+   stays the same all game, and where there's too little room, its rows get shorter. */
 .wicker {
+  --across: var(--columns, 4);
+  --rows: round(up, var(--socks) / var(--across), 1);
+  --space: 0.25rem;
+  --sock-width: min(3.5rem, (100cqw - 1rem) / var(--across) - var(--space));
+  grid-area: socks;
   display: flex;
   flex-wrap: wrap;
-  gap: 0.3rem;
+  gap: var(--space);
   place-content: center;
-  min-height: 7.4rem;
-  padding: 1.3rem 0.5rem 0.8rem;
+  height: calc(var(--rows) * (var(--sock-width) * 1.5 + var(--space)) + 1.6rem);
+  max-height: var(--basket-room, 100%);
+  padding: 1rem 0.3rem 0.45rem;
   border: var(--edge);
-  border-radius: 0.6rem 0.6rem 1.8rem 1.8rem;
+  border-radius: 0.6rem 0.6rem 1.2rem 1.2rem;
   background:
     repeating-linear-gradient(60deg, #e3b26b 0 8px, #a9712f 0 11px) top / 100% 0.7rem no-repeat,
     repeating-linear-gradient(#0000 0 6px, #0003 0 7px),
@@ -19,11 +22,15 @@ section {
   box-shadow: inset 0 -1rem 1.5rem #0004, 0 0.5rem 1rem #0006;
 
   button {
-    display: grid;
-    justify-items: center;
+    container-type: size;
+    display: flex;
+    flex-wrap: wrap;
+    place-content: center;
+    align-items: center;
     gap: 0;
-    width: 3.5rem;
-    padding: 0.2rem 0;
+    width: var(--sock-width);
+    height: calc((100% + var(--space)) / var(--rows) - var(--space));
+    padding: 0;
     border: 2px solid var(--ink);
     border-radius: 0.6rem;
     background: #e9dcc0;
@@ -39,12 +46,30 @@ section {
     z-index: 1;
   }
 
-  small { color: var(--ink); font-size: 0.68rem }
+  small {
+    width: 100%;
+    color: var(--ink);
+    font-size: clamp(0.6rem, 22cqw, 0.68rem);
+    line-height: 1.2;
+    text-align: center;
+  }
+
   p { padding: 0.3rem 0.7rem; border-radius: 0.5rem; background: var(--cream) }
 }
 
-.wicker.crowded button { width: 2.7rem }
-.wicker.crowded small { font-size: 0.6rem }
-.wicker :global(canvas) { width: 80% }
+.wicker.crowded { --across: var(--columns, 5) }
+.wicker :global(canvas) { height: min(100cqh - 0.85rem, 120cqw) }
 
+/* An upright tablet has room for longer rows. */
+@container (width >= 26rem) {
+  .wicker { --columns: 9 }
+}
+
+/* In a short row, the fabric's name goes beside the sock, which leaves more room for its pattern. */
+@container (height < 3.2rem) and (aspect-ratio > 0.75) {
+  .wicker :global(canvas) { height: min(100cqh, (100cqw - 0.75rem) * 1.4) }
+  .wicker small { width: auto; font-size: 0.6rem; writing-mode: vertical-rl }
+}
+
+.fish { grid-area: fish }
 .fish:enabled { background: var(--yolk) }

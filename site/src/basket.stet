@@ -7,9 +7,10 @@ import ./session
 pub view Basket() {
   live socks = session.current.basket()
   live in_hand = session.current.in_hand()
+  live pairs = session.current.load.pairs
 
   <section aria-label="Basket">
-    <div class="wicker" class.crowded={session.current.load.pairs > 6}>
+    <div class="wicker" class.crowded={@pairs > 6} style.--socks="{2 * @pairs}">
       for id in @socks {
         <button
           class="plain"

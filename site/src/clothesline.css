@@ -1,14 +1,17 @@
 h2 {
-  margin: 0 0 0.9rem;
+  grid-area: count;
+  align-self: center;
+  margin: 0;
   color: var(--cream);
   font-size: 1rem;
   text-align: center;
 }
 
 ul {
+  grid-area: line;
   display: flex;
   flex-wrap: wrap;
-  margin: 0;
+  margin: 0.7rem 0 0;
   padding: 0;
 }
 
@@ -49,6 +52,12 @@ li :global(canvas) {
 
 li :global(canvas:first-child) { rotate: 9deg }
 li :global(canvas:last-child) { rotate: -9deg }
+
+/* A short window has room for only one line. */
+@media (height < 44rem) {
+  li { flex-basis: 0; min-width: 0; height: 2.3rem }
+  li :global(canvas) { width: 1.6rem; margin: 0 -0.45rem 0 -0.75rem }
+}
 
 @keyframes hang {
   0% { scale: 0; rotate: 50deg }

@@ -73,6 +73,12 @@ footer {
   button { flex: 1 }
 }
 
+/* The receipt has to fit on the smallest door. */
+@container (width < 21rem) {
+  article { gap: 0.4rem; padding: 0.8rem }
+  footer button { padding-inline: 0.4rem }
+}
+
 @keyframes stick-on {
   from { opacity: 0; scale: 1.1 }
 }

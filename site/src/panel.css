@@ -69,6 +69,8 @@ dd {
 }
 
 @container (width < 29rem) {
+  header { padding-block: 0.25rem 0.35rem }
+  dd { height: 1.8rem }
   .dial { display: none }
 }
 

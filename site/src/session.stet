@@ -62,10 +62,12 @@ pub fn deal(load: Load) {
   @current = dealt(load)
   @effects.clear()
   @is_paused = false
-
-  // On a phone, the list of loads is a long way below the dryer.
-  Window.scroll_into_view("dryer")
+  scroll_to_game()
 }
+
+// All that's needed for play is in the page's first screenful. On a phone, the list of loads is a
+// long way below that.
+fn scroll_to_game() { Window.scroll("html", 0, 0) }
 
 pub fn deal_again() { deal(@current.load) }
 
@@ -75,6 +77,7 @@ pub fn toggle_pause() {
   if not @is_paused { return pause() }
   @is_paused = false
   focus_drum()
+  scroll_to_game()
 }
 
 task pause_on_leaving {
@@ -88,6 +91,7 @@ pub fn start() {
   @current.start()
   sound.play(:coin)
   focus_drum()
+  scroll_to_game()
 }
 
 pub fn toss(how: Aim) {

@@ -39,6 +39,7 @@ async function readGame(copies) {
     hidden: parts.filter(([, part]) => !isOnScreen(part)).map(([name]) => name),
     boxes: Object.fromEntries(parts.map(([name, part]) => [name, boxOf(part).toJSON()])),
     socks: socks().map(readSock),
+    scrolls_sideways: document.documentElement.scrollWidth > document.documentElement.clientWidth,
   };
   for (const copy of added) copy.remove();
   return reading;

@@ -24,8 +24,8 @@ class PageTest(unittest.TestCase):
             source = pathlib.Path(__file__).with_name(name).read_text()
             cls.tab.send("Page.addScriptToEvaluateOnNewDocument", source=source)
 
-    def open(self, width, height, mode="light"):
-        self.resize(width, height)
+    def open(self, width, height, mode="light", has_scrollbar=None):
+        self.resize(width, height, has_scrollbar)
         self.set_mode(mode)
         self.tab.send("Storage.clearDataForOrigin", origin=self.tab.address, storageTypes="all")
         self.tab.send("Page.navigate", url=self.tab.address)
