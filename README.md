@@ -109,8 +109,8 @@ These rules are only tested:
   and lookalikes can be told apart.
 
 The scripts in test/ measure pictures of the built site, since a page test can read only a canvas's
-pixels. They find the words themselves, but a new screen needs a case in test/every_word.py. The
-contrast of the words on the canvas was only checked by eye.
+pixels. They find the words themselves, but a new screen needs a case in test/every_word.py, and a
+new caption needs one in test/painted_words.py, which measures each word as it's painted.
 
 ## The code
 

@@ -1,5 +1,5 @@
 #!/usr/bin/env -S python3 -B
-"""Each word that's painted on the canvas is shown whole."""
+"""Each word that's painted on the canvas is shown whole, and stands out from what's behind it."""
 import math
 import random
 import unittest
@@ -13,6 +13,20 @@ class PaintedWords(PageTest):
     def words(self, kind):
         return self.tab.evaluate(f"[...{kind}]")
 
+    def expect_legible(self):
+        self.assertEqual(self.words("cutOffWords"), [])
+        contrasts = self.tab.evaluate("contrasts")
+        self.assertLessEqual(set(self.words("paintedWords")), set(contrasts))
+        self.assertEqual({words: round(contrast["worst"], 2) for words, contrast in contrasts.items()
+                          if contrast["worst"] < 4.5}, {})
+
+    def test_the_first_screen(self):
+        for window in [(1280, 800), (320, 568)]:
+            with self.subTest(window=window):
+                self.open(*window)
+                self.assertEqual(self.words("paintedWords"), ["WOOL", "COTTON", "NYLON"])
+                self.expect_legible()
+
     def test_a_catch_near_the_top(self):
         self.open(1280, 800)
         self.click("Start the dryer")
@@ -20,7 +34,7 @@ class PaintedWords(PageTest):
         self.toss_at(-140, -250)
         self.play_for(2.5)
         self.assertIn("Catch! +200", self.words("paintedWords"))
-        self.assertEqual(self.words("cutOffWords"), [])
+        self.expect_legible()
 
     def test_a_new_deal_shows_nothing_of_the_last_game(self):
         self.open(1280, 800)
@@ -46,7 +60,7 @@ class PaintedWords(PageTest):
         self.toss_at(-150, 100)
         self.play_for(1)
         self.assertEqual(self.words("paintedWords"), ["WOOL", "COTTON", "NYLON", "Clump!"])
-        self.assertEqual(self.words("cutOffWords"), [])
+        self.expect_legible()
 
     def test_games_that_are_played_where_the_socks_drop(self):
         draw, kinds = random.Random(1), set()
@@ -63,7 +77,7 @@ class PaintedWords(PageTest):
                     if turn % 4 == 3:
                         self.click("Fish out")
                 kinds |= {words.split()[0] for words in self.words("paintedWords")}
-                self.assertEqual(self.words("cutOffWords"), [])
+                self.expect_legible()
 
         # Otherwise there would have been little to judge.
         self.assertLessEqual({"Catch!", "Tumble!", "Clump!", "−3", "WOOL"}, kinds)

@@ -62,12 +62,12 @@ function* marks() {
 const marksIn = selector => [...marks()].map(mark => mark.element.closest(selector) !== null);
 
 // Gives a function from what's behind a mark to the color that the mark has there.
-function inkOf({ element, color }) {
+function inkOf({ element, color }, strength = 1) {
   const pen = new OffscreenCanvas(1, 1).getContext("2d");
   pen.fillStyle = color;
   pen.fillRect(0, 0, 1, 1);
   const ink = pen.getImageData(0, 0, 1, 1).data;
-  let opacity = ink[3] / 255;
+  let opacity = strength * ink[3] / 255;
   for (let at = element; at; at = at.parentElement) opacity *= getComputedStyle(at).opacity;
   return behind => behind.map((level, channel) => level + (ink[channel] - level) * opacity);
 }
