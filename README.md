@@ -83,7 +83,7 @@ are only tested:
 - **Motion:** how socks move and where each fabric really drops, aiming, and that a scripted player
   can earn every star.
 - **The terms of play:** when a toss or fishing is allowed, which sock is in hand if none is picked,
-  and the points that each feat is worth.
+  the points that each feat is worth, and which caption a clump gets.
 - **The page:** the controls, pausing, that ticks keep up with the clock, saving the records and
   reading them back, and what's shown. The tests read back the figures, the clothesline, the stars
   and a few places on the canvas. The rest of the picture was checked by eye. test/sound.py records
@@ -107,10 +107,15 @@ These rules are only tested:
 - The drum and Fish out keep their place and size from the start of a game to its end.
 - The drum's canvas is at least 250 pixels wide. Each sock's button is at least 32 pixels each way,
   and lookalikes can be told apart.
+- Dealing, starting or resuming a game scrolls the page back to it.
 
 The scripts in test/ measure pictures of the built site, since a page test can read only a canvas's
 pixels. They find the words themselves, but a new screen needs a case in test/every_word.py, and a
 new caption needs one in test/painted_words.py, which measures each word as it's painted.
+
+test/whole_game.py tries each load in many windows, with copies of a sock to fill the basket. For
+lookalikes, it checks only that each sock has its fabric's name and a picture of at least 25 by 35
+pixels. The rest was checked by eye. No real phone has been tried.
 
 ## The code
 

@@ -15,7 +15,7 @@ TIGHT = [(320, 595), (762, 738)]
 PAIRS = {"Warm-up": 3, "Gym bag": 4, "Ski trip": 5, "The twins": 5, "Roommates": 6, "Express": 5,
          "Team kit": 7, "Lost & found": 9}
 
-# At this width and height, a sock's five motifs can still be told apart by eye.
+# Lookalikes were told apart by eye at about this width and height.
 SMALLEST_PICTURE = (25, 35)
 
 
