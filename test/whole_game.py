@@ -110,6 +110,8 @@ class WholeGame(PageTest):
                 boxes = self.tab.call("readGame", 0)["boxes"]
                 self.click("How to play")
                 self.wait_for("dialog", "")
+                self.tab.send("Input.synthesizeScrollGesture", x=3, y=200, yDistance=-100,
+                              gestureSourceType="mouse")
                 self.assertEqual(self.tab.call("readGame", 0)["boxes"], boxes)
 
     def test_play_brings_back_a_page_that_was_scrolled(self):

@@ -10,3 +10,6 @@
 h2 { outline: none }
 p { margin: 0 0 0.6rem }
 ul { margin: 0 }
+
+/* A small window keeps its scrollbar, so it's this that stops the page from scrolling behind. */
+.help::backdrop { overflow: hidden; overscroll-behavior: contain }
