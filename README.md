@@ -2,8 +2,9 @@
 
 A game on a canvas. Toss odd socks into a turning dryer, and pair them up in mid-air before its
 timer runs out. Wool drops early, cotton later, and nylon rides the wall nearly to the top. Partners
-that meet in the air escape through the vent, and odd socks clump. There are eight loads, with three
-stars each, and your best results are kept in the browser.
+that meet in the air escape through the vent, and odd socks clump. There are eight loads, and a
+night shift in which the socks keep coming. Each has three stars, and your best results are kept in
+the browser.
 
 It's written in Stet, whose pages are experimental. It has only been tried in Chromium.
 
@@ -35,6 +36,28 @@ lift and drop them together for a *tumble*, which is worth less.
 - Aiming and picking go on during a pause.
 - A tap on an arrow moves its dial by one. Only the arrows, A and D keep acting while they're held.
 - A double click or tap on a notice's button never tosses a sock.
+
+### The night shift
+
+A shift can't be won, and ends when its timer runs out. It starts with 60 seconds and four paddles.
+Each tenth pair begins the next stage, and the drum speeds up in even steps, from Warm-up's speed to
+that of Lost & found.
+
+| Stage | 1 | 2 | 3 | 4 | 5 | 6 |
+|-|-|-|-|-|-|-|
+| Pairs in play | 3 | 4 | 5 | 6 | 7 | 8 |
+| Seconds that a catch adds | 5 | 4 | 3 | 2 | 1 | 0 |
+
+- When a pair leaves, a new one arrives at once, and one more if a stage begins. It differs from
+  every other pair in play in its main color or its motif. One sock goes to the end of the basket.
+  The other comes in against the lower part of the wall, wherever there's most room.
+- A catch adds its seconds even on the timer's last tick, and a tumble adds none. If a tumble begins
+  a stage in the same tick as a catch, the catch belongs to the stage that's ending.
+- Each time that socks stick in a clump that counts against you, you lose 2 seconds, which may end
+  the shift. A sock that sticks to two separate ones costs 4, even if it hits both at once.
+- Points, the streak, fishing and pausing work as in a load, but there's no time bonus.
+- There's a star at 10, 25 and 40 pairs. The best score and the most stars are saved when the timer
+  runs out, so a shift that's dropped saves nothing. A tie isn't a new best.
 
 ## The rules, and how they're checked
 
