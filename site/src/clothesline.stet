@@ -11,7 +11,8 @@ pub view Clothesline() {
     <ul class="clothesline">
       for peg in 0..@total {
         <li aria-hidden={peg >= @made.size}>
-          if @made.get(peg) is some(pattern) {
+          if @made.get(peg) is some(id) {
+            pattern = session.current.pattern(id)
             <div role="img" aria-label={pattern.description()}>
               <Portrait pattern={pattern}/>
               <Portrait pattern={pattern}/>

@@ -21,8 +21,8 @@ pub type Game {
   pub readonly tumbler: Tumbler,
   pub readonly phase: Phase = :ready,
   pub readonly tally: Tally = Tally {},
-  // The pairs that have left, in the order that they went.
-  pub readonly paired: List<Pattern> = [],
+  // The first sock of each pair that has left, in the order that they went.
+  pub readonly paired: List<Int> = [],
   // The socks that the player has tossed in this game, wherever they are now.
   tossed: Set<Int> = Set(),
   seed: Int,
@@ -275,7 +275,7 @@ pub fn Game.tick(edit self) -> List<Highlight> {
   if @phase != :running { return [] }
 
   proof pairs.follow_the_meetings(@paired, met, old @tumbler.laundry, @tumbler.laundry)
-  pairs.hang_up(edit @paired, met, @tumbler.laundry)
+  pairs.hang_up(edit @paired, met)
   proof scoring.follows_the_meetings(met, tosses, old @tumbler.laundry, @tumbler.laundry)
   highlights = scoring.record(edit @tally, met, tosses, @tumbler.laundry, @tumbler.cloths)
   if @tumbler.laundry.socks.all(sock => sock.place == :vented) { @phase = :won } else { @spend(1) }

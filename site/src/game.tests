@@ -140,7 +140,7 @@ test "a partner that falls close to the hand can be caught" {
   expect game.tumbler.cloths[0].center().distance_to(aim.hand) < 150.0
   expect game.in_hand() == 1 and game.toss(Aim { angle: 0.0, strength: 1.0 })
   game.run(1)
-  expect game.paired == [game.pattern(0)] and game.tally.catches == 1
+  expect game.paired == [0] and game.tally.catches == 1
 }
 
 // Runs the game until socks meet, with the careful player's help or with nobody tossing.

@@ -7,17 +7,22 @@ pub type Place = basket | drum | vented
 // Socks that have the same `clump` number are stuck together.
 pub data Sock { pattern: Pattern, place: Place, clump: Int }
 
+pub fn Sock.is_in_play(self) -> Bool { @place != :vented }
+
 // Socks are dealt two at a time, so 0 goes with 1, 2 with 3, and so on.
 pub fn partner(id: Int) -> Int {
   if id % 2 == 0 { id + 1 } else { id - 1 }
 }
 
 pub type Laundry { pub readonly socks: List<Sock>, next_clump: Int }
-  // Every sock has a partner, which is the only other sock that it matches.
+  // Every sock has a partner, which is the only other sock in play that it matches.
   claim @socks.size % 2 == 0
+  claim every id, sock in @socks { sock.pattern == @socks[partner(id)].pattern }
   claim every a, one in @socks {
     every b, other in @socks {
-      (one.pattern == other.pattern) == (b == a or b == partner(a))
+      if one.is_in_play() and other.is_in_play() and one.pattern == other.pattern {
+        b == a or b == partner(a)
+      }
     }
   }
   // No sock is ever left behind by its partner.
@@ -41,14 +46,20 @@ pub fn Laundry.new(patterns: [Pattern]) -> Laundry {
     invariant every sock in laundry.socks { patterns[..at].has(sock.pattern) }
     invariant if patterns.all_distinct(it => it) { laundry.socks.size == 2 * at }
 
-    laundry.add_pair(pattern)
+    if not laundry.has_in_play(pattern) { laundry.add_pair(pattern) }
   }
 
   laundry
 }
 
-fn Laundry.add_pair(edit self, pattern: Pattern) {
-  if @socks.any(sock => sock.pattern == pattern) { return }
+pub fn Laundry.has_in_play(self, pattern: Pattern) -> Bool {
+  @socks.any(sock => sock.is_in_play() and sock.pattern == pattern)
+}
+
+// Puts two more socks at the end of the basket. Their pattern may be one that has left.
+pub fn Laundry.add_pair(edit self, pattern: Pattern) {
+  require not @has_in_play(pattern)
+
   @socks.push(Sock { pattern, place: :basket, clump: @next_clump })
   @socks.push(Sock { pattern, place: :basket, clump: @next_clump + 1 })
   @next_clump += 2

@@ -13,6 +13,15 @@ test "each pattern is dealt as one pair, even if it's asked for twice" {
   expect laundry.clumps().is_empty()
 }
 
+test "a pattern that has left can come again, as a pair of its own" {
+  var laundry = all_in_drum()
+  laundry.vent_pair(0)
+  expect laundry.has_in_play(blue_cotton) and not laundry.has_in_play(red_wool)
+  laundry.add_pair(red_wool)
+  expect laundry.ids_in(:vented) == [0, 1] and laundry.ids_in(:basket) == [6, 7]
+  expect laundry.has_in_play(red_wool)
+}
+
 test "tangling two socks joins the whole of their clumps" {
   var laundry = all_in_drum()
   laundry.tangle(0, 2)

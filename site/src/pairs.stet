@@ -1,75 +1,50 @@
-// The list of pairs that have left, which the clothesline shows and the pair count counts.
+// The list of pairs that have left, which the clothesline shows and the pair count counts. A pair is
+// known by its first sock, since its pattern may come again.
 import ./laundry { Laundry }
 import ./meetings { Meeting }
-import ./pattern { Pattern }
 import ./rules
 
 // The line has each pair that has left, once, and nothing else.
-pub spec fn are_those_that_left(line: [Pattern], load: Laundry) -> Bool {
-  line.all_distinct(pattern => pattern)
-    and (every sock in load.socks { line.has(sock.pattern) == (sock.place == :vented) })
-    and every pattern in line {
-      any sock in load.socks { sock.pattern == pattern }
-    }
+pub spec fn are_those_that_left(line: [Int], load: Laundry) -> Bool {
+  line.all_distinct(id => id)
+    and every id: Int { line.has(id) == (id % 2 == 0 and load.is_in(id, :vented)) }
 }
 
-pub spec fn matched_in(met: [Meeting], load: Laundry) -> [Pattern] {
-  require every meeting in met { 0 <= meeting.a < load.socks.size }
-
-  met.filter(meeting => meeting.outcome == :matched).map(meeting => load.socks[meeting.a].pattern)
+pub spec fn matched_in(met: [Meeting]) -> [Int] {
+  met.filter(meeting => meeting.outcome == :matched).map(meeting => meeting.a)
 }
 
-pub fn hang_up(edit line: List<Pattern>, met: [Meeting], load: Laundry) {
-  proved require every meeting in met { 0 <= meeting.a < load.socks.size }
-  claim line == old line + matched_in(met, load)
+pub fn hang_up(edit line: List<Int>, met: [Meeting]) {
+  claim line == old line + matched_in(met)
 
   for meeting in met {
-    if meeting.outcome == :matched { line.push(load.socks[meeting.a].pattern) }
+    if meeting.outcome == :matched { line.push(meeting.a) }
   }
 }
 
 // Hanging up the matches on a true list keeps the line true.
-pub proof fn follow_the_meetings(line: [Pattern], met: [Meeting], before: Laundry, after: Laundry) {
+pub proof fn follow_the_meetings(line: [Int], met: [Meeting], before: Laundry, after: Laundry) {
   require are_those_that_left(line, before), rules.stay_put_or_leave(before, after)
   require rules.tells_what_happened(met, before, after)
-  claim are_those_that_left(line + matched_in(met, after), after)
+  claim are_those_that_left(line + matched_in(met), after)
 
-  added = matched_in(met, after)
-  prove added.all_distinct(pattern => pattern)
-  prove every pattern in added {
-    any id, sock in after.socks {
-      sock.pattern == pattern and rules.has_left(before, after, id)
-    }
-  }
+  added = matched_in(met)
+  prove added.all_distinct(id => id)
+  prove every id: Int { added.has(id) == (id % 2 == 0 and rules.has_left(before, after, id)) }
 }
 
-pub proof fn are_half_the_socks(line: [Pattern], load: Laundry) {
+pub proof fn are_half_the_socks(line: [Int], load: Laundry) {
   require are_those_that_left(line, load)
   claim 2 * line.size == load.socks.count(sock => sock.place == :vented)
 
-  count_socks_on(line, load)
+  count_socks_on(line, load, load.socks.size / 2)
 }
 
-// Each pattern on the line adds two socks, which are next to each other.
-proof fn count_socks_on(line: [Pattern], load: Laundry) {
-  require line.all_distinct(pattern => pattern)
-  require every pattern in line {
-    any sock in load.socks { sock.pattern == pattern }
-  }
+// Each pair on the line adds two socks, which are next to each other.
+proof fn count_socks_on(line: [Int], load: Laundry, pairs: Size) {
+  require are_those_that_left(line, load), 2 * pairs <= load.socks.size
+  claim load.socks[..2 * pairs].count(sock => sock.place == :vented)
+    == 2 * line.count(id => id < 2 * pairs)
 
-  claim load.socks.count(sock => line.has(sock.pattern)) == 2 * line.size
-
-  last = line.last() else return
-  rest = line[..line.size - 1]
-  count_socks_on(rest, load)
-  id = load.socks.find_where(sock => sock.pattern == last) else return
-  first = id - id % 2
-  prove every other, sock in load.socks {
-    (sock.pattern == last) == (other == first or other == first + 1)
-  }
-
-  prove every n in 0..=load.socks.size {
-    load.socks[..n].count(sock => line.has(sock.pattern))
-      == load.socks[..n].count(sock => rest.has(sock.pattern)) + Int(n > first) + Int(n > first + 1)
-  }
+  if pairs > 0 { count_socks_on(line, load, pairs - 1) }
 }
