@@ -2,7 +2,7 @@
 import random
 import ./drum { PaddleCount }
 import ./laundry { Laundry, Place }
-import ./pattern { Dye, Fabric, Motif, Pattern }
+import ./pattern { Dye, Fabric, Motif, Pattern, trims_for }
 import ./rules
 
 // With fewer dyes than pairs, a load has lookalikes. `speed` is the drum's, in radians a second.
@@ -78,15 +78,4 @@ fn Load.patterns(self, seed: Int) -> List<Pattern> {
       trim: if coin_flips[pair] { trims_for(ground).0 } else { trims_for(ground).1 },
     }
   })
-}
-
-// Two dyes that stand out against each ground.
-table trims_for(ground: Dye) -> (Dye, Dye) {
-  :red or :blue or :green => (:white, :yellow)
-  :purple                 => (:yellow, :pink)
-  :orange                 => (:white, :black)
-  :yellow                 => (:black, :blue)
-  :pink                   => (:black, :purple)
-  :white                  => (:red, :blue)
-  :black                  => (:yellow, :pink)
 }

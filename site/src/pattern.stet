@@ -21,6 +21,17 @@ pub table Dye | color: Literal {
   white       | "#fff8ea"
 }
 
+// Two dyes that stand out against each ground.
+pub table trims_for(ground: Dye) -> (Dye, Dye) {
+  :red or :blue or :green => (:white, :yellow)
+  :purple                 => (:yellow, :pink)
+  :orange                 => (:white, :black)
+  :yellow                 => (:black, :blue)
+  :pink                   => (:black, :purple)
+  :white                  => (:red, :blue)
+  :black                  => (:yellow, :pink)
+}
+
 pub data Pattern { fabric: Fabric, motif: Motif, ground: Dye, trim: Dye }
 
 pub fn Pattern.description(self) -> Text {

@@ -1,10 +1,12 @@
 // A load of socks in a turning drum.
 import ./aim { Aim }
+import ./arrival
 import ./cling
 import ./cloth { Cloth, tick_seconds }
 import ./drum { Drum }
 import ./laundry { Laundry, Place, partner }
 import ./meetings { Meeting }
+import ./pattern { Pattern }
 import ./rules
 
 // `cloths` has an entry for each sock, and only those in the drum move.
@@ -36,6 +38,36 @@ pub fn Tumbler.new(take load: Laundry, turning: Drum) -> Tumbler {
   }
 
   Tumbler { laundry: load, cloths, drum: turning }
+}
+
+// Brings in a pair, with its first sock against the wall and its second at the end of the basket.
+pub fn Tumbler.add_pair(edit self, pattern: Pattern) {
+  proved require not @laundry.has_in_play(pattern)
+  claim only_adds_pairs(old self, self) and identical(@drum, old @drum)
+  claim @cloths.size == old @cloths.size + 2
+  claim every id in old @cloths.size..@cloths.size { @laundry.socks[id].pattern == pattern }
+
+  others = @laundry.ids_in(:drum).map(id => @cloths[id].center())
+  @laundry.add_pair(pattern)
+  @laundry.put_in_drum(@cloths.size)
+  @cloths.push(arrival.against_wall(pattern.fabric, @drum, others))
+  @cloths.push(Cloth(pattern.fabric, aim.hand))
+}
+
+// Each new pair has one sock in the drum, by itself and not airborne, and one in the basket. Every
+// other sock is just as it was, in its clump and in its motion.
+pub spec fn only_adds_pairs(before: Tumbler, after: Tumbler) -> Bool {
+  after.cloths.size >= before.cloths.size
+    and after.in_flight == before.in_flight
+    and every id, now in after.laundry.socks {
+      if id < before.cloths.size {
+        now == before.laundry.socks[id] and identical(after.cloths[id], before.cloths[id])
+      } else {
+        now.place == (if id % 2 == 0 { :drum } else { :basket })
+          and rules.is_alone(after.laundry, id)
+          and after.cloths[id].ticks_aloft == 0
+      }
+    }
 }
 
 // Tosses a sock from the basket, unless the last one is still in flight.

@@ -50,6 +50,18 @@ test "odd socks stay in a clump, which lands as one, until it's fished out" {
   expect tumbler.laundry.ids_in(:drum).is_empty()
 }
 
+test "a pair that arrives leaves a clump, and a sock in flight, just as they were" {
+  var tumbler = with_in_drum([0])
+  tumbler.intercept_nylon(2)
+  _ = tumbler.run(2)
+  expect tumbler.toss(4, Aim {})
+  before = copy tumbler.cloths
+  tumbler.add_pair(Pattern { ..red_wool, motif: :dots })
+  expect tumbler.laundry.clumps() == [[0, 2], [4], [6]] and not tumbler.cloths[6].is_airborne()
+  expect tumbler.laundry.ids_in(:basket) == [1, 3, 5, 7]
+  expect tumbler.cloths[..6] == before and tumbler.in_flight == 4
+}
+
 test "only one sock is in flight at a time" {
   var tumbler = with_in_drum([])
   expect tumbler.toss(0, Aim {})
