@@ -2,7 +2,7 @@ import test_tabs { role, wait }
 import ./playing { basket_size, catch_first_sock, fish_out, readouts, start_game, toss_at }
 
 test "a pair that's wholly in the basket has to be started off" {
-  var played = Game(:gym_bag, 1)
+  var played = Game(:load(:gym_bag), 1)
   played.pick(6)
   expect advice_for(played).starts_with("Both of these")
   played.pick(5)

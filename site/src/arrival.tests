@@ -12,7 +12,7 @@ test "a new sock lies along the wall, off the paddles, and stays down while it's
   }
 
   for _ in 0..cloth.ticks_per_second / 3 {
-    turning.turned += turning.speed * cloth.tick_seconds
+    turning.turn()
     sock.step(turning, fabric.grams)
     expect not sock.is_airborne()
   }

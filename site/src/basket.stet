@@ -7,7 +7,7 @@ import ./session
 pub view Basket() {
   live socks = session.current.basket()
   live in_hand = session.current.in_hand()
-  live pairs = session.current.load.pairs
+  live pairs = session.current.job.most_pairs()
 
   <section aria-label="Basket">
     <div class="wicker" class.crowded={@pairs > 6} style.--socks="{2 * @pairs}">

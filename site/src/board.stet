@@ -1,24 +1,24 @@
-// The board on the wall that lists the loads, and the player's best on each.
+// The board on the wall that lists the loads and the night shift, and the player's best on each.
 import icons { Icon }
-import ./loads { Load }
+import ./job { Job, jobs }
 import ./session
 import ./tally { Goal }
 
 pub view Board() {
   <nav aria-label="Loads">
     <h2>"Today's loads"</h2>
-    for load in Load.all { <Entry load={load}/> }
+    for at, job in jobs key at { <Entry job={job}/> }
   </nav>
 }
 
-view Entry(load: Load) {
-  live best = session.bests.best(load)
+view Entry(job: Job) {
+  live best = session.bests.best(job)
 
-  <button class="plain" aria-current={session.current.load == load} on.click={session.deal(load)}>
+  <button class="plain" aria-current={session.current.job == job} on.click={session.deal(job)}>
     <span>
-      <b>{load.title}</b>
+      <b>{job.title()}</b>
       <small>
-        "{load.pairs} pairs"
+        if job is :load(load) { "{load.pairs} pairs" } else { "Endless socks" }
         if @best.score > 0 { " · best {@best.score.with_commas()}" }
       </small>
     </span>

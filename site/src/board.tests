@@ -10,7 +10,7 @@ test "a win is still on the board after a reload" {
   expect tab.texts(css("nav small"))[..2] == ["3 pairs · best 1,090", "4 pairs"]
   expect tab.count(css("nav .earned")) == 3
   expect tab.count(css(`nav [aria-label="3 stars"]`)) == 1
-  expect tab.count(css(`nav [aria-label="0 stars"]`)) == 7
+  expect tab.count(css(`nav [aria-label="0 stars"]`)) == 8
 }
 
 test "a worse game doesn't replace a better one, or touch another load's" {
@@ -49,4 +49,14 @@ test "records that can't be read count as none" {
   tab.store(:local, "records", "lint")
   tab.reload()
   expect tab.texts(css("nav small"))[0] == "3 pairs"
+}
+
+test "the night shift is last on the board, and open from the first visit" {
+  tab = open_page()
+  expect tab.texts(css("nav b"))[7..] == ["Lost & found", "Night shift"]
+  tab.click(css("nav button", showing: "Night shift"))
+  expect tab.has_text(css("article"), "Socks keep coming until time runs out.")
+  tab.click("Start the dryer")
+  expect readouts(tab) == ["1:00", "0"] and basket_size(tab) == 3
+  expect tab.name_of(css("#drum")) == "The drum, with 3 socks in it"
 }

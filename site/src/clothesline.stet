@@ -4,7 +4,7 @@ import ./session
 
 pub view Clothesline() {
   live made = session.current.paired
-  live total = session.current.load.pairs
+  live total = session.current.job.most_pairs()
 
   <section>
     <h2>"{@made.size} of {@total} pairs"</h2>

@@ -1,5 +1,6 @@
 // The shape of the drum and its paddles. It turns clockwise, so socks rise on the left.
 import math { tau }
+import ./cloth { tick_seconds }
 import ./pattern { Fabric }
 import ./vector { Vector }
 
@@ -12,11 +13,16 @@ pub const paddle_half_width = 27.0
 pub type PaddleCount = Int where 2 <= it <= 6
 
 // `speed` is in radians a second, and `turned` is the first paddle's bearing.
-pub data Drum { paddles: PaddleCount, speed: F64, turned: F64 = 0.0 }
+pub data Drum { paddles: PaddleCount, speed: F64, turned: F64 = 0.0, ticks_turning: Int = 0 }
+
+pub fn Drum.turn(edit self) {
+  @turned += @speed * tick_seconds
+  @ticks_turning += 1
+}
 
 pub fn Drum.paddle_bearing(self, paddle: Int) -> F64 { @turned + tau * F64(paddle) / F64(@paddles) }
 
-pub fn Drum.seconds_turning(self) -> F64 { @turned / @speed }
+pub fn Drum.seconds_turning(self) -> F64 { F64(@ticks_turning) * tick_seconds }
 
 // How far a point has come round from the bottom, in radians. It's negative on the way down.
 pub fn bearing(point: Vector) -> F64 { (-point.x).atan2(point.y) }

@@ -1,13 +1,14 @@
-// One load being played against the dryer's timer.
+// A load or a shift being played against the dryer's timer.
 import ./aim { Aim }
 import ./cloth { ticks_per_second }
 import ./drum { Drum }
+import ./job { Job }
 import ./laundry { partner }
-import ./loads { Load }
 import ./pairs
 import ./pattern { Pattern }
 import ./rules
 import ./scoring { Highlight, Tosses }
+import ./shift { Stage }
 import ./tally { Goal, Tally }
 import ./tumbler { Tumbler, ends_flight_fairly, moves_only }
 
@@ -17,7 +18,7 @@ pub const fishing_seconds = 3
 pub type Phase = ready | running | won | timed_out
 
 pub type Game {
-  pub readonly load: Load,
+  pub readonly job: Job,
   pub readonly tumbler: Tumbler,
   pub readonly phase: Phase = :ready,
   pub readonly tally: Tally = Tally {},
@@ -33,11 +34,19 @@ pub type Game {
   claim (@phase == :timed_out) == (@ticks_left == 0)
   // Nobody wins with a sock left over, and everybody wins with none.
   claim (@phase == :won) == every sock in @tumbler.laundry.socks { sock.place == :vented }
-  // The drum is the load's own, and the socks are the ones that were dealt.
-  claim @tumbler.drum.paddles == @load.paddles and identical(@tumbler.drum.speed, @load.speed)
-  claim @tumbler.laundry.socks.size == 2 * @load.pairs
-  claim every id, sock in @tumbler.laundry.socks {
-    sock.pattern == @load.deal(@seed).socks[id].pattern
+  // A load has its own drum and socks, and a shift has its stage's.
+  claim match @job {
+    :load(load) => @tumbler.drum.paddles == load.paddles
+      and identical(@tumbler.drum.speed, load.speed)
+      and @tumbler.laundry.socks.size == 2 * load.pairs
+    :shift => @tumbler.drum.paddles == shift.paddles
+      and identical(@tumbler.drum.speed, Stage.after(@paired.size).speed())
+      and @tumbler.laundry.socks.size == 2 * (@paired.size + Stage.after(@paired.size).pairs)
+      and shift.has_no_lookalikes(@tumbler.laundry)
+  }
+  // The first socks are the ones that were dealt.
+  claim every id, dealt in @job.lay_out(@seed).laundry.socks {
+    id < @tumbler.laundry.socks.size and @tumbler.laundry.socks[id].pattern == dealt.pattern
   }
   // The clothesline has each pair that has left, once, and nothing else.
   claim pairs.are_those_that_left(@paired, @tumbler.laundry)
@@ -46,8 +55,8 @@ pub type Game {
     @tumbler.in_flight is none
       and @tossed.is_empty()
       and @tally == Tally {}
-      and @ticks_left == @load.seconds * ticks_per_second
-      and every id, sock in @tumbler.laundry.socks { sock.place == @load.starting_place(id) }
+      and @ticks_left == @job.seconds() * ticks_per_second
+      and every id, sock in @tumbler.laundry.socks { sock.place == @job.starting_place(id) }
   }
   // Catches are of pairs that left.
   claim 0 <= @tally.streak <= @tally.catches <= @paired.size and @tally.clumps >= 0
@@ -59,7 +68,7 @@ pub type Game {
   }
   // Each sock in the drum was tossed there, or dealt there.
   claim every id, sock in @tumbler.laundry.socks {
-    sock.place != :drum or @tossed.has(id) or @load.starting_place(id) == :drum
+    sock.place != :drum or @tossed.has(id) or @job.starting_place(id) == :drum
   }
   // The sock in hand can always be tossed.
   claim if @picked is some(id) { @tumbler.laundry.is_in(id, :basket) }
@@ -83,7 +92,7 @@ pub type Game {
   // Only a tick scores, and only ticks and fishing take time.
   claim every pub method except [tick] { @tally == old @tally and @paired == old @paired }
   claim every pub method except [tick, fish_out] { @ticks_left == old @ticks_left }
-  claim every pub method { @load == old @load and @paired.starts_with(old @paired) }
+  claim every pub method { @job == old @job and @paired.starts_with(old @paired) }
   // A result is final.
   claim every pub method {
     if old @phase is :won | :timed_out {
@@ -96,22 +105,35 @@ pub type Game {
 // The count above the clothesline is of the pairs that have left, and it's full just on a win.
 pub proof fn pair_count_is_true(game: Game) {
   claim 2 * game.paired.size == game.tumbler.laundry.socks.count(sock => sock.place == :vented)
-  claim (game.paired.size == game.load.pairs) == (game.phase == :won)
+  claim if game.job is :load(load) { (game.paired.size == load.pairs) == (game.phase == :won) }
 
   pairs.are_half_the_socks(game.paired, game.tumbler.laundry)
 }
 
-pub fn Game.new(load: Load, seed: Int) -> Game {
-  claim result.load == load and result.phase == :ready
+// A shift is never won. It always has its stage's number of pairs in play, and each sock in play
+// matches just one other.
+pub proof fn a_shift_stays_stocked(game: Game) {
+  require game.job == :shift
+
+  spec socks = game.tumbler.laundry.socks
+  claim game.phase != :won
+  claim socks.count(sock => sock.place != :vented) == 2 * min(3 + game.paired.size / 10, 8)
+  claim every a, one in socks {
+    every b, other in socks {
+      if one.place != :vented {
+        (b != a and other.place != :vented and other.pattern == one.pattern) == (b == partner(a))
+      }
+    }
+  }
+
+  pair_count_is_true(game)
+}
+
+pub fn Game.new(job: Job, seed: Int) -> Game {
+  claim result.job == job and result.phase == :ready
   claim every sock in result.tumbler.cloths { sock.ticks_aloft == 0 }
 
-  turning = Drum { paddles: load.paddles, speed: load.speed }
-  Game {
-    load,
-    seed,
-    tumbler: Tumbler(load.deal(seed), turning),
-    ticks_left: load.seconds * ticks_per_second,
-  }
+  Game { job, seed, tumbler: job.lay_out(seed), ticks_left: job.seconds() * ticks_per_second }
 }
 
 // This lays the load out afresh, in case socks have tangled while the player was reading.
@@ -125,7 +147,7 @@ pub fn Game.start(edit self) {
   claim rules.stay_put_or_leave(old @tumbler.laundry, @tumbler.laundry) and @picked == old @picked
 
   if @phase == :ready {
-    self = Game { ..Game(@load, @seed), phase: :running, picked: @picked }
+    self = Game { ..Game(@job, @seed), phase: :running, picked: @picked }
   }
 }
 
@@ -133,6 +155,11 @@ pub fn Game.is_over(self) -> Bool { @phase is :won | :timed_out }
 pub fn Game.seconds_left(self) -> Int { @ticks_left.ceil_div(ticks_per_second) }
 pub fn Game.basket(self) -> List<Int> { @tumbler.laundry.ids_in(:basket) }
 pub fn Game.pattern(self, id: Int) -> Pattern { @tumbler.laundry.socks[id].pattern }
+
+// A load has no stages.
+pub fn Game.stage(self) -> Stage? {
+  if @job == :shift { Stage.after(@paired.size) } else { none }
+}
 
 pub fn Game.time_bonus(self) -> Int {
   if @phase == :won { @seconds_left() * tally.points_per_spare_second } else { 0 }
@@ -153,7 +180,7 @@ pub fn Game.goals_met(self) -> List<Goal> {
   claim result.all_distinct(goal => goal)
 
   proof pair_count_is_true(self)
-  if @phase == :won { @tally.goals_met(@load.pairs) } else { [] }
+  if @phase == :won { @tally.goals_met(@paired.size) } else { [] }
 }
 
 // The sock to toss next. Unless the player has picked one, it's one whose partner is in the drum.
@@ -241,12 +268,10 @@ pub fn Game.tick(edit self) -> List<Highlight> {
   } else {
     rules.leave_on_meeting(@tumbler.laundry, @tumbler.cloths)
       and rules.clump_on_meeting(@tumbler.laundry, @tumbler.cloths)
-      and rules.count_time_aloft(
-        old @tumbler.laundry,
-        old @tumbler.cloths,
-        @tumbler.cloths,
-        @tumbler.drum,
-      )
+      and rules.count_time_aloft(old @tumbler.laundry, old @tumbler.cloths, @tumbler.cloths, Drum {
+        ..@tumbler.drum,
+        speed: old @tumbler.drum.speed,
+      })
       and ends_flight_fairly(old @tumbler, @tumbler)
   }
 
@@ -278,6 +303,7 @@ pub fn Game.tick(edit self) -> List<Highlight> {
   pairs.hang_up(edit @paired, met)
   proof scoring.follows_the_meetings(met, tosses, old @tumbler.laundry, @tumbler.laundry)
   highlights = scoring.record(edit @tally, met, tosses, @tumbler.laundry, @tumbler.cloths)
+  if @job == :shift { shift.restock(edit @tumbler, @paired.size, @seed) }
   if @tumbler.laundry.socks.all(sock => sock.place == :vented) { @phase = :won } else { @spend(1) }
   highlights
 }

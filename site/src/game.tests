@@ -1,7 +1,8 @@
+import ./loads { Load }
 import ./vector { Vector }
 
 fn started(load: Load, seed: Int) -> Game {
-  var game = Game(load, seed)
+  var game = Game(:load(load), seed)
   game.start()
   game
 }
@@ -40,15 +41,16 @@ fn Game.play_out(edit self) {
 }
 
 test "a careful player can earn every star on every load" {
-  var game = started(Load.all[each(0..Load.all.size)], 1)
+  load = Load.all[each(0..Load.all.size)]
+  var game = started(load, 1)
   game.play_out()
-  expect game.phase == :won and game.paired.size == game.load.pairs
+  expect game.phase == :won and game.paired.size == load.pairs
   expect game.goals_met().size == 3
   expect game.score() == game.tally.points + 5 * game.seconds_left()
 }
 
 test "nothing that happens before the start counts against the player" {
-  var game = Game(:warm_up, 1)
+  var game = Game(:load(:warm_up), 1)
   expect not game.toss(Aim {})
   game.run(100)
   expect game.tally == Tally {} and game.seconds_left() == 75

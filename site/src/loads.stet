@@ -19,7 +19,6 @@ pub table Load | title: Str | pairs: Int | fabrics: Int | dyes: Int | paddles: P
 }
 
 pub fn Load.number(self) -> Int { Int(self) + 1 }
-pub fn Load.next(self) -> Load? { Load.all.get(Int(self) + 1) }
 
 pub fn Load.tip(self) -> Str {
   match self {

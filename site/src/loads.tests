@@ -16,6 +16,3 @@ test "each seed deals its own socks" {
   expect Load.ski_trip.deal(1) == Load.ski_trip.deal(1)
   expect Load.ski_trip.deal(1) != Load.ski_trip.deal(2)
 }
-
-expect Load.warm_up.next() == Load.gym_bag
-expect Load.lost_and_found.next() is none

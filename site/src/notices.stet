@@ -1,6 +1,7 @@
 // The notice that's stuck to the dryer's door whenever there's no play.
 import icons { Icon }
 import ./session
+import ./shift
 import ./tally { Goal }
 
 pub view Notice() {
@@ -13,11 +14,17 @@ pub view Notice() {
 }
 
 view Welcome() {
-  live load = session.current.load
-
   <article class="low">
-    <h2>"Load {@load.number()}: {@load.title}"</h2>
-    <p>{@load.tip()}</p>
+    if session.current.job is :load(load) {
+      <h2>"Load {load.number()}: {load.title}"</h2>
+      <p>{load.tip()}</p>
+    } else {
+      <h2>{session.current.job.title()}</h2>
+      <p>
+        "Socks keep coming until time runs out. Catches add seconds, and your clumps cost them. "
+        "Every {shift.pairs_per_stage} pairs, it gets harder."
+      </p>
+    }
     <button class="primary" autofocus on.click={session.start()}>"Start the dryer"</button>
   </article>
 }
@@ -57,10 +64,11 @@ view Receipt() {
       <div><dt>"Total"</dt><dd>{session.current.score().with_commas()}</dd></div>
     </dl>
     <footer>
-      next = session.current.load.next()
-      <button autofocus={next is none} on.click={session.deal_again()}>"Play again"</button>
-      if next is some(load) {
-        <button class="primary" autofocus on.click={session.deal(load)}>"Next load"</button>
+      <button on.click={session.deal_again()}>"Play again"</button>
+      if session.current.job.next() is some(job) {
+        <button class="primary" autofocus on.click={session.deal(job)}>
+          if job is :load(_) { "Next load" } else { {job.title()} }
+        </button>
       }
     </footer>
   </article>
@@ -69,7 +77,7 @@ view Receipt() {
 view OutOfTime() {
   <article>
     <h2>"Out of time"</h2>
-    <p>"You made {session.current.paired.size} of {session.current.load.pairs} pairs."</p>
+    <p>"You made {session.current.paired.size} of {session.current.job.most_pairs()} pairs."</p>
     <button class="primary" autofocus on.click={session.deal_again()}>"Try again"</button>
   </article>
 }

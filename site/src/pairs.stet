@@ -1,5 +1,5 @@
-// The list of pairs that have left, which the clothesline shows and the pair count counts. A pair is
-// known by its first sock, since its pattern may come again.
+// The list of pairs that have left, which the clothesline shows and the pair count counts. A pair
+// is known by its first sock, since its pattern may come again.
 import ./laundry { Laundry }
 import ./meetings { Meeting }
 import ./rules
@@ -30,7 +30,9 @@ pub proof fn follow_the_meetings(line: [Int], met: [Meeting], before: Laundry, a
 
   added = matched_in(met)
   prove added.all_distinct(id => id)
-  prove every id: Int { added.has(id) == (id % 2 == 0 and rules.has_left(before, after, id)) }
+  prove every id: Int {
+    added.has(id) == (id % 2 == 0 and rules.has_left(before, after, id))
+  }
 }
 
 pub proof fn are_half_the_socks(line: [Int], load: Laundry) {

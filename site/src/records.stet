@@ -1,43 +1,50 @@
-// The player's best result on each load.
+// The player's best result on each load, and on the night shift.
 import json { Json }
 import ./game { Game }
-import ./loads { Load }
+import ./job { Job }
 
 pub data Best { score: Int = 0, stars: Int = 0 }
 pub Best is Json
 
-// These are saved under each load's name, so loads can be added or reordered.
+// These are saved under each job's name, so loads can be added or reordered.
 pub data Records { bests: Map<Text, Best> = Map() }
 pub Records is Json
 
-pub fn Records.best(self, load: Load) -> Best { @bests.get(load.name) else Best {} }
+fn name_of(job: Job) -> Str {
+  match job {
+    :load(load) => load.name
+    :shift => "night_shift"
+  }
+}
+
+pub fn Records.best(self, job: Job) -> Best { @bests.get(name_of(job)) else Best {} }
 
 // Only a win counts, and it counts for the load that was played.
 pub fn Records.add_game(edit self, played: Game) {
   claim if played.phase == :won {
-    @best(played.load).score == max(played.score(), old @best(played.load).score)
-      and @best(played.load).stars == max(played.goals_met().size, old @best(played.load).stars)
+    @best(played.job).score == max(played.score(), old @best(played.job).score)
+      and @best(played.job).stars == max(played.goals_met().size, old @best(played.job).stars)
   } else {
     identical(self, old self)
   }
 
-  claim every other: Load { other == played.load or @best(other) == old @best(other) }
+  claim every other: Job { other == played.job or @best(other) == old @best(other) }
 
-  if played.phase == :won { @add(played.load, played.score(), played.goals_met().size) }
+  if played.phase == :won { @add(played.job, played.score(), played.goals_met().size) }
 }
 
-fn Records.add(edit self, load: Load, score: Int, stars: Int) {
-  claim @best(load).score == max(score, old @best(load).score)
-  claim @best(load).stars == max(stars, old @best(load).stars)
-  claim every other: Load { other == load or @best(other) == old @best(other) }
+fn Records.add(edit self, job: Job, score: Int, stars: Int) {
+  claim @best(job).score == max(score, old @best(job).score)
+  claim @best(job).stars == max(stars, old @best(job).stars)
+  claim every other: Job { other == job or @best(other) == old @best(other) }
 
-  best = @best(load)
-  @bests[load.name] = Best { score: max(score, best.score), stars: max(stars, best.stars) }
+  best = @best(job)
+  @bests[name_of(job)] = Best { score: max(score, best.score), stars: max(stars, best.stars) }
 }
 
 test "the best score and the most stars can come from different games" {
   var records = Records {}
-  records.add(:twins, 900, 1)
-  records.add(:twins, 700, 3)
-  expect records.best(:twins) == Best { score: 900, stars: 3 }
+  records.add(:load(:twins), 900, 1)
+  records.add(:load(:twins), 700, 3)
+  expect records.best(:load(:twins)) == Best { score: 900, stars: 3 }
 }

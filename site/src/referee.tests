@@ -29,7 +29,7 @@ data Referee {
 }
 
 fn Referee.new(load: Load, seed: Int) -> Referee {
-  var game = Game(load, seed)
+  var game = Game(:load(load), seed)
   game.start()
   aloft = game.tumbler.laundry.socks.map(sock => {
     if sock.place == :basket { from_the_hand } else { TimeAloft {} }

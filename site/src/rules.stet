@@ -25,8 +25,8 @@ pub spec fn count_time_aloft(
   after: [Cloth],
   turning: Drum,
 ) -> Bool {
-  before.size == load.socks.size and after.size == load.socks.size and every a in 0..after.size {
-    every b in 0..after.size {
+  before.size == load.socks.size and after.size >= before.size and every a in 0..before.size {
+    every b in 0..before.size {
       if are_stuck(load, a, b) and after[a].ticks_aloft != 0 {
         after[a].ticks_aloft == before[a].ticks_aloft + 1 and after[b].is_clear_of(turning)
       }
@@ -58,9 +58,9 @@ pub spec fn leave_on_meeting(after: Laundry, cloths: [Cloth]) -> Bool {
   }
 }
 
-// They're the same socks, and each is where it was, unless it has gone from the drum to the vent.
+// Each sock is the same, and where it was, unless it has gone from the drum to the vent.
 pub spec fn stay_put_or_leave(before: Laundry, after: Laundry) -> Bool {
-  after.socks.size == before.socks.size and every id, was in before.socks {
+  after.socks.size >= before.socks.size and every id, was in before.socks {
     now = after.socks[id]
     now.pattern == was.pattern
       and (now.place == was.place or (was.place == :drum and now.place == :vented))

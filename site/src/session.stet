@@ -4,12 +4,12 @@ import ./aim { Aim }
 import ./cloth { tick_seconds }
 import ./flourishes { Flourish }
 import ./game { Game }
-import ./loads { Load }
+import ./job { Job }
 import ./records { Records }
 import ./scoring { Highlight }
 import ./sound
 
-pub var current = dealt(:warm_up)
+pub var current = dealt(:load(:warm_up))
 pub var effects = List<Flourish>()
 pub var is_paused = false
 pub live is_playing = @current.phase == :running and not @is_paused
@@ -21,7 +21,7 @@ pub live bests = @saved.value
 // Time that has passed, but doesn't yet add up to a tick.
 var spare_seconds = 0.0
 
-fn dealt(load: Load) -> Game { Game(load, Random.below(1_000_000_000)) }
+fn dealt(job: Job) -> Game { Game(job, Random.below(1_000_000_000)) }
 
 // The game moves in ticks of a fixed length, so that it plays the same at any frame rate.
 pub fn advance(seconds: F64) {
@@ -58,8 +58,8 @@ pub action wind_down() {
   await sleep(1.2s)
 }
 
-pub fn deal(load: Load) {
-  @current = dealt(load)
+pub fn deal(job: Job) {
+  @current = dealt(job)
   @effects.clear()
   @is_paused = false
   scroll_to_game()
@@ -69,7 +69,7 @@ pub fn deal(load: Load) {
 // long way below that.
 fn scroll_to_game() { Window.scroll("html", 0, 0) }
 
-pub fn deal_again() { deal(@current.load) }
+pub fn deal_again() { deal(@current.job) }
 
 pub fn pause() { @is_paused = @current.phase == :running }
 

@@ -2,7 +2,7 @@
 import ./aim { Aim }
 import ./arrival
 import ./cling
-import ./cloth { Cloth, tick_seconds }
+import ./cloth { Cloth }
 import ./drum { Drum }
 import ./laundry { Laundry, Place, partner }
 import ./meetings { Meeting }
@@ -39,6 +39,9 @@ pub fn Tumbler.new(take load: Laundry, turning: Drum) -> Tumbler {
 
   Tumbler { laundry: load, cloths, drum: turning }
 }
+
+// The paddles go on from where they are.
+pub fn Tumbler.set_speed(edit self, speed: F64) { @drum.speed = speed }
 
 // Brings in a pair, with its first sock against the wall and its second at the end of the basket.
 pub fn Tumbler.add_pair(edit self, pattern: Pattern) {
@@ -109,7 +112,7 @@ pub spec fn moves_only(before: Tumbler, after: Tumbler, ids: [Int], place: Place
 
 pub fn Tumbler.tick(edit self) -> List<Meeting> {
   claim rules.leave_only_in_pairs(old @laundry, @laundry, @cloths)
-  claim rules.stay_put_or_leave(old @laundry, @laundry)
+  claim rules.stay_put_or_leave(old @laundry, @laundry) and @cloths.size == old @cloths.size
   claim rules.leave_on_meeting(@laundry, @cloths)
   claim rules.clump_on_meeting(@laundry, @cloths)
   claim rules.stay_stuck(old @laundry, @laundry)
@@ -122,7 +125,7 @@ pub fn Tumbler.tick(edit self) -> List<Meeting> {
   claim ends_flight_fairly(old self, self)
   claim rules.count_time_aloft(old @laundry, old @cloths, @cloths, @drum)
 
-  @drum.turned += @drum.speed * tick_seconds
+  @drum.turn()
   move_socks(@laundry, edit @cloths, @drum)
   matches = meetings.vent_matches(edit @laundry, @cloths)
   met = matches + meetings.tangle_the_rest(edit @laundry, @cloths)

@@ -1,0 +1,81 @@
+// The night shift's stages, and the socks that keep coming in it.
+import random
+import ./drum { Drum, PaddleCount }
+import ./laundry { Laundry, partner }
+import ./loads { Load }
+import ./pattern { Dye, Fabric, Motif, Pattern, trims_for }
+import ./tumbler { Tumbler, only_adds_pairs }
+
+pub const starting_seconds = 60
+pub const paddles: PaddleCount = 4
+pub const pairs_per_stage = 10
+
+// `pairs` is the number that are in play.
+pub table Stage | pairs: Int {
+  first         | 3
+  second        | 4
+  third         | 5
+  fourth        | 6
+  fifth         | 7
+  sixth         | 8
+}
+
+pub fn Stage.after(pairs_made: Size) -> Stage {
+  Stage.all[min(pairs_made / pairs_per_stage, Stage.all.size - 1)]
+}
+
+pub fn Stage.number(self) -> Int { Int(self) + 1 }
+
+pub fn Stage.speed(self) -> F64 {
+  share = F64(Int(self)) / F64(Stage.all.size - 1)
+  Load.warm_up.speed * (1.0 - share) + Load.lost_and_found.speed * share
+}
+
+pub fn lay_out(seed: Int) -> Tumbler {
+  var empty = Tumbler(Laundry([]), Drum { paddles, speed: Stage.first.speed() })
+  restock(edit empty, 0, seed)
+  empty
+}
+
+// Brings the drum's speed, and the number of pairs in play, up to those of the stage.
+pub fn restock(edit stocked: Tumbler, pairs_made: Size, seed: Int) {
+  stage = Stage.after(pairs_made)
+  stocked.set_speed(stage.speed())
+  while stocked.cloths.size < 2 * (pairs_made + stage.pairs) {
+    stocked.add_pair(next_pattern(seed, stocked.laundry))
+  }
+}
+
+// Any two pairs in play differ in their main color or their motif.
+pub spec fn has_no_lookalikes(load: Laundry) -> Bool {
+  every a, one in load.socks {
+    every b, other in load.socks {
+      if one.is_in_play() and other.is_in_play() and b != a and b != partner(a) {
+        one.pattern.ground != other.pattern.ground or one.pattern.motif != other.pattern.motif
+      }
+    }
+  }
+}
+
+// Draws the pattern of the next pair to join this laundry.
+fn next_pattern(seed: Int, load: Laundry) -> Pattern {
+  claim every sock in load.socks {
+    not sock.is_in_play()
+      or sock.pattern.ground != result.ground
+      or sock.pattern.motif != result.motif
+  }
+
+  var rng = random.stream(seed, load.socks.size)
+  looks = Dye.all.flat_map(ground => Motif.all.map(motif => (ground, motif)))
+  unused = looks.filter(((ground, motif)) => not has_look_in_play(load, ground, motif))
+  (ground, motif) = unused[rng.below(unused.size)]
+  fabric = Fabric.all[rng.below(Fabric.all.size)]
+  trim = if rng.chance(0.5) { trims_for(ground).0 } else { trims_for(ground).1 }
+  Pattern { fabric, motif, ground, trim }
+}
+
+fn has_look_in_play(load: Laundry, ground: Dye, motif: Motif) -> Bool {
+  load.socks.any(sock => {
+    sock.is_in_play() and sock.pattern.ground == ground and sock.pattern.motif == motif
+  })
+}

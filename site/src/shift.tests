@@ -1,0 +1,59 @@
+import ./aim { Aim }
+import ./cloth { tick_seconds, ticks_per_second }
+import ./game { Game }
+import ./players { line_up, make, started_shift }
+
+fn in_play(played: Game) -> List<Int> { played.tumbler.laundry.ids_in(:drum) + played.basket() }
+
+test "a shift starts with three socks against the wall, and their partners in the basket" (
+  seed: Int,
+) {
+  played = started_shift(seed)
+  expect played.seconds_left() == 60 and played.stage() == Stage.first
+  expect played.tumbler.drum.paddles == 4 and played.tumbler.drum.speed == 0.55
+  expect played.tumbler.laundry.clumps() == [[0], [2], [4]] and played.basket() == [1, 3, 5]
+  for id in [0, 2, 4] {
+    sock = played.tumbler.cloths[id]
+    expect played.pattern(id) == played.pattern(id + 1) and not sock.is_airborne()
+    expect sock.spine().all(point => point.length() + sock.fabric.girth > drum.radius - 0.001)
+  }
+}
+
+test "twenty fresh shifts begin with all sorts of fabrics, colors and motifs" {
+  firsts = List.filled_by(20, seed => [0, 2, 4].map(id => started_shift(seed).pattern(id)))
+  expect Set.of(firsts.map(three => three.map(pattern => pattern.fabric))).size >= 10
+  expect Set.of(firsts.flat_map(three => three.map(pattern => pattern.ground))).size == 9
+  expect Set.of(firsts.flat_map(three => three.map(pattern => pattern.motif))).size == 5
+}
+
+test "the drum speeds up in even steps, from the first load's speed to the last's" {
+  speeds = Stage.all.map(stage => stage.speed().to_fixed(6))
+  expect speeds == ["0.550000", "0.580000", "0.610000", "0.640000", "0.670000", "0.700000"]
+}
+
+test "a pair that leaves is replaced at once, and the sock that was picked stays in hand" {
+  var played = started_shift(1)
+  line_up(edit played, :caught)
+  waiting = played.basket()
+  played.pick(waiting[1])
+  expect played.tick().size == 1
+  expect played.basket() == waiting + [7] and played.in_hand() == waiting[1]
+  expect played.tumbler.laundry.ids_in(:drum).size == 3 and played.tumbler.laundry.is_in(6, :drum)
+}
+
+test "each tenth pair begins a stage, up to the sixth, and the paddles never jump" {
+  var played = started_shift(1)
+  for made in 1..=20 {
+    line_up(edit played, :caught)
+    before = copy played.tumbler.drum
+    _ = played.tick()
+    expect played.tumbler.drum.turned == before.turned + before.speed * tick_seconds
+    expect (played.tumbler.drum.speed > before.speed) == [10, 20, 30, 40, 50].has(made)
+
+    stage = [0, 10, 20, 30, 40, 50].count(pairs => made >= pairs)
+    expect played.paired.size == made and played.stage()?.number() == stage
+    expect in_play(played).size == 2 * (stage + 2)
+    looks = in_play(played).map(id => (played.pattern(id).ground, played.pattern(id).motif))
+    expect Set.of(looks).size == stage + 2
+  }
+}
