@@ -44,6 +44,10 @@ pub type Game {
       and @tumbler.laundry.socks.size == 2 * (@paired.size + Stage.after(@paired.size).pairs)
       and shift.has_no_lookalikes(@tumbler.laundry)
   }
+  // A shift's time, spent and left, is never more than its pairs could have won.
+  claim if @job == :shift and @phase != :ready {
+    @tumbler.drum.ticks_turning + @ticks_left <= shift.most_seconds(@paired.size) * ticks_per_second
+  }
   // The first socks are the ones that were dealt.
   claim every id, dealt in @job.lay_out(@seed).laundry.socks {
     id < @tumbler.laundry.socks.size and @tumbler.laundry.socks[id].pattern == dealt.pattern
@@ -127,6 +131,12 @@ pub proof fn a_shift_stays_stocked(game: Game) {
   }
 
   pair_count_is_true(game)
+}
+
+// The drum turns for each tick of a shift, from its start to its end.
+pub proof fn no_shift_outlasts_210_seconds(game: Game) {
+  require game.job == :shift, game.phase != :ready
+  claim game.tumbler.drum.ticks_turning <= 210 * ticks_per_second
 }
 
 pub fn Game.new(job: Job, seed: Int) -> Game {
@@ -290,25 +300,43 @@ pub fn Game.tick(edit self) -> List<Highlight> {
 
   claim result.sum(highlight => highlight.points) == @tally.points - old @tally.points
 
-  // The timer runs from the start until the end, and the winning tick is free.
-  claim @ticks_left == old @ticks_left - Int(old @phase == :running and @phase != :won)
+  // The timer runs from the start until the end, and the winning tick is free. In a shift, a catch
+  // adds its seconds before the timer can run out.
+  claim result.sum(highlight => highlight.seconds)
+    == scoring.seconds_won(old @stage(), old @tally, @tally)
+  claim @ticks_left == max(
+    0,
+    old @ticks_left
+      - Int(old @phase == :running and @phase != :won)
+      + scoring.seconds_won(old @stage(), old @tally, @tally) * ticks_per_second,
+  )
+  claim @tumbler.drum.ticks_turning
+    == old @tumbler.drum.ticks_turning + Int(old @phase != :timed_out)
   claim (@phase == :ready) == (old @phase == :ready)
 
   if @phase == :timed_out { return [] }
   tosses = Tosses { in_flight: @tumbler.in_flight, so_far: @tossed }
+  stage = @stage()
   met = @tumbler.tick()
   if @phase != :running { return [] }
 
   proof pairs.follow_the_meetings(@paired, met, old @tumbler.laundry, @tumbler.laundry)
   pairs.hang_up(edit @paired, met)
   proof scoring.follows_the_meetings(met, tosses, old @tumbler.laundry, @tumbler.laundry)
-  highlights = scoring.record(edit @tally, met, tosses, @tumbler.laundry, @tumbler.cloths)
+  highlights =
+    scoring.record(edit @tally, met, tosses, @tumbler.laundry, @tumbler.cloths, stage: stage)
   if @job == :shift { shift.restock(edit @tumbler, @paired.size, @seed) }
-  if @tumbler.laundry.socks.all(sock => sock.place == :vented) { @phase = :won } else { @spend(1) }
+  if @tumbler.laundry.socks.all(sock => sock.place == :vented) {
+    @phase = :won
+  } else {
+    @spend(1 - highlights.sum(highlight => highlight.seconds) * ticks_per_second)
+  }
+
   highlights
 }
 
-fn Game.spend(edit self, ticks: Size) {
+// Spending less than nothing adds time.
+fn Game.spend(edit self, ticks: Int) {
   proved require @phase == :running
 
   @ticks_left = max(@ticks_left - ticks, 0)

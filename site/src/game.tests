@@ -1,4 +1,6 @@
 import ./loads { Load }
+import ./players { line_up, make, started_shift }
+import ./tally { Feat }
 import ./vector { Vector }
 
 fn started(load: Load, seed: Int) -> Game {
@@ -201,4 +203,47 @@ test "an odd sock that's tossed into the dryer's clump costs the star" {
   expect game.next_meeting().feat == :clumped and game.tumbler.laundry.clump_of(8) == [2, 4, 8]
   game.play_out()
   expect game.phase == :won and not game.goals_met().has(:stay_tidy)
+}
+
+// A shift with this many ticks left, and a meeting due in the next.
+fn shift_about_to(feat: Feat, ticks_left: Int) -> Game {
+  var game = started_shift(1)
+  line_up(edit game, feat)
+  game.ticks_left = ticks_left
+  game
+}
+
+test "in a shift, a first catch adds five seconds, and a tumble adds none" {
+  var game = shift_about_to(:caught, 56 * ticks_per_second)
+  expect game.tick().map(highlight => highlight.seconds) == [5]
+  expect game.seconds_left() == 61 and game.score() == 200
+
+  line_up(edit game, :tumbled)
+  ticks_left = game.ticks_left
+  expect game.tick().map(highlight => highlight.seconds) == [0]
+  expect game.ticks_left == ticks_left - 1 and game.score() == 300
+  expect game.tumbler.cloths.size == 10 and game.basket().last() == 9
+}
+
+test "a catch on a shift's last tick keeps it going" {
+  var game = shift_about_to(:caught, 1)
+  _ = game.tick()
+  expect game.phase == :running and game.ticks_left == 5 * ticks_per_second
+}
+
+test "the player's clump costs two seconds, which may end the shift" {
+  (before, after, phase) =
+    each((30, 28, Phase.running), (3, 1, :running), (2, 0, :timed_out), (1, 0, :timed_out))
+  var game = shift_about_to(:clumped, before * ticks_per_second)
+  expect game.tick().map(highlight => highlight.seconds) == [-2]
+  expect game.seconds_left() == after and game.phase == phase
+}
+
+test "a new sock that sticks to another that was never tossed costs nothing" {
+  var game = started_shift(2)
+  expect make(edit game, :caught).points == 200
+  time = game.ticks_left + game.tumbler.drum.ticks_turning
+  clump = game.next_meeting()
+  expect clump.feat == :dryer_clumped and clump.socks == [4, 6] and game.tally.streak == 1
+  expect game.ticks_left + game.tumbler.drum.ticks_turning == time
 }

@@ -21,22 +21,32 @@ fn falling_sock(played: Game) -> Int? {
   })
 }
 
-fn toss_into_path(edit played: Game, falling: Int, id: Int) -> Bool {
-  target = played.tumbler.cloths[falling]
-  var guess = Bead { position: target.center(), velocity: target.velocity() }
-  for _ in 0..72 { guess.fly(target.fabric) }
+// Twice a second, this finds a sock at the bottom of the drum.
+fn lying_sock(played: Game) -> Int? {
+  if played.tumbler.drum.ticks_turning % (ticks_per_second / 2) != 0 { return none }
+  played.tumbler.laundry.ids_in(:drum).first_where(id => played.tumbler.cloths[id].center().y > 200.0)
+}
+
+// Aims where a falling sock is about to be, or where any other is now.
+fn toss_at_sock(edit played: Game, target: Int, id: Int) -> Bool {
+  sock = played.tumbler.cloths[target]
+  var guess = Bead { position: sock.center(), velocity: sock.velocity() }
+  if sock.ticks_aloft > 0 {
+    for _ in 0..72 { guess.fly(sock.fabric) }
+  }
+
   played.pick(id)
   played.toss(Aim.through(guess.position, played.pattern(id).fabric))
 }
 
-// Plays on until a toss at a falling sock has this outcome, with no pair or clump of the player's
+// Plays on until a toss has this outcome, with no pair or clump of the player's
 // before it. Each toss is tried on a copy first. It stops with the meeting due in the next tick.
 pub fn line_up(edit played: Game, feat: Feat) {
   while not played.is_over() {
-    if falling_sock(played) is some(falling) {
-      wanted = played.basket().filter(id => (id == partner(falling)) == (feat != :clumped))
+    if (if feat == :tumbled { lying_sock(played) } else { falling_sock(played) }) is some(target) {
+      wanted = played.basket().filter(id => (id == partner(target)) == (feat != :clumped))
       var trial = copy played
-      if wanted.first() is some(id) and toss_into_path(edit trial, falling, id) {
+      if wanted.first() is some(id) and toss_at_sock(edit trial, target, id) {
         if ticks_until(trial, feat) is some(ticks) {
           for _ in 0..ticks { _ = trial.tick() }
           played = trial

@@ -1,14 +1,15 @@
-// Turns a tick's meetings into points.
+// Turns a tick's meetings into points, and in a shift into seconds.
 import ./cling
 import ./cloth { Cloth }
 import ./laundry { Laundry }
 import ./meetings { Meeting }
 import ./rules
+import ./shift { Stage }
 import ./tally { Feat, Tally, catch_points, streak_points, tumble_points }
 import ./vector { Vector }
 
-// Something to show and to sound.
-pub data Highlight { feat: Feat, points: Int, socks: List<Int>, position: Vector }
+// Something to show and to sound. `seconds` is what it adds to the timer.
+pub data Highlight { feat: Feat, points: Int, seconds: Int = 0, socks: List<Int>, position: Vector }
 
 // What a tick does to the tally, if this many pairs leave in it. At most one of them is a catch,
 // and it's scored before any clump of the player's ends the streak.
@@ -33,6 +34,13 @@ pub spec fn is_fair(
     })
 }
 
+// The seconds that a tick wins or loses, which in a load is none. It has one catch at most.
+pub spec fn seconds_won(stage: Stage?, before: Tally, after: Tally) -> Int {
+  current = stage else return 0
+  won = if after.catches > before.catches { 6 - current.number() } else { 0 }
+  won - 2 * (after.clumps - before.clumps)
+}
+
 pub spec fn is_caught(in_flight: Int?, before: Laundry, after: Laundry) -> Bool {
   in_flight is some(id) and rules.has_left(before, after, id)
 }
@@ -48,24 +56,28 @@ pub fn record(
   tosses: Tosses,
   load: Laundry,
   cloths: [Cloth],
+  stage: Stage? = none,
 ) -> List<Highlight> {
   proved require rules.has_matches_first(met), has_one_catch_at_most(met, tosses, load)
   claim is_fair_for(met, tosses, load, old tally, tally)
 
-  // There's a highlight for each meeting, and the points that they show are the ones scored.
+  // There's a highlight for each meeting, and the points and seconds that they show are the ones
+  // scored.
   claim result.size == met.size
   claim every at, meeting in met {
     result[at].socks == [meeting.a, meeting.b] and result[at].feat == feat_of(meeting, tosses, load)
   }
 
   claim result.sum(highlight => highlight.points) == tally.points - old tally.points
+  claim result.sum(highlight => highlight.seconds) == seconds_won(stage, old tally, tally)
 
   var highlights = List<Highlight>()
   for meeting in met {
     feat = feat_of(meeting, tosses, load)
     socks: List<Int> = [meeting.a, meeting.b]
     position = cling.center_of(socks, cloths)
-    highlights.push(Highlight { feat, points: tally.record(feat), socks, position })
+    seconds = if stage is some(current) { current.seconds_for(feat) } else { 0 }
+    highlights.push(Highlight { feat, points: tally.record(feat), seconds, socks, position })
   }
 
   highlights

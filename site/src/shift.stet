@@ -4,20 +4,22 @@ import ./drum { Drum, PaddleCount }
 import ./laundry { Laundry, partner }
 import ./loads { Load }
 import ./pattern { Dye, Fabric, Motif, Pattern, trims_for }
+import ./tally { Feat }
 import ./tumbler { Tumbler, only_adds_pairs }
 
 pub const starting_seconds = 60
 pub const paddles: PaddleCount = 4
 pub const pairs_per_stage = 10
+pub const clump_seconds = 2
 
 // `pairs` is the number that are in play.
-pub table Stage | pairs: Int {
-  first         | 3
-  second        | 4
-  third         | 5
-  fourth        | 6
-  fifth         | 7
-  sixth         | 8
+pub table Stage | pairs: Int | catch_seconds: Int {
+  first         | 3          | 5
+  second        | 4          | 4
+  third         | 5          | 3
+  fourth        | 6          | 2
+  fifth         | 7          | 1
+  sixth         | 8          | 0
 }
 
 pub fn Stage.after(pairs_made: Size) -> Stage {
@@ -29,6 +31,20 @@ pub fn Stage.number(self) -> Int { Int(self) + 1 }
 pub fn Stage.speed(self) -> F64 {
   share = F64(Int(self)) / F64(Stage.all.size - 1)
   Load.warm_up.speed * (1.0 - share) + Load.lost_and_found.speed * share
+}
+
+// What a feat in this stage adds to the timer.
+pub fn Stage.seconds_for(self, feat: Feat) -> Int {
+  match feat {
+    :caught => @catch_seconds
+    :clumped => -clump_seconds
+    :tumbled | :dryer_clumped => 0
+  }
+}
+
+// The most time that a shift can have been given, which is if every pair was caught.
+pub spec fn most_seconds(pairs_made: Int) -> Int {
+  starting_seconds + [10, 20, 30, 40, 50].sum(last_pair => min(pairs_made, last_pair))
 }
 
 pub fn lay_out(seed: Int) -> Tumbler {

@@ -1,7 +1,7 @@
-import ./aim { Aim }
 import ./cloth { tick_seconds, ticks_per_second }
 import ./game { Game }
-import ./players { line_up, make, started_shift }
+import ./players { line_up, started_shift }
+import ./scoring { Highlight }
 
 fn in_play(played: Game) -> List<Int> { played.tumbler.laundry.ids_in(:drum) + played.basket() }
 
@@ -41,12 +41,13 @@ test "a pair that leaves is replaced at once, and the sock that was picked stays
   expect played.tumbler.laundry.ids_in(:drum).size == 3 and played.tumbler.laundry.is_in(6, :drum)
 }
 
-test "each tenth pair begins a stage, up to the sixth, and the paddles never jump" {
-  var played = started_shift(1)
-  for made in 1..=20 {
+test "sixty catches go through every stage, and the paddles never jump" {
+  set_time_limit(120s)
+  var played = started_shift(1), catches = List<Highlight>()
+  for made in 1..=60 {
     line_up(edit played, :caught)
     before = copy played.tumbler.drum
-    _ = played.tick()
+    catches.append(played.tick().filter(highlight => highlight.feat == :caught))
     expect played.tumbler.drum.turned == before.turned + before.speed * tick_seconds
     expect (played.tumbler.drum.speed > before.speed) == [10, 20, 30, 40, 50].has(made)
 
@@ -56,4 +57,13 @@ test "each tenth pair begins a stage, up to the sixth, and the paddles never jum
     looks = in_play(played).map(id => (played.pattern(id).ground, played.pattern(id).motif))
     expect Set.of(looks).size == stage + 2
   }
+
+  expect catches[..10].sum(caught => caught.points) == 4250 and catches[10].points == 700
+  expect catches.map(caught => caught.seconds)
+    == [5, 4, 3, 2, 1, 0].flat_map(seconds => List.filled(10, seconds))
+
+  // No shift can be longer than this one, and the time that's left is worth nothing.
+  expect played.score() == 100_500
+  while not played.is_over() { _ = played.tick() }
+  expect played.tumbler.drum.ticks_turning == 210 * ticks_per_second
 }
