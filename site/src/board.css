@@ -41,7 +41,3 @@ small {
   font-size: 0.72rem;
   opacity: 0.8;
 }
-
-.stars { display: flex }
-.stars span:not(.earned) { opacity: 0.35 }
-.earned :global(svg) { fill: var(--yolk) }

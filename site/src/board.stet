@@ -1,8 +1,7 @@
 // The board on the wall that lists the loads and the night shift, and the player's best on each.
-import icons { Icon }
 import ./job { Job, jobs }
 import ./session
-import ./tally { Goal }
+import ./stars { Stars }
 
 pub view Board() {
   <nav aria-label="Loads">
@@ -22,10 +21,6 @@ view Entry(job: Job) {
         if @best.score > 0 { " · best {@best.score.with_commas()}" }
       </small>
     </span>
-    <span class="stars" role="img" aria-label={@best.stars.with_noun("star", "stars")}>
-      for star in 0..Goal.all.size {
-        <span class.earned={star < @best.stars}><Icon name={icons.star}/></span>
-      }
-    </span>
+    <Stars earned={@best.stars}/>
   </button>
 }

@@ -55,6 +55,9 @@ li :global(svg) { width: 1.6rem; height: 1.6rem }
 li.met { color: var(--ink) }
 li.met :global(svg) { fill: var(--yolk) }
 
+.rating { justify-self: center }
+.rating :global(svg) { width: 2rem; height: 2rem }
+
 dl {
   display: block;
   padding-top: 0.5rem;

@@ -1,7 +1,9 @@
 // The notice that's stuck to the dryer's door whenever there's no play.
 import icons { Icon }
+import ./loads { Load }
 import ./session
 import ./shift
+import ./stars { Stars }
 import ./tally { Goal }
 
 pub view Notice() {
@@ -9,7 +11,9 @@ pub view Notice() {
     :ready => <Welcome/>
     :running => if session.is_paused { <Paused/> }
     :won => if not session.wind_down.running { <Receipt/> }
-    :timed_out => if not session.wind_down.running { <OutOfTime/> }
+    :timed_out => if not session.wind_down.running {
+      if session.current.job is :load(load) { <OutOfTime load={load}/> } else { <EndOfShift/> }
+    }
   }
 }
 
@@ -74,10 +78,28 @@ view Receipt() {
   </article>
 }
 
-view OutOfTime() {
+view OutOfTime(load: Load) {
   <article>
     <h2>"Out of time"</h2>
-    <p>"You made {session.current.paired.size} of {session.current.job.most_pairs()} pairs."</p>
+    <p>"You made {session.current.paired.size} of {load.pairs} pairs."</p>
     <button class="primary" autofocus on.click={session.deal_again()}>"Try again"</button>
+  </article>
+}
+
+view EndOfShift() {
+  live counts = session.current.tally
+
+  <article>
+    <h2>
+      if session.is_new_best { "Shift over. New best!" } else { "Shift over" }
+    </h2>
+    <div class="rating"><Stars earned={session.current.stars()}/></div>
+    <dl>
+      <div><dt>"Pairs"</dt><dd>"{session.current.paired.size}"</dd></div>
+      <div><dt>"Catches"</dt><dd>"{@counts.catches}"</dd></div>
+      <div><dt>"Longest streak"</dt><dd>"{@counts.longest_streak}"</dd></div>
+      <div><dt>"Score"</dt><dd>{session.current.score().with_commas()}</dd></div>
+    </dl>
+    <button class="primary" autofocus on.click={session.deal_again()}>"Another shift"</button>
   </article>
 }

@@ -1,7 +1,7 @@
 import test_tabs { css, wait }
 import ./playing {
-  basket_names, basket_size, catch_first_sock, open_page, readouts, start_game, toss_at,
-  win_first_load,
+  basket_names, basket_size, catch_first_sock, open_page, readouts, start_game, start_shift,
+  toss_at, win_first_load,
 }
 
 with test_tabs
@@ -71,4 +71,19 @@ test "starting over deals the same load, with other socks" {
   tab.click("Start over")
   expect tab.is_visible("Load 3: Ski trip") and basket_size(tab) == 7
   expect basket_names(tab) != first_deal
+}
+
+test "a shift with no tosses ends after a minute, with no stars and no new best" {
+  set_time_limit(120s)
+  tab = start_shift()
+  tab.resize(320, 568)
+  wait(59.5s)
+  expect readouts(tab) == ["0:01", "0"] and tab.stored(:local, "records") is none
+  wait(2s)
+  expect tab.texts(css("article h2")) == ["Shift over"]
+  expect tab.name_of(css("article .stars")) == "0 stars"
+  expect tab.texts(css("article dl div")) == ["Pairs 0", "Catches 0", "Longest streak 0", "Score 0"]
+  tab.click("Another shift")
+  tab.click("Start the dryer")
+  expect readouts(tab) == ["1:00", "0"] and basket_size(tab) == 3
 }

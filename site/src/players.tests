@@ -75,3 +75,30 @@ pub fn make(edit played: Game, feat: Feat) -> Highlight {
   line_up(edit played, feat)
   played.tick().first_where(highlight => highlight.feat == feat) else panic("it was lined up")
 }
+
+// Tosses at each sock that drops, and fishes when no sock in the basket is of any use.
+pub fn aim_at_falling_socks(edit played: Game) {
+  if not played.can_toss() and not played.can_fish() { return }
+  load = played.tumbler.laundry
+  if falling_sock(played) is some(id) {
+    _ = toss_at_sock(edit played, id, partner(id))
+  } else if not played.basket().any(id => load.is_in(partner(id), :drum)) {
+    if played.can_toss() { _ = played.toss(Aim {}) } else { _ = played.fish_out() }
+  }
+}
+
+// Presses Space four times a second, and fishes when the basket is empty.
+pub fn press_space_blindly(edit played: Game, how: Aim) {
+  if played.tumbler.drum.ticks_turning % (ticks_per_second / 4) != 0 { return }
+  if played.basket().is_empty() { _ = played.fish_out() } else { _ = played.toss(how) }
+}
+
+pub fn play_shift(seed: Int, take_turn: fn(edit Game)) -> Game {
+  var played = started_shift(seed)
+  while not played.is_over() {
+    take_turn(edit played)
+    _ = played.tick()
+  }
+
+  played
+}

@@ -16,6 +16,13 @@ pub fn start_game() -> BrowserTab {
   tab
 }
 
+pub fn start_shift() -> BrowserTab {
+  tab = open_page()
+  tab.click(css("nav button", showing: "Night shift"))
+  tab.click("Start the dryer")
+  tab
+}
+
 // Converts a place that's measured from the axle, in the drum's units, to the canvas's pixels.
 pub fn pixel(tab: BrowserTab, x: F64, y: F64) -> (F64, F64) {
   width = tab.bounding_box(css("#drum")).width

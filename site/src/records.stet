@@ -19,18 +19,24 @@ fn name_of(job: Job) -> Str {
 
 pub fn Records.best(self, job: Job) -> Best { @bests.get(name_of(job)) else Best {} }
 
-// Only a win counts, and it counts for the load that was played.
-pub fn Records.add_game(edit self, played: Game) {
-  claim if played.phase == :won {
+// Only a load that's won counts, or a shift that has run its course. Returns whether its score beats
+// the best.
+pub fn Records.add_game(edit self, played: Game) -> Bool {
+  spec counts = played.phase == :won or (played.job == :shift and played.phase == :timed_out)
+  claim if counts {
     @best(played.job).score == max(played.score(), old @best(played.job).score)
-      and @best(played.job).stars == max(played.goals_met().size, old @best(played.job).stars)
+      and @best(played.job).stars == max(played.stars(), old @best(played.job).stars)
   } else {
     identical(self, old self)
   }
 
   claim every other: Job { other == played.job or @best(other) == old @best(other) }
+  claim result == (counts and played.score() > old @best(played.job).score)
 
-  if played.phase == :won { @add(played.job, played.score(), played.goals_met().size) }
+  if not played.has_result() { return false }
+  is_new_best = played.score() > @best(played.job).score
+  @add(played.job, played.score(), played.stars())
+  is_new_best
 }
 
 fn Records.add(edit self, job: Job, score: Int, stars: Int) {

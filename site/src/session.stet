@@ -18,6 +18,9 @@ pub live can_fish = @current.can_fish() and not @is_paused
 live saved = storage.slot("records", Records {})
 pub live bests = @saved.value
 
+// Whether the last game to finish beat the best score that was saved before it.
+pub var is_new_best = false
+
 // Time that has passed, but doesn't yet add up to a tick.
 var spare_seconds = 0.0
 
@@ -44,10 +47,9 @@ fn announce(highlight: Highlight) {
 
 fn finish() {
   wind_down()
-  if @current.phase != :won { return sound.play(:buzzer) }
-  sound.play(:win)
+  sound.play(if @current.phase == :won { :win } else { :buzzer })
   finished = @current
-  @saved.change(it => it.add_game(finished))
+  @is_new_best = finished.has_result() and @saved.change(it => it.add_game(finished))
 }
 
 // The result waits for this, so that the last pair is seen to leave, and a late toss doesn't press

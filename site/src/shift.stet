@@ -12,6 +12,9 @@ pub const paddles: PaddleCount = 4
 pub const pairs_per_stage = 10
 pub const clump_seconds = 2
 
+// There's a star for making this many pairs.
+pub const star_pairs = [10, 25, 40]
+
 // `pairs` is the number that are in play.
 pub table Stage | pairs: Int | catch_seconds: Int {
   first         | 3          | 5

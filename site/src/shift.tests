@@ -1,6 +1,10 @@
+import ./aim { Aim }
 import ./cloth { tick_seconds, ticks_per_second }
 import ./game { Game }
-import ./players { line_up, started_shift }
+import ./players {
+  aim_at_falling_socks, line_up, make, play_shift, press_space_blindly, started_shift,
+}
+import ./records { Best, Records }
 import ./scoring { Highlight }
 
 fn in_play(played: Game) -> List<Int> { played.tumbler.laundry.ids_in(:drum) + played.basket() }
@@ -63,7 +67,45 @@ test "sixty catches go through every stage, and the paddles never jump" {
     == [5, 4, 3, 2, 1, 0].flat_map(seconds => List.filled(10, seconds))
 
   // No shift can be longer than this one, and the time that's left is worth nothing.
-  expect played.score() == 100_500
+  ended = run_out(played)
+  expect ended.tumbler.drum.ticks_turning == 210 * ticks_per_second and ended.score() == 100_500
+}
+
+fn after_catches(catches: Int) -> Game {
+  var played = started_shift(1)
+  for _ in 0..catches { _ = make(edit played, :caught) }
+  played
+}
+
+fn run_out(take played: Game) -> Game {
   while not played.is_over() { _ = played.tick() }
-  expect played.tumbler.drum.ticks_turning == 210 * ticks_per_second
+  played
+}
+
+test "a shift earns a star at 10, 25 and 40 pairs, once its timer has run out" {
+  set_time_limit(120s)
+  (made, stars) = each((0, 0), (9, 0), (10, 1), (24, 1), (25, 2), (39, 2), (40, 3))
+  played = after_catches(made)
+  expect played.stars() == 0
+  ended = run_out(played)
+  expect ended.paired.size == made and ended.stars() == stars
+}
+
+test "a shift is recorded only once it's over, and a tie isn't a new best" {
+  var saved = Records {}
+  played = after_catches(10)
+  expect not saved.add_game(played) and saved == Records {}
+  expect saved.add_game(run_out(played)) and saved.best(:shift) == Best { score: 4250, stars: 1 }
+  expect not saved.add_game(run_out(played))
+}
+
+test "aiming earns three stars in some shifts, and pressing Space blindly does in none" {
+  set_time_limit(120s)
+  seeds = List.filled_by(20, seed => seed)
+  expect seeds.any(
+    seed => play_shift(seed, (edit it) => aim_at_falling_socks(edit it)).stars() == 3
+  )
+  expect seeds.all(
+    seed => play_shift(seed, (edit it) => press_space_blindly(edit it, Aim {})).stars() < 3
+  )
 }

@@ -1,4 +1,4 @@
-// The score for a load, and the stars that it earns.
+// The score for a game, and the stars that a load earns.
 
 pub const tumble_points = 100
 pub const catch_points = 200
@@ -12,7 +12,13 @@ pub type Feat = tumbled | caught | clumped | dryer_clumped
 pub fn Feat.is_clump(self) -> Bool { self is :clumped | :dryer_clumped }
 
 // `clumps` counts only the player's, and `streak` is the number of catches since the last of those.
-pub data Tally { points: Int = 0, catches: Int = 0, streak: Int = 0, clumps: Int = 0 }
+pub data Tally {
+  points: Int = 0,
+  catches: Int = 0,
+  streak: Int = 0,
+  longest_streak: Int = 0,
+  clumps: Int = 0,
+}
 
 // Returns the points that the feat earned.
 pub fn Tally.record(edit self, feat: Feat) -> Int {
@@ -23,6 +29,7 @@ pub fn Tally.record(edit self, feat: Feat) -> Int {
       @points += catch_points + streak_points * @streak
       @catches += 1
       @streak += 1
+      @longest_streak = max(@longest_streak, @streak)
     }
     :clumped => {
       @clumps += 1
@@ -53,7 +60,7 @@ test "catches are worth more each time, until there's a clump" {
   var tally = Tally {}
   feats: List<Feat> = [:caught, :caught, :tumbled, :caught, :clumped, :caught]
   expect feats.map(feat => tally.record(feat)) == [200, 250, 100, 300, 0, 200]
-  expect tally.points == 1050
+  expect tally.points == 1050 and tally.longest_streak == 3
   expect tally.goals_met(8) == [Goal.finish, Goal.catch_half]
   expect tally.goals_met(9) == [Goal.finish]
   expect Tally {}.goals_met(3) == [Goal.finish, Goal.stay_tidy]
