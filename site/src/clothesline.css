@@ -1,10 +1,30 @@
-h2 {
+.count {
   grid-area: count;
   align-self: center;
   margin: 0;
   color: var(--cream);
   font-size: 1rem;
   text-align: center;
+}
+
+/* These are always two lines, so that nothing moves as the numbers grow. */
+.figures {
+  display: grid;
+  grid-template-columns: auto auto;
+  justify-content: center;
+  gap: 0 0.8em;
+  font-weight: 700;
+  line-height: 1.2;
+  white-space: nowrap;
+
+  h2, p { margin: 0; color: inherit; font: inherit }
+}
+
+#next-catch { grid-column: 1 / -1 }
+
+/* In a small window, they have to fit beside Fish out. */
+@media (width < 60rem), (height < 34rem) {
+  .figures { font-size: clamp(0.7rem, 3.8cqw, 0.9rem) }
 }
 
 ul {

@@ -63,7 +63,8 @@ pub type Game {
       and every id, sock in @tumbler.laundry.socks { sock.place == @job.starting_place(id) }
   }
   // Catches are of pairs that left.
-  claim 0 <= @tally.streak <= @tally.longest_streak <= @tally.catches <= @paired.size and @tally.clumps >= 0
+  claim 0 <= @tally.streak <= @tally.longest_streak <= @tally.catches <= @paired.size
+    and @tally.clumps >= 0
   // A player who has tossed nothing is blamed for nothing.
   claim if @tossed.is_empty() { @tally.clumps == 0 }
   // No clump of the player's has gone uncounted.
@@ -194,13 +195,19 @@ pub fn Game.goals_met(self) -> List<Goal> {
 }
 
 // A load has a result only if it's won, and a shift only once its timer has run out.
-pub fn Game.has_result(self) -> Bool { @phase == if @job == :shift { :timed_out } else { :won } }
+pub fn Game.has_result(self) -> Bool {
+  @phase == if @job == :shift { :timed_out } else { :won }
+}
 
 pub fn Game.stars(self) -> Int {
   spec made = @paired.size
   claim result == match @job {
     :load(_) => @goals_met().size
-    :shift => if @phase == :timed_out { Int(made >= 10) + Int(made >= 25) + Int(made >= 40) } else { 0 }
+    :shift => if @phase == :timed_out {
+      Int(made >= 10) + Int(made >= 25) + Int(made >= 40)
+    } else {
+      0
+    }
   }
 
   if not @has_result() { return 0 }

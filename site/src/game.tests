@@ -1,6 +1,5 @@
 import ./loads { Load }
 import ./players { line_up, make, started_shift }
-import ./tally { Feat }
 import ./vector { Vector }
 
 fn started(load: Load, seed: Int) -> Game {
@@ -205,18 +204,19 @@ test "an odd sock that's tossed into the dryer's clump costs the star" {
   expect game.phase == :won and not game.goals_met().has(:stay_tidy)
 }
 
-// A shift with this many ticks left, and a meeting due in the next.
-fn shift_about_to(feat: Feat, ticks_left: Int) -> Game {
+// A shift with this many ticks left, and its first catch due in the next.
+fn about_to_catch(ticks_left: Int) -> Game {
   var game = started_shift(1)
-  line_up(edit game, feat)
+  line_up(edit game, :caught)
   game.ticks_left = ticks_left
   game
 }
 
 test "in a shift, a first catch adds five seconds, and a tumble adds none" {
-  var game = shift_about_to(:caught, 56 * ticks_per_second)
+  var game = about_to_catch(56 * ticks_per_second)
   expect game.tick().map(highlight => highlight.seconds) == [5]
   expect game.seconds_left() == 61 and game.score() == 200
+  expect game.tally.next_catch_points() == 250
 
   line_up(edit game, :tumbled)
   ticks_left = game.ticks_left
@@ -226,7 +226,7 @@ test "in a shift, a first catch adds five seconds, and a tumble adds none" {
 }
 
 test "a catch on a shift's last tick keeps it going" {
-  var game = shift_about_to(:caught, 1)
+  var game = about_to_catch(1)
   _ = game.tick()
   expect game.phase == :running and game.ticks_left == 5 * ticks_per_second
 }
@@ -234,9 +234,13 @@ test "a catch on a shift's last tick keeps it going" {
 test "the player's clump costs two seconds, which may end the shift" {
   (before, after, phase) =
     each((30, 28, Phase.running), (3, 1, :running), (2, 0, :timed_out), (1, 0, :timed_out))
-  var game = shift_about_to(:clumped, before * ticks_per_second)
+  var game = started_shift(1)
+  _ = make(edit game, :caught)
+  line_up(edit game, :clumped)
+  game.ticks_left = before * ticks_per_second
   expect game.tick().map(highlight => highlight.seconds) == [-2]
   expect game.seconds_left() == after and game.phase == phase
+  expect game.tally.next_catch_points() == 200
 }
 
 test "a new sock that sticks to another that was never tossed costs nothing" {

@@ -9,7 +9,7 @@
 .columns { --column-width: 16rem }
 h2 { outline: none }
 p { margin: 0 0 0.6rem }
-ul { margin: 0 }
+ul { margin: 0 0 0.6rem }
 
 /* A small window keeps its scrollbar, so it's this that stops the page from scrolling behind. */
 .help::backdrop { overflow: hidden; overscroll-behavior: contain }

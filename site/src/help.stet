@@ -4,6 +4,7 @@ import widgets/shortcuts
 import ./game { fishing_seconds }
 import ./keyboard
 import ./session
+import ./shift
 import ./tally { Goal, catch_points, points_per_spare_second, streak_points, tumble_points }
 
 var is_open = false
@@ -47,11 +48,26 @@ view Rules() {
       <b>"Fish out. "</b>
       "Spend {fishing_seconds} seconds to take back the biggest clump, or one of a pair that missed."
     </p>
-    <p>"Each second to spare is worth {points_per_spare_second} points, and these earn a star:"</p>
+    <p>
+      "In a load, each second to spare is worth {points_per_spare_second} points, and these earn a "
+      "star:"
+    </p>
     <ul>
       for goal in Goal.all { <li>{goal.wording}</li> }
     </ul>
+    <NightShift/>
   </div>
+}
+
+view NightShift() {
+  (one, two, three) = (shift.star_pairs[0], shift.star_pairs[1], shift.star_pairs[2])
+
+  <p>
+    <b>"Night shift. "</b>
+    "Socks keep coming until time runs out. A catch adds seconds, and a clump of yours costs "
+    "{shift.clump_seconds}. Every {shift.pairs_per_stage} pairs, the drum gets fuller and faster, and "
+    "catches add less. There's a star at {one}, {two} and {three} pairs."
+  </p>
 }
 
 view Controls() {

@@ -9,6 +9,7 @@ test "reading the instructions costs no time" {
   wait(3s)
   expect tab.has_text(role(:dialog), "for 200 points, plus 50")
   expect tab.has_text(role(:dialog), "against you only if it holds a sock that you've tossed.")
+  expect tab.has_text(role(:dialog), "There's a star at 10, 25 and 40 pairs.")
   tab.click("Got it")
   tab.click("Keep going")
   wait(1.5s)

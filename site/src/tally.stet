@@ -20,13 +20,15 @@ pub data Tally {
   clumps: Int = 0,
 }
 
+pub fn Tally.next_catch_points(self) -> Int { catch_points + streak_points * @streak }
+
 // Returns the points that the feat earned.
 pub fn Tally.record(edit self, feat: Feat) -> Int {
   before = @points
   match feat {
     :tumbled => @points += tumble_points
     :caught => {
-      @points += catch_points + streak_points * @streak
+      @points += @next_catch_points()
       @catches += 1
       @streak += 1
       @longest_streak = max(@longest_streak, @streak)
