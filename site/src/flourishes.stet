@@ -1,7 +1,9 @@
-// The short animations that follow a match, a clump or fishing out. They never affect the game.
+// The short animations that follow a match, a clump, fishing out, a new sock or a new stage. They
+// never affect the game.
 import ./game { Game }
 import ./pattern { Pattern }
 import ./scoring { Highlight }
+import ./shift { Stage }
 import ./vector { Vector }
 
 const lifetime_seconds = 1.2
@@ -9,12 +11,12 @@ const lifetime_seconds = 1.2
 // A sock that has left the game, as it last looked. Its spine is measured from the flourish.
 pub data Ghost { pattern: Pattern, spine: List<Vector> }
 
-pub type Kind = escape | tangle | dryer_tangle | fishing
+pub type Kind = escape | tangle | dryer_tangle | fishing | arrival(sock: Int) | new_stage
 
-// `progress` runs from 0 to 1.
+// `caption` has a text for each of its lines, and `progress` runs from 0 to 1.
 pub data Flourish {
   kind: Kind,
-  caption: Text,
+  caption: List<Text>,
   position: Vector,
   ghosts: List<Ghost> = [],
   progress: F64 = 0.0,
@@ -22,17 +24,35 @@ pub data Flourish {
 
 pub fn for_highlight(highlight: Highlight, played: Game) -> Flourish {
   position = highlight.position
+  time: List<Text> = if highlight.seconds == 0 { [] } else { [change_in_time(highlight.seconds)] }
   if highlight.feat == :clumped {
-    return Flourish { kind: :tangle, caption: "Clump!", position }
+    return Flourish { kind: :tangle, caption: ["Clump!"] + time, position }
   }
 
   if highlight.feat == :dryer_clumped {
-    return Flourish { kind: :dryer_tangle, caption: "Dryer's clump", position }
+    return Flourish { kind: :dryer_tangle, caption: ["Dryer's clump"], position }
   }
 
   cheer = if highlight.feat == :caught { "Catch!" } else { "Tumble!" }
   ghosts = ghosts_of(highlight.socks, position, played)
-  Flourish { kind: :escape, caption: "{cheer} +{highlight.points}", position, ghosts }
+  Flourish { kind: :escape, caption: ["{cheer} +{highlight.points}"] + time, position, ghosts }
+}
+
+fn change_in_time(seconds: Int) -> Text {
+  if seconds < 0 { "−{-seconds} s" } else { "+{seconds} s" }
+}
+
+// There's one for each sock in the drum, from this one on.
+pub fn for_arrivals(first_new: Int, played: Game) -> List<Flourish> {
+  played.tumbler.laundry.ids_in(:drum).filter(id => id >= first_new).map(id => {
+    Flourish { kind: :arrival(id), caption: [], position: played.tumbler.cloths[id].center() }
+  })
+}
+
+// This keeps clear of the caption of the pair that began the stage.
+pub fn for_stage(stage: Stage, last_pair: Vector) -> Flourish {
+  position = Vector(0.0, if last_pair.y > 60.0 { -90.0 } else { 200.0 })
+  Flourish { kind: :new_stage, caption: ["Stage {stage.number()}"], position }
 }
 
 pub fn for_fishing(socks: [Int], played: Game) -> Flourish {
@@ -40,7 +60,7 @@ pub fn for_fishing(socks: [Int], played: Game) -> Flourish {
 
   position = played.tumbler.cloths[socks[0]].center()
   ghosts = ghosts_of(socks, position, played)
-  Flourish { kind: :fishing, caption: "−{game.fishing_seconds} s", position, ghosts }
+  Flourish { kind: :fishing, caption: [change_in_time(-game.fishing_seconds)], position, ghosts }
 }
 
 fn ghosts_of(socks: [Int], origin: Vector, played: Game) -> List<Ghost> {

@@ -34,10 +34,22 @@ pub fn advance(seconds: F64) {
   @spare_seconds += seconds
   while @spare_seconds >= tick_seconds {
     @spare_seconds -= tick_seconds
-    for highlight in @current.tick() { announce(highlight) }
+    tick()
   }
 
   if @current.is_over() and not was_over { finish() }
+}
+
+fn tick() {
+  (first_new, stage_before) = (@current.tumbler.cloths.size, @current.stage())
+  highlights = @current.tick()
+  first = highlights.first() else return
+  for highlight in highlights { announce(highlight) }
+  @effects.append(flourishes.for_arrivals(first_new, @current))
+  if @current.stage() is some(stage) and stage != stage_before {
+    @effects.push(flourishes.for_stage(stage, first.position))
+    sound.play(:new_stage)
+  }
 }
 
 fn announce(highlight: Highlight) {
@@ -91,6 +103,7 @@ task pause_on_leaving {
 
 pub fn start() {
   @current.start()
+  if @current.job == :shift { @effects.append(flourishes.for_arrivals(0, @current)) }
   sound.play(:coin)
   focus_drum()
   scroll_to_game()

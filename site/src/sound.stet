@@ -2,12 +2,15 @@
 import browser
 import storage
 
-pub type Cue = coin | toss | pair(streak: Int) | clump | fish | win | buzzer
+pub type Cue = coin | toss | pair(streak: Int) | clump | fish | new_stage | win | buzzer
 
 // Pitches are in semitones from concert A, and each note slides by `bend` as it fades.
 type Tune { pitches: List<Int>, bend: Int = 0, seconds: F64 = 0.3, is_harsh: Bool = false }
 
 const seconds_between_notes = 0.08
+
+// A pair's tune rises with the streak, which in a shift would soon take it out of hearing.
+const highest_streak_heard = 10
 
 live muted = storage.slot("muted", false)
 pub live is_muted = @muted.value
@@ -21,9 +24,12 @@ fn tune_for(cue: Cue) -> Tune {
   match cue {
     :coin => Tune { pitches: [14, 19] }
     :toss => Tune { pitches: [-12], bend: 14, seconds: 0.18 }
-    :pair(streak) => Tune { pitches: [3, 7, 10].map(pitch => pitch + 2 * streak) }
+    :pair(streak) => Tune {
+      pitches: [3, 7, 10].map(pitch => pitch + 2 * min(streak, highest_streak_heard)),
+    }
     :clump => Tune { pitches: [-19, -22], bend: -7, is_harsh: true }
     :fish => Tune { pitches: [5], bend: -14 }
+    :new_stage => Tune { pitches: [-9, -9, -2, -2, 3, 3, 7, 10], seconds: 0.4 }
     :win => Tune { pitches: [3, 7, 10, 15, 10, 15, 19, 22], seconds: 0.6 }
     :buzzer => Tune { pitches: [-24], seconds: 1.2, is_harsh: true }
   }
@@ -56,3 +62,4 @@ fn play_note(context: AudioContext, tune: Tune, pitch: Int, start: F64) {
 fn hertz(pitch: Int) -> F64 { 440.0 * (F64(pitch) / 12.0).exp2() }
 
 expect hertz(-12) == 220.0
+expect tune_for(:pair(60)).pitches.all(pitch => hertz(pitch) < 3000.0)

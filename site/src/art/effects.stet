@@ -21,6 +21,7 @@ table color_of(kind: Kind) -> Str {
   :escape             => "#ffe57a"
   :tangle or :fishing => "#ff9d8f"
   :dryer_tangle       => "#e6e0f2"
+  :arrival(_) or :new_stage => "#7dffc4"
 }
 
 pub fn paint_flourish(pen: Pen, flourish: Flourish) {
@@ -30,7 +31,7 @@ pub fn paint_flourish(pen: Pen, flourish: Flourish) {
   match flourish.kind {
     :escape => paint_escape(pen, flourish)
     :fishing => paint_fishing(pen, flourish)
-    :tangle | :dryer_tangle => {}
+    :tangle | :dryer_tangle | :arrival(_) | :new_stage => {}
   }
 
   paint_caption(pen, flourish, color)
@@ -84,15 +85,18 @@ fn paint_caption(pen: Pen, flourish: Flourish, color: Str) {
   start = above.with_length(min(above.length(), farthest_caption))
   pen.line_join = :round
   layer(pen, origin: start, opacity: 1.0 - flourish.progress.powi(5), () => {
-    label(
-      pen,
-      flourish.caption,
-      Vector(0.0, -40.0 * flourish.progress),
-      30,
-      color,
-      is_outlined: true,
-    )
+    size = if flourish.kind == :new_stage { 54 } else { 30 }
+    for row, words in flourish.caption {
+      center = Vector(0.0, 34.0 * F64(row) - 40.0 * flourish.progress)
+      label(pen, words, center, size, color, is_outlined: true)
+    }
   })
+}
+
+// A new sock slides in from behind the door's frame. This is how far it still has to come.
+pub fn way_to_slide(id: Int, shown: [Flourish]) -> Vector {
+  arrival = shown.first_where(flourish => flourish.kind == :arrival(id)) else return Vector {}
+  arrival.position.with_length(45.0 * max(1.0 - arrival.progress * 4.0, 0.0))
 }
 
 // A bolt that flickers between two socks.

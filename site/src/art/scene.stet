@@ -21,7 +21,7 @@ pub fn paint(pen: Pen, pixels: F64, shown: Game, how: Aim, flourishes: [Flourish
   layer(pen, origin: Vector(pixels, pixels) / 2.0, scale: pixels / span, () => {
     dryer.paint_inside(pen, shown.tumbler.drum)
     paint_lint(pen, shown.tumbler)
-    paint_socks(pen, shown)
+    paint_socks(pen, shown, flourishes)
     paint_static(pen, shown.tumbler)
     if shown.phase == :running { paint_player(pen, shown, how) }
     dryer.paint_door(pen)
@@ -30,13 +30,14 @@ pub fn paint(pen: Pen, pixels: F64, shown: Game, how: Aim, flourishes: [Flourish
 }
 
 // A sock has a bright edge while it's airborne, since that's when it can cling.
-fn paint_socks(pen: Pen, shown: Game) {
+fn paint_socks(pen: Pen, shown: Game, flourishes: [Flourish]) {
   for id in shown.tumbler.laundry.ids_in(:drum) {
     cloth = shown.tumbler.cloths[id]
     if cloth.is_airborne() {
       sock.paint(pen, shown.pattern(id), cloth.spine(), edge: "#b8f1ff", edge_width: 3.5)
     } else {
-      sock.paint(pen, shown.pattern(id), cloth.spine())
+      offset = effects.way_to_slide(id, flourishes)
+      sock.paint(pen, shown.pattern(id), cloth.spine().map(point => point + offset))
     }
   }
 }
