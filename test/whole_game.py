@@ -94,7 +94,7 @@ class WholeGame(PageTest):
                 self.click("Express")
                 self.click("Start the dryer")
                 places = self.expect_whole_game()
-                while self.tab.evaluate("document.querySelector('[aria-label=Pause]:enabled') !== null"):
+                while self.is_playing():
                     self.play_for(1.5)
                     if draw.random() < 0.25:
                         self.click("Fish out")

@@ -14,7 +14,7 @@ DARK, PALE, WHITE = 0.165, 0.3, 0.8
 
 class PageTest(unittest.TestCase):
     # These run in the page before it loads.
-    scripts = ["steps.js", "measure.js"]
+    scripts = ["steps.js", "measure.js", "player.js"]
 
     @classmethod
     def setUpClass(cls):
@@ -77,6 +77,43 @@ class PageTest(unittest.TestCase):
             self.toss_at(x, y)
         self.play_for(2.5)
         self.wait_for("article", "All paired up!")
+
+    def texts(self, selector):
+        return self.tab.call("textsOf", selector)
+
+    def is_playing(self):
+        return self.texts("[aria-label=Pause]:enabled") != []
+
+    def start_shift(self):
+        self.click("Night shift")
+        self.click("Start the dryer")
+        self.play_for(0.1)
+
+    def pairs_made(self):
+        return int(self.texts(".laundry h2")[0].split()[0])
+
+    def take_turn(self):
+        """Tosses at the next sock to drop. If none does, it fishes, or else puts a sock in."""
+        if drop := self.tab.call("watchForDrop"):
+            self.click_at(self.point_at(f".wicker button:nth-child({drop['partner'] + 1})"))
+            self.toss_at(drop["x"], drop["y"])
+            self.play_for(0.6)
+        elif not self.texts(".wicker button"):
+            self.click("Fish out")
+        elif self.texts(".advice")[0].startswith("Both"):
+            self.toss_at(-100, 200)
+
+    def play_shift_until(self, pairs):
+        """Yields after each turn."""
+        while self.pairs_made() < pairs:
+            self.assertTrue(self.is_playing(), f"the shift ended at {self.pairs_made()} pairs")
+            self.take_turn()
+            yield
+
+    def let_shift_end(self):
+        while self.is_playing():
+            self.play_for(5)
+        self.wait_for("article", "Shift over")
 
     def picture(self):
         return self.tab.send("Page.captureScreenshot", optimizeForSpeed=True)["data"]

@@ -31,6 +31,8 @@ async function waitFor(selector, text = "") {
   throw new Error(`The page doesn't show ${selector} ${text}`);
 }
 
+const textsOf = selector => [...document.querySelectorAll(selector)].map(element => element.textContent);
+
 // Brings an element into the window, and gives its box.
 async function reach(selector, text) {
   const element = await waitFor(selector, text);
