@@ -73,3 +73,11 @@
 
 .fish { grid-area: fish }
 .fish:enabled { background: var(--yolk) }
+
+/* In a small window, this leaves room for a shift's figures beside it. */
+@media (width < 60rem), (height < 34rem) {
+  @container (width < 21rem) {
+    .fish.slim { padding-inline: 0.3rem }
+    .fish.slim :global(svg) { display: none }
+  }
+}

@@ -24,7 +24,12 @@ pub view Basket() {
       }
       if @socks.is_empty() { <p>"The basket is empty."</p> }
     </div>
-    <button class="fish" disabled={not session.can_fish} on.click={session.fish_out()}>
+    <button
+      class="fish"
+      class.slim={session.current.job == :shift}
+      disabled={not session.can_fish}
+      on.click={session.fish_out()}
+    >
       <Icon name={icons.undo_2}/>
       "Fish out (−{fishing_seconds} s)"
     </button>

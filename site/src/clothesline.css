@@ -15,16 +15,15 @@
   gap: 0 0.8em;
   font-weight: 700;
   line-height: 1.2;
-  white-space: nowrap;
 
-  h2, p { margin: 0; color: inherit; font: inherit }
+  h2, p { margin: 0; color: inherit; font: inherit; white-space: nowrap }
 }
 
 #next-catch { grid-column: 1 / -1 }
 
 /* In a small window, they have to fit beside Fish out. */
 @media (width < 60rem), (height < 34rem) {
-  .figures { font-size: clamp(0.7rem, 3.8cqw, 0.9rem) }
+  .figures { font-size: clamp(0.7rem, 4.2cqw, 0.9rem) }
 }
 
 ul {

@@ -42,6 +42,10 @@ dd {
   text-shadow: 0 0 8px color-mix(in srgb, currentColor 30%, transparent);
 }
 
+/* A shift's score can run to six figures. */
+.shift .readout dd { font-size: clamp(0.9rem, 3.8cqw, 1.55rem) }
+.shift #score { min-width: calc(7ch + 0.8rem) }
+
 .hurry dd { color: #ff8272 }
 
 .dial dd {

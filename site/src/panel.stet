@@ -12,7 +12,7 @@ pub view Panel() {
   live degrees = aiming.current.angle.round().to_int_clamped()
   live percent = (aiming.current.strength * 100.0).round().to_int_clamped()
 
-  <header>
+  <header class.shift={session.current.job == :shift}>
     <dl>
       <div class="readout" class.hurry={@seconds <= hurry_seconds}>
         <dt>"Time"</dt>

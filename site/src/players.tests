@@ -24,7 +24,8 @@ fn falling_sock(played: Game) -> Int? {
 // Twice a second, this finds a sock at the bottom of the drum.
 fn lying_sock(played: Game) -> Int? {
   if played.tumbler.drum.ticks_turning % (ticks_per_second / 2) != 0 { return none }
-  played.tumbler.laundry.ids_in(:drum).first_where(id => played.tumbler.cloths[id].center().y > 200.0)
+  played.tumbler.laundry.ids_in(:drum)
+    .first_where(id => played.tumbler.cloths[id].center().y > 200.0)
 }
 
 // Aims where a falling sock is about to be, or where any other is now.

@@ -19,8 +19,8 @@ fn name_of(job: Job) -> Str {
 
 pub fn Records.best(self, job: Job) -> Best { @bests.get(name_of(job)) else Best {} }
 
-// Only a load that's won counts, or a shift that has run its course. Returns whether its score beats
-// the best.
+// Only a load that's won counts, or a shift that has run its course. Returns whether its score
+// beats the best.
 pub fn Records.add_game(edit self, played: Game) -> Bool {
   spec counts = played.phase == :won or (played.job == :shift and played.phase == :timed_out)
   claim if counts {

@@ -28,7 +28,11 @@ pub spec fn is_fair(
     and after.catches == before.catches + catches
     and after.streak == (if is_players_clump { 0 } else { before.streak + catches })
     and after.longest_streak
-      == (if is_catch { max(before.longest_streak, before.streak + 1) } else { before.longest_streak })
+      == (if is_catch {
+        max(before.longest_streak, before.streak + 1)
+      } else {
+        before.longest_streak
+      })
     and (if is_players_clump {
       after.clumps > before.clumps
     } else {

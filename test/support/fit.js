@@ -1,7 +1,11 @@
 // Measures what a player needs to see during play.
 const needed = {
   timer: "#time", score: "#score", count: ".laundry h2", drum: "#drum", fish: ".fish",
+  stage: "#stage", next_catch: "#next-catch",
 };
+
+// A shift's figures are never wider than these.
+const widestFigures = { count: "188 pairs", score: "888,850", next_catch: "Next catch 8,850" };
 
 const boxOf = element => element.getBoundingClientRect();
 
@@ -27,21 +31,47 @@ function readSock(button) {
   };
 }
 
+// Gives the parts of the panel that spill out of it or into each other, and any figure that does so.
+function crowded() {
+  const overlap = (a, b) => a.left < b.right && b.left < a.right && a.top < b.bottom && b.top < a.bottom;
+  const inkOf = element => {
+    const words = new Range();
+    words.selectNodeContents(element);
+    return boxOf(element.matches("button") ? element : words);
+  };
+  return [[".machine header", "dd, button"], [".laundry", ".figures > *, .fish"]].flatMap(([whole, selector]) => {
+    const frame = document.querySelector(whole), { left, right } = boxOf(frame);
+    const parts = [...frame.querySelectorAll(selector)].filter(part => part.checkVisibility());
+    return parts.filter(part => inkOf(part).left < left - 0.01 || inkOf(part).right > right + 0.01 ||
+      parts.some(other => other !== part && overlap(inkOf(part), inkOf(other))));
+  }).map(part => part.ariaLabel ?? part.textContent);
+}
+
 // Clumps and fishing can put every sock of a load in the basket, but that takes a game of its own
 // for each load. So `copies` of a sock stand in for the ones that are in the drum.
-async function readGame(copies) {
+// In the same way, the widest figures can stand in for a shift's.
+async function readGame(copies, hasWidestFigures = false) {
   const socks = () => [...document.querySelectorAll(".wicker button")];
   const added = Array.from({ length: copies }, () => socks().at(-1).cloneNode(true));
   document.querySelector(".wicker").append(...added);
+  const figures = Object.entries(hasWidestFigures ? widestFigures : {}).map(([name, widest]) => {
+    const figure = document.querySelector(needed[name]), shown = [...figure.childNodes];
+    figure.replaceChildren(widest);
+    return { figure, shown };
+  });
   await settle();
-  const parts = Object.entries(needed).map(([name, selector]) => [name, document.querySelector(selector)]);
+  const isShift = document.querySelector("nav [aria-current=true] b").textContent === "Night shift";
+  const parts = Object.entries(needed).filter(([name]) => isShift || !["stage", "next_catch"].includes(name))
+    .map(([name, selector]) => [name, document.querySelector(selector)]);
   const reading = {
     hidden: parts.filter(([, part]) => !isOnScreen(part)).map(([name]) => name),
     boxes: Object.fromEntries(parts.map(([name, part]) => [name, boxOf(part).toJSON()])),
     socks: socks().map(readSock),
+    crowded: crowded(),
     scrolls_sideways: document.documentElement.scrollWidth > document.documentElement.clientWidth,
   };
   for (const copy of added) copy.remove();
+  for (const { figure, shown } of figures) figure.replaceChildren(...shown);
   return reading;
 }
 

@@ -18,9 +18,9 @@ const golden_angle = 2.39996
 
 // Red is for what costs the player something.
 table color_of(kind: Kind) -> Str {
-  :escape             => "#ffe57a"
-  :tangle or :fishing => "#ff9d8f"
-  :dryer_tangle       => "#e6e0f2"
+  :escape                   => "#ffe57a"
+  :tangle or :fishing       => "#ff9d8f"
+  :dryer_tangle             => "#e6e0f2"
   :arrival(_) or :new_stage => "#7dffc4"
 }
 
