@@ -51,7 +51,8 @@ h1 {
   grid-area: sign;
   margin: 0.5rem 0;
   color: #fff1f6;
-  font: italic 800 clamp(2rem, 3.6vw, 3rem) / 0.95 var(--font-sans);
+  /* In a short window, this shrinks to leave room for the board. */
+  font: italic 800 clamp(2rem, min(3.6vw, 24svh - 6.1rem), 3rem) / 0.95 var(--font-sans);
   text-align: center;
   text-shadow: 0 0 3px #d6246e, 0 0 12px #ff4f97, 0 0 34px #ff4f97;
   rotate: -4deg;

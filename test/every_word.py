@@ -61,6 +61,16 @@ class EveryWord(PageTest):
         self.wait_for("article", "Out of time")
         self.expect_clear("lost")
 
+    def test_a_shift_from_its_opening_notice_to_its_closing_one(self):
+        self.open(1280, 800)
+        self.click("Night shift")
+        self.expect_clear("ready for a shift", LAYOUTS + SMALL_WINDOWS)
+        self.click("Start the dryer")
+        list(self.play_shift_until(10))
+        self.expect_clear("in a shift", LAYOUTS + SMALL_WINDOWS + [(960, 544)])
+        self.let_shift_end()
+        self.expect_clear("after a shift", LAYOUTS + SMALL_WINDOWS)
+
     def test_the_instructions(self):
         self.open(1280, 800)
         self.click("How to play")

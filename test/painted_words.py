@@ -82,5 +82,15 @@ class PaintedWords(PageTest):
         # Otherwise there would have been little to judge.
         self.assertLessEqual({"Catch!", "Tumble!", "Clump!", "−3", "WOOL"}, kinds)
 
+    def test_a_shift_that_goes_through_every_stage(self):
+        self.open(320, 568)
+        self.start_shift()
+        list(self.play_shift_until(55))
+        self.assertLessEqual({"+5 s", "+4 s", "+3 s", "+2 s", "+1 s", "−2 s"}, set(self.words("paintedWords")))
+        self.assertNotIn("+0 s", self.words("paintedWords"))
+        self.assertEqual([words for words in self.words("paintedWords") if words.startswith("Stage")],
+                         [f"Stage {stage}" for stage in range(2, 7)])
+        self.expect_legible()
+
 
 unittest.main()

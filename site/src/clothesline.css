@@ -75,7 +75,7 @@ li :global(canvas:last-child) { rotate: -9deg }
 /* A short window has room for only one line. */
 @media (height < 44rem) {
   li { flex-basis: 0; min-width: 0; height: 2.3rem }
-  li :global(canvas) { width: 1.6rem; margin: 0 -0.45rem 0 -0.75rem }
+  li :global(canvas) { width: 1.6rem; margin: 2px -0.45rem 0 -0.75rem }
 }
 
 @keyframes hang {

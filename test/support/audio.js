@@ -1,5 +1,5 @@
 // Records the page's sound in place of playing it. Its clock is the frames' (see steps.js).
-const samplesPerSecond = 16_000, longestRecording = 15;
+const samplesPerSecond = 16_000, longestRecording = 40;
 const recording = new OfflineAudioContext(1, longestRecording * samplesPerSecond, samplesPerSecond);
 Object.defineProperty(recording, "currentTime", { get: () => frameTime / 1000 });
 window.AudioContext = function () { return recording; };

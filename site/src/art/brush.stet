@@ -59,7 +59,7 @@ pub fn label(
   pen.text_align = :center
   pen.text_baseline = :middle
   if is_outlined {
-    pen.line_width = 7
+    pen.line_width = F64(size) * 7.0 / 30.0
     pen.stroke_style = ink
     pen.stroke_text(text, center.x, center.y)
   }
