@@ -4,7 +4,9 @@ import ./aim { Aim }
 import ./cloth { Cloth }
 import ./drum { Drum }
 import ./game { Game }
+import ./job { Job }
 import ./loads { Load }
+import ./players
 
 // A twelfth of a second.
 const take_off_ticks = 10
@@ -28,8 +30,8 @@ data Referee {
   matches: Int = 0,
 }
 
-fn Referee.new(load: Load, seed: Int) -> Referee {
-  var game = Game(:load(load), seed)
+fn Referee.new(job: Job, seed: Int) -> Referee {
+  var game = Game(job, seed)
   game.start()
   aloft = game.tumbler.laundry.socks.map(sock => {
     if sock.place == :basket { from_the_hand } else { TimeAloft {} }
@@ -59,7 +61,8 @@ fn Referee.tick(edit self) {
   highlights = @game.tick()
   (after, cloths, turning) = (@game.tumbler.laundry, @game.tumbler.cloths, @game.tumbler.drum)
   playing = before.ids_in(:drum)
-  for id in before.ids_in(:basket) {
+  @aloft.grow_by(cloths.size - @aloft.size, TimeAloft {})
+  for id in after.ids_in(:basket) {
     @aloft[id] = from_the_hand
     @seen_in_basket.add(id)
   }
@@ -90,7 +93,8 @@ fn Referee.tick(edit self) {
 
   // The streak and the star go just when a clump that has a new member holds a tossed sock.
   is_to_blame = after.clumps().any(clump => {
-    clump.any(id => not before.are_clumped(id, clump[0]))
+    clump.size > 1
+      and clump.any(id => not before.are_clumped(id, clump[0]))
       and clump.any(id => @seen_in_basket.has(id))
   })
 
@@ -112,7 +116,7 @@ fn Referee.tick(edit self) {
 
 test "in a busy drum, socks cling exactly when they meet in the air" {
   set_time_limit(120s)
-  var referee = Referee(each(Load.twins, Load.lost_and_found), 1), biggest_clump = 0
+  var referee = Referee(:load(each(Load.twins, Load.lost_and_found)), 1), biggest_clump = 0
   for turn in 0..24 {
     _ = referee.game.toss(Aim.nearest(F64(turn * 37 % 90), 0.6))
     for _ in 0..120 { referee.tick() }
@@ -128,21 +132,32 @@ test "in a busy drum, socks cling exactly when they meet in the air" {
 test "a drum that's left alone never costs anything, though it clumps in the last three loads" {
   set_time_limit(120s)
   load = Load.all[each(0..Load.all.size)]
-  var referee = Referee(load, 1)
+  var referee = Referee(:load(load), 1)
   for _ in 0..20 * 120 { referee.tick() }
   expect referee.players_tangles == 0 and referee.game.tally.clumps == 0
   if load.number() >= 6 { expect referee.dryers_tangles > 0 }
 }
 
+test "through a whole shift, socks cling exactly when they meet in the air" {
+  set_time_limit(120s)
+  var referee = Referee(:shift, each(0, 1))
+  while not referee.game.is_over() {
+    players.aim_at_falling_socks(edit referee.game)
+    referee.tick()
+  }
+
+  expect referee.matches >= 60 and min(referee.players_tangles, referee.dryers_tangles) >= 2
+}
+
 type Move = toss(angle: i8, strength: u8) | next_sock | fish_out
 
 test "however it's dealt and played, socks cling exactly when they meet in the air" (
-  load: Load,
+  job: Job,
   seed: Int,
   moves: [Move; 6],
 ) {
   set_time_limit(120s)
-  var referee = Referee(load, seed)
+  var referee = Referee(job, seed)
   for move in moves {
     match move {
       :toss(angle, strength) =>
