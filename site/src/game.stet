@@ -1,6 +1,6 @@
 // A load or a shift being played against the dryer's timer.
 import ./aim { Aim }
-import ./cloth { ticks_per_second }
+import ./cloth { tick_seconds, ticks_per_second }
 import ./drum { Drum }
 import ./job { Job }
 import ./laundry { partner }
@@ -10,7 +10,7 @@ import ./rules
 import ./scoring { Highlight, Tosses }
 import ./shift { Stage }
 import ./tally { Goal, Tally }
-import ./tumbler { Tumbler, ends_flight_fairly, moves_only }
+import ./tumbler { Tumbler, ends_flight_fairly, is_new, moves_only, only_adds_pairs }
 
 pub const fishing_seconds = 3
 
@@ -32,8 +32,9 @@ pub type Game {
 }
   claim @ticks_left >= 0
   claim (@phase == :timed_out) == (@ticks_left == 0)
-  // Nobody wins with a sock left over, and everybody wins with none.
+  // Nobody wins with a sock left over, and everybody wins with none. A shift always has some.
   claim (@phase == :won) == every sock in @tumbler.laundry.socks { sock.place == :vented }
+  claim @job != :shift or @phase != :won
   // A load has its own drum and socks, and a shift has its stage's.
   claim match @job {
     :load(load) => @tumbler.drum.paddles == load.paddles
@@ -48,9 +49,9 @@ pub type Game {
   claim if @job == :shift and @phase != :ready {
     @tumbler.drum.ticks_turning + @ticks_left <= shift.most_seconds(@paired.size) * ticks_per_second
   }
-  // The first socks are the ones that were dealt.
-  claim every id, dealt in @job.lay_out(@seed).laundry.socks {
-    id < @tumbler.laundry.socks.size and @tumbler.laundry.socks[id].pattern == dealt.pattern
+  // A load's socks are the ones that were dealt.
+  claim if @job is :load(load) {
+    every id, sock in @tumbler.laundry.socks { sock.pattern == load.deal(@seed).socks[id].pattern }
   }
   // The clothesline has each pair that has left, once, and nothing else.
   claim pairs.are_those_that_left(@paired, @tumbler.laundry)
@@ -65,6 +66,8 @@ pub type Game {
   // Catches are of pairs that left.
   claim 0 <= @tally.streak <= @tally.longest_streak <= @tally.catches <= @paired.size
     and @tally.clumps >= 0
+  // A sock that has yet to arrive doesn't count as tossed.
+  claim every id in @tossed { 0 <= id < @tumbler.laundry.socks.size }
   // A player who has tossed nothing is blamed for nothing.
   claim if @tossed.is_empty() { @tally.clumps == 0 }
   // No clump of the player's has gone uncounted.
@@ -115,13 +118,12 @@ pub proof fn pair_count_is_true(game: Game) {
   pairs.are_half_the_socks(game.paired, game.tumbler.laundry)
 }
 
-// A shift is never won. It always has its stage's number of pairs in play, and each sock in play
+// A shift always has its stage's number of pairs in play, and each sock in play
 // matches just one other.
 pub proof fn a_shift_stays_stocked(game: Game) {
   require game.job == :shift
 
   spec socks = game.tumbler.laundry.socks
-  claim game.phase != :won
   claim socks.count(sock => sock.place != :vented) == 2 * min(3 + game.paired.size / 10, 8)
   claim every a, one in socks {
     every b, other in socks {
@@ -155,7 +157,8 @@ pub fn Game.start(edit self) {
     identical(self, old self)
   }
 
-  claim rules.stay_put_or_leave(old @tumbler.laundry, @tumbler.laundry) and @picked == old @picked
+  claim @job == :shift or rules.stay_put_or_leave(old @tumbler.laundry, @tumbler.laundry)
+  claim @picked == old @picked
 
   if @phase == :ready {
     self = Game { ..Game(@job, @seed), phase: :running, picked: @picked }
@@ -169,6 +172,9 @@ pub fn Game.pattern(self, id: Int) -> Pattern { @tumbler.laundry.socks[id].patte
 
 // A load has no stages.
 pub fn Game.stage(self) -> Stage? {
+  claim (result is none) == (@job != :shift)
+  claim if result is some(stage) { stage.number() == min(1 + @paired.size / 10, 6) }
+
   if @job == :shift { Stage.after(@paired.size) } else { none }
 }
 
@@ -291,7 +297,7 @@ pub fn Game.fish_out(edit self) -> List<Int> {
   claim @phase == old @phase
 
   if not @can_fish() { return [] }
-  @spend(fishing_seconds * ticks_per_second)
+  @ticks_left -= fishing_seconds * ticks_per_second
   @tumbler.fish_out()
 }
 
@@ -308,6 +314,17 @@ pub fn Game.tick(edit self) -> List<Highlight> {
       })
       and ends_flight_fairly(old @tumbler, @tumbler)
   }
+
+  // A new pair has one sock in the drum, by itself and not airborne, and one in the basket.
+  claim every id in old @tumbler.cloths.size..@tumbler.cloths.size { is_new(@tumbler, id) }
+  claim @picked == old @picked
+
+  // A change of speed never makes the paddles jump.
+  claim old @phase == :timed_out
+    or identical(
+      @tumbler.drum.turned,
+      old @tumbler.drum.turned + old @tumbler.drum.speed * tick_seconds,
+    )
 
   // The tally goes by the socks that really left or stuck, and only while the timer runs.
   claim if old @phase == :running {
@@ -338,6 +355,10 @@ pub fn Game.tick(edit self) -> List<Highlight> {
     == old @tumbler.drum.ticks_turning + Int(old @phase != :timed_out)
   claim (@phase == :ready) == (old @phase == :ready)
 
+  // Nothing that the dryer does by itself costs the player time.
+  claim @ticks_left >= old @ticks_left - 1
+    or rules.is_players_clump(@tossed, old @tumbler.laundry, @tumbler.laundry)
+
   if @phase == :timed_out { return [] }
   tosses = Tosses { in_flight: @tumbler.in_flight, so_far: @tossed }
   stage = @stage()
@@ -349,20 +370,51 @@ pub fn Game.tick(edit self) -> List<Highlight> {
   proof scoring.follows_the_meetings(met, tosses, old @tumbler.laundry, @tumbler.laundry)
   highlights =
     scoring.record(edit @tally, met, tosses, @tumbler.laundry, @tumbler.cloths, stage: stage)
-  if @job == :shift { shift.restock(edit @tumbler, @paired.size, @seed) }
+  if @job == :shift {
+    spec emptier = @tumbler
+    shift.restock(edit @tumbler, @paired.size, @seed)
+    proof arrivals_break_no_rule(old @tumbler, emptier, @tumbler, @tossed)
+    proof pairs.are_half_the_socks(@paired, @tumbler.laundry)
+    prove @tumbler.laundry.socks.count(sock => sock.place == :vented) < @tumbler.laundry.socks.size
+  }
+
   if @tumbler.laundry.socks.all(sock => sock.place == :vented) {
     @phase = :won
   } else {
-    @spend(1 - highlights.sum(highlight => highlight.seconds) * ticks_per_second)
+    ticks_won = highlights.sum(highlight => highlight.seconds) * ticks_per_second
+    @ticks_left = max(@ticks_left + ticks_won - 1, 0)
+    if @ticks_left == 0 { @phase = :timed_out }
   }
 
   highlights
 }
 
-// Spending less than nothing adds time.
-fn Game.spend(edit self, ticks: Int) {
-  proved require @phase == :running
-
-  @ticks_left = max(@ticks_left - ticks, 0)
-  if @ticks_left == 0 { @phase = :timed_out }
+// What the rules say of a tick is the same, whether it's judged before its arrivals or after them.
+proof fn arrivals_break_no_rule(
+  before: Tumbler,
+  emptier: Tumbler,
+  after: Tumbler,
+  tossed: Set<Int>,
+) {
+  require only_adds_pairs(emptier, after), emptier.cloths.size == before.cloths.size
+  require rules.leave_only_in_pairs(before.laundry, emptier.laundry, emptier.cloths)
+  require rules.join_only_by_meeting(before.laundry, emptier.laundry, emptier.cloths)
+  require rules.stay_put_or_leave(before.laundry, emptier.laundry)
+  require rules.stay_stuck(before.laundry, emptier.laundry)
+  require rules.leave_on_meeting(emptier.laundry, emptier.cloths)
+  require rules.clump_on_meeting(emptier.laundry, emptier.cloths)
+  require rules.count_time_aloft(before.laundry, before.cloths, emptier.cloths, emptier.drum)
+  require ends_flight_fairly(before, emptier)
+  claim rules.leave_only_in_pairs(before.laundry, after.laundry, after.cloths)
+  claim rules.join_only_by_meeting(before.laundry, after.laundry, after.cloths)
+  claim rules.stay_put_or_leave(before.laundry, after.laundry)
+  claim rules.stay_stuck(before.laundry, after.laundry)
+  claim rules.leave_on_meeting(after.laundry, after.cloths)
+  claim rules.clump_on_meeting(after.laundry, after.cloths)
+  claim rules.count_time_aloft(before.laundry, before.cloths, after.cloths, emptier.drum)
+  claim ends_flight_fairly(before, after)
+  claim scoring.is_caught(before.in_flight, before.laundry, after.laundry)
+    == scoring.is_caught(before.in_flight, before.laundry, emptier.laundry)
+  claim rules.is_players_clump(tossed, before.laundry, after.laundry)
+    == rules.is_players_clump(tossed, before.laundry, emptier.laundry)
 }

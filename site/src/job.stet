@@ -2,6 +2,7 @@
 import ./drum { Drum }
 import ./laundry { Place }
 import ./loads { Load }
+import ./rules
 import ./shift { Stage }
 import ./tumbler { Tumbler }
 
@@ -36,7 +37,13 @@ pub fn Job.most_pairs(self) -> Int {
 }
 
 pub fn Job.lay_out(self, seed: Int) -> Tumbler {
-  claim result.in_flight is none and every sock in result.cloths { sock.ticks_aloft == 0 }
+  claim result.in_flight is none and result.drum.ticks_turning == 0
+  claim every sock in result.cloths { sock.ticks_aloft == 0 }
+  claim every id, sock in result.laundry.socks {
+    sock.place == @starting_place(id) and rules.is_alone(result.laundry, id)
+  }
+
+  claim result.cloths.size == 2 * (if self is :load(load) { load.pairs } else { 3 })
 
   match self {
     :load(load) => Tumbler(load.deal(seed), Drum { paddles: load.paddles, speed: load.speed })

@@ -129,7 +129,7 @@ spec fn is_fair_for(
 // A true list has a catch, or a clump of the player's, just when the socks themselves show one.
 pub proof fn follows_the_meetings(met: [Meeting], tosses: Tosses, before: Laundry, after: Laundry) {
   require rules.stay_put_or_leave(before, after), rules.stay_stuck(before, after)
-  require rules.tells_what_happened(met, before, after)
+  require rules.tells_what_happened(met, before, after), after.socks.size == before.socks.size
   claim has_one_catch_at_most(met, tosses, after)
   claim has_feat(met, tosses, after, :caught) == is_caught(tosses.in_flight, before, after)
   claim has_feat(met, tosses, after, :clumped)

@@ -5,7 +5,7 @@ import ./laundry { Laundry, partner }
 import ./loads { Load }
 import ./pattern { Dye, Fabric, Motif, Pattern, trims_for }
 import ./tally { Feat }
-import ./tumbler { Tumbler, only_adds_pairs }
+import ./tumbler { Tumbler, is_new, only_adds_pairs }
 
 pub const starting_seconds = 60
 pub const paddles: PaddleCount = 4
@@ -45,12 +45,17 @@ pub fn Stage.seconds_for(self, feat: Feat) -> Int {
   }
 }
 
-// The most time that a shift can have been given, which is if every pair was caught.
-pub spec fn most_seconds(pairs_made: Int) -> Int {
-  starting_seconds + [10, 20, 30, 40, 50].sum(last_pair => min(pairs_made, last_pair))
+// The most time that a shift can have been given, which is if every pair was caught. The first
+// ten pairs are in five of these terms, the next ten are in four, and so on.
+pub spec fn most_seconds(pairs: Int) -> Int {
+  60 + min(pairs, 10) + min(pairs, 20) + min(pairs, 30) + min(pairs, 40) + min(pairs, 50)
 }
 
 pub fn lay_out(seed: Int) -> Tumbler {
+  claim result.cloths.size == 6 and every id in 0..6 { is_new(result, id) }
+  claim result.in_flight is none and has_no_lookalikes(result.laundry)
+  claim identical(result.drum, Drum { paddles, speed: Stage.first.speed() })
+
   var empty = Tumbler(Laundry([]), Drum { paddles, speed: Stage.first.speed() })
   restock(edit empty, 0, seed)
   empty
@@ -58,9 +63,17 @@ pub fn lay_out(seed: Int) -> Tumbler {
 
 // Brings the drum's speed, and the number of pairs in play, up to those of the stage.
 pub fn restock(edit stocked: Tumbler, pairs_made: Size, seed: Int) {
+  proved require has_no_lookalikes(stocked.laundry)
+  proved require stocked.cloths.size <= 2 * (pairs_made + Stage.after(pairs_made).pairs)
+  claim stocked.cloths.size == 2 * (pairs_made + Stage.after(pairs_made).pairs)
+  claim only_adds_pairs(old stocked, stocked) and has_no_lookalikes(stocked.laundry)
+  claim identical(stocked.drum, Drum { ..old stocked.drum, speed: Stage.after(pairs_made).speed() })
+
   stage = Stage.after(pairs_made)
   stocked.set_speed(stage.speed())
   while stocked.cloths.size < 2 * (pairs_made + stage.pairs) {
+    invariant only_adds_pairs(old stocked, stocked) and has_no_lookalikes(stocked.laundry)
+
     stocked.add_pair(next_pattern(seed, stocked.laundry))
   }
 }
@@ -69,7 +82,7 @@ pub fn restock(edit stocked: Tumbler, pairs_made: Size, seed: Int) {
 pub spec fn has_no_lookalikes(load: Laundry) -> Bool {
   every a, one in load.socks {
     every b, other in load.socks {
-      if one.is_in_play() and other.is_in_play() and b != a and b != partner(a) {
+      if one.place != :vented and other.place != :vented and b != a and b != partner(a) {
         one.pattern.ground != other.pattern.ground or one.pattern.motif != other.pattern.motif
       }
     }

@@ -23,6 +23,16 @@ test "a shift starts with three socks against the wall, and their partners in th
   }
 }
 
+test "the start lays out the socks that were on show, and keeps the one that was picked" {
+  var played = Game(:shift, 1)
+  shown = [1, 3, 5].map(id => played.pattern(id))
+  for _ in 0..20 * ticks_per_second { _ = played.tick() }
+  played.pick(5)
+  played.start()
+  expect [1, 3, 5].map(id => played.pattern(id)) == shown and played.in_hand() == 5
+  expect played.tumbler == started_shift(1).tumbler and played.seconds_left() == 60
+}
+
 test "twenty fresh shifts begin with all sorts of fabrics, colors and motifs" {
   firsts = List.filled_by(20, seed => [0, 2, 4].map(id => started_shift(seed).pattern(id)))
   expect Set.of(firsts.map(three => three.map(pattern => pattern.fabric))).size >= 10

@@ -2,7 +2,7 @@
 import ./aim { Aim }
 import ./arrival
 import ./cling
-import ./cloth { Cloth }
+import ./cloth { Cloth, tick_seconds }
 import ./drum { Drum }
 import ./laundry { Laundry, Place, partner }
 import ./meetings { Meeting }
@@ -57,8 +57,7 @@ pub fn Tumbler.add_pair(edit self, pattern: Pattern) {
   @cloths.push(Cloth(pattern.fabric, aim.hand))
 }
 
-// Each new pair has one sock in the drum, by itself and not airborne, and one in the basket. Every
-// other sock is just as it was, in its clump and in its motion.
+// Every sock that isn't new is just as it was, in its clump and in its motion.
 pub spec fn only_adds_pairs(before: Tumbler, after: Tumbler) -> Bool {
   after.cloths.size >= before.cloths.size
     and after.in_flight == before.in_flight
@@ -66,11 +65,16 @@ pub spec fn only_adds_pairs(before: Tumbler, after: Tumbler) -> Bool {
       if id < before.cloths.size {
         now == before.laundry.socks[id] and identical(after.cloths[id], before.cloths[id])
       } else {
-        now.place == (if id % 2 == 0 { :drum } else { :basket })
-          and rules.is_alone(after.laundry, id)
-          and after.cloths[id].ticks_aloft == 0
+        is_new(after, id)
       }
     }
+}
+
+// A pair starts with one sock in the drum, by itself and not airborne, and one in the basket.
+pub spec fn is_new(after: Tumbler, id: Int) -> Bool {
+  after.laundry.is_in(id, if id % 2 == 0 { :drum } else { :basket })
+    and rules.is_alone(after.laundry, id)
+    and after.cloths[id].ticks_aloft == 0
 }
 
 // Tosses a sock from the basket, unless the last one is still in flight.
@@ -123,6 +127,8 @@ pub fn Tumbler.tick(edit self) -> List<Meeting> {
   claim every meeting in result { rules.touch_in_air(@cloths, meeting.a, meeting.b) }
 
   claim ends_flight_fairly(old self, self)
+  claim @drum.ticks_turning == old @drum.ticks_turning + 1
+  claim identical(@drum.turned, old @drum.turned + old @drum.speed * tick_seconds)
   claim rules.count_time_aloft(old @laundry, old @cloths, @cloths, @drum)
 
   @drum.turn()
