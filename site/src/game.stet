@@ -118,8 +118,8 @@ pub proof fn pair_count_is_true(game: Game) {
   pairs.are_half_the_socks(game.paired, game.tumbler.laundry)
 }
 
-// A shift always has its stage's number of pairs in play, and each sock in play
-// matches just one other.
+// A shift always has its stage's number of pairs in play, and each sock in play matches just one
+// other.
 pub proof fn a_shift_stays_stocked(game: Game) {
   require game.job == :shift
 

@@ -43,7 +43,14 @@ pub fn Job.lay_out(self, seed: Int) -> Tumbler {
     sock.place == @starting_place(id) and rules.is_alone(result.laundry, id)
   }
 
-  claim result.cloths.size == 2 * (if self is :load(load) { load.pairs } else { 3 })
+  claim if self is :load(load) {
+    identical(result.laundry, load.deal(seed))
+      and identical(result.drum, Drum { paddles: load.paddles, speed: load.speed })
+  } else {
+    result.cloths.size == 2 * Stage.first.pairs
+      and shift.has_no_lookalikes(result.laundry)
+      and identical(result.drum, Drum { paddles: shift.paddles, speed: Stage.first.speed() })
+  }
 
   match self {
     :load(load) => Tumbler(load.deal(seed), Drum { paddles: load.paddles, speed: load.speed })

@@ -40,8 +40,8 @@ fn toss_at_sock(edit played: Game, target: Int, id: Int) -> Bool {
   played.toss(Aim.through(guess.position, played.pattern(id).fabric))
 }
 
-// Plays on until a toss has this outcome, with no pair or clump of the player's
-// before it. Each toss is tried on a copy first. It stops with the meeting due in the next tick.
+// Plays on until a toss has this outcome, with no pair or clump of the player's before it. Each
+// toss is tried on a copy first. It stops with the meeting due in the next tick.
 pub fn line_up(edit played: Game, feat: Feat) {
   while not played.is_over() {
     if (if feat == :tumbled { lying_sock(played) } else { falling_sock(played) }) is some(target) {
@@ -92,14 +92,4 @@ pub fn aim_at_falling_socks(edit played: Game) {
 pub fn press_space_blindly(edit played: Game, how: Aim) {
   if played.tumbler.drum.ticks_turning % (ticks_per_second / 4) != 0 { return }
   if played.basket().is_empty() { _ = played.fish_out() } else { _ = played.toss(how) }
-}
-
-pub fn play_shift(seed: Int, take_turn: fn(edit Game)) -> Game {
-  var played = started_shift(seed)
-  while not played.is_over() {
-    take_turn(edit played)
-    _ = played.tick()
-  }
-
-  played
 }

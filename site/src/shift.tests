@@ -1,9 +1,7 @@
 import ./aim { Aim }
 import ./cloth { tick_seconds, ticks_per_second }
 import ./game { Game }
-import ./players {
-  aim_at_falling_socks, line_up, make, play_shift, press_space_blindly, started_shift,
-}
+import ./players { aim_at_falling_socks, line_up, make, press_space_blindly, started_shift }
 import ./records { Best, Records }
 import ./scoring { Highlight }
 
@@ -109,13 +107,26 @@ test "a shift is recorded only once it's over, and a tie isn't a new best" {
   expect not saved.add_game(run_out(played))
 }
 
-test "aiming earns three stars in some shifts, and pressing Space blindly does in none" {
+test "aiming earns three stars in some of twenty shifts, and pressing Space blindly does in none" {
   set_time_limit(120s)
-  seeds = List.filled_by(20, seed => seed)
-  expect seeds.any(
-    seed => play_shift(seed, (edit it) => aim_at_falling_socks(edit it)).stars() == 3
-  )
-  expect seeds.all(
-    seed => play_shift(seed, (edit it) => press_space_blindly(edit it, Aim {})).stars() < 3
-  )
+  expect any_of_twenty_earns_three_stars((edit played) => aim_at_falling_socks(edit played))
+  for how in [Aim {}, Aim { angle: 60.0, strength: 0.4 }] {
+    expect not any_of_twenty_earns_three_stars(
+      (edit played) => press_space_blindly(edit played, how)
+    )
+  }
+}
+
+fn any_of_twenty_earns_three_stars(take_turn: fn(edit Game)) -> Bool {
+  for seed in 0..20 {
+    var played = started_shift(seed)
+    while not played.is_over() {
+      take_turn(edit played)
+      _ = played.tick()
+    }
+
+    if played.stars() == 3 { return true }
+  }
+
+  false
 }

@@ -28,7 +28,8 @@ pub type Tumbler {
 
 // The socks that are already in the drum are flung at the wall, far enough apart not to meet.
 pub fn Tumbler.new(take load: Laundry, turning: Drum) -> Tumbler {
-  claim identical(result.laundry, load) and result.in_flight is none
+  claim identical(result.laundry, load) and identical(result.drum, turning)
+  claim result.in_flight is none
   claim every sock in result.cloths { sock.ticks_aloft == 0 }
 
   var cloths = load.socks.map(sock => Cloth(sock.pattern.fabric, aim.hand))
