@@ -196,7 +196,6 @@ pub fn Game.goals_met(self) -> List<Goal> {
   claim result.has(:stay_tidy) == (is_finished and @tally.clumps == 0)
   claim result.all_distinct(goal => goal)
 
-  proof pair_count_is_true(self)
   if @phase == :won { @tally.goals_met(@paired.size) } else { [] }
 }
 
