@@ -56,14 +56,15 @@ that of Lost & found.
 - Each time that socks stick in a clump that counts against you, you lose 2 seconds, which may end
   the shift. A sock that sticks to two separate ones costs 4, even if it hits both at once.
 - Points, the streak, fishing and pausing work as in a load, but there's no time bonus.
+- The clothesline has the latest nine pairs.
 - There's a star at 10, 25 and 40 pairs. The best score and the most stars are saved when the timer
   runs out, so a shift that's dropped saves nothing. A tie isn't a new best.
 
 ## The rules, and how they're checked
 
-These are proved of `Game`, which is all that the page calls, for every load, deal and order of
-play. The ones below the type in game.stet also bind any method that's added later. Most are worded
-in rules.stet.
+These are proved of `Game`, which is all that the page calls, for every load, shift, deal and order
+of play. The ones below the type in game.stet also bind any method that's added later. Most are
+worded in rules.stet.
 
 - **A sock leaves only with one whose pattern matches, and only if they touch while both are
   airborne.** Partners that do so always leave. Tossing, fishing, picking and starting never send a
@@ -72,8 +73,15 @@ in rules.stet.
   itself. Odd socks that meet in the air end up in one clump, and nothing else joins two clumps.
   Socks stay stuck for as long as both are in the drum, except that the start lays the load out
   afresh.
-- **Every sock that's dealt has exactly one partner,** and is never left behind by it. A load has as
-  many pairs as the board says.
+- **Every sock in play has exactly one partner in play,** and is never left behind by it. A load has
+  as many pairs as the board says.
+- **A shift always has just its stage's number of pairs in play,** and is never won. Any two of them
+  differ in their main color or their motif.
+- **No shift lasts more than 210 seconds of play.**
+- A new pair has one sock in the drum, by itself and not airborne, and one in the basket. Neither
+  counts as tossed. Its arrival changes no other sock's clump or motion (`shift.restock`), or which
+  sock is picked. The drum has its stage's speed, and in each tick the paddles move on by just a
+  tick's worth.
 - A tossed sock is airborne from the moment that it leaves the hand until its flight ends. At the
   start, and after touching the drum, a sock is airborne only once its whole clump has been clear
   for a twelfth of a second.
@@ -84,14 +92,18 @@ in rules.stet.
 - The clothesline's list has each pair that has left, once, so the pair count is right. A load is
   won exactly when no sock is left over.
 - Each pair that leaves is scored once. It's a catch just if one of the two was tossed, and hasn't
-  yet landed or stuck to another. Stars and the time bonus are only given for a win.
+  yet landed or stuck to another. A load's stars and the time bonus are only given for a win. A
+  shift has its stars for 10, 25 and 40 pairs once its timer has run out.
 - The streak ends, and the star for no clumps is lost, just when socks stick in a clump that holds
   one which was tossed in this game. A game starts with none tossed, and a player who tosses nothing
   is never blamed.
 - The timer loses a tick for each tick of play but the winning one, and three seconds for fishing,
   which never ends a game. A finished game's score and stars never change.
-- Recording a game raises its own load's bests to its score and stars, if it was won. It never
-  lowers a best, or changes another load's (`Records.add_game`).
+- In a shift, a catch adds its stage's seconds, even on the last tick, and each clump that's counted
+  against you takes two. Nothing else changes the timer, so the dryer's clumps cost no time.
+- Recording a game raises its own bests to its score and stars, if it's a load that was won or a
+  shift that ran out. It never lowers a best or changes any other, and reports a new best just when
+  the score beats the old one (`Records.add_game`).
 - A sock's motion is worked out for the fabric in its pattern. A heavier sock's slipping point is
   never higher than a lighter one's. Wool's is no higher than the axle, nylon's is within 20 degrees
   of the top, and cotton's is in between (`slip_degrees`).
@@ -104,13 +116,18 @@ are only tested:
   judges generated games by the socks' positions, for meetings that are false and ones that are
   missed.
 - **Motion:** how socks move and where each fabric really drops, aiming, and that a scripted player
-  can earn every star.
+  can earn every star. Also that a new sock lies against the wall, and the speed of each stage.
+- **A shift's variety and balance:** that its socks differ from one shift to the next, and that the
+  start keeps the ones on show. In twenty shifts, a player who aims has to earn three stars at least
+  once, and one who presses Space blindly never may.
 - **The terms of play:** when a toss or fishing is allowed, which sock is in hand if none is picked,
-  the points that each feat is worth, and which caption a clump gets.
+  the points that each feat is worth, which caption a clump gets, and how many clumps are counted
+  when several socks stick in one tick.
 - **The page:** the controls, pausing, that ticks keep up with the clock, saving the records and
   reading them back, and what's shown. The tests read back the figures, the clothesline, the stars
   and a few places on the canvas. The rest of the picture was checked by eye. test/sound.py records
-  a win, and checks that it's audible, doesn't clip and can be muted, but nobody has listened to it.
+  a win and a new stage, and checks that they're audible and don't clip, and that muting works, but
+  nobody has listened to them. test/night_shift.py plays whole shifts, by aiming at what's painted.
 
 ## The room
 
@@ -124,9 +141,9 @@ These rules are only tested:
 - No word that's painted on the canvas is cut off by its edge. Each has a contrast of at least 4.5
   to 1 too, which for a caption is at full strength and against its outline.
 - During play, the timer, the score, the pair count, the drum, every sock in the basket and Fish out
-  are wholly on the screen together, however full the basket is. That holds in any window of at
-  least 320 by 568, or at least 667 by 375. The title, advice, clothesline and board may shrink or
-  move below.
+  are wholly on the screen together, however full the basket is. So are a shift's stage and next
+  catch, with a score of up to six figures. That holds in any window of at least 320 by 568, or at
+  least 667 by 375. The title, advice, clothesline and board may shrink or move below.
 - The drum and Fish out keep their place and size from the start of a game to its end.
 - The drum's canvas is at least 250 pixels wide. Each sock's button is at least 32 pixels each way,
   and lookalikes can be told apart.
@@ -136,9 +153,11 @@ The scripts in test/ measure pictures of the built site, since a page test can r
 pixels. They find the words themselves, but a new screen needs a case in test/every_word.py, and a
 new caption needs one in test/painted_words.py, which measures each word as it's painted.
 
-test/whole_game.py tries each load in many windows, with copies of a sock to fill the basket. For
-lookalikes, it checks only that each sock has its fabric's name and a picture of at least 25 by 35
-pixels. The rest was checked by eye. No real phone has been tried.
+test/whole_game.py tries each load in many windows, with copies of a sock to fill the basket.
+test/whole_shift.py does that for a shift, with stand-ins for its widest figures too, and plays one
+through every stage in the two smallest. For lookalikes, they check only that each sock has its
+fabric's name and a picture of at least 25 by 35 pixels. The rest was checked by eye. No real phone
+has been tried.
 
 ## The code
 
@@ -146,11 +165,11 @@ It's all in site/src, and the room is in site/style.css.
 
 | Part | Files |
 |-|-|
-| The rules | pattern, laundry, meetings, tumbler, loads, pairs, tally, scoring, game, records |
+| The rules | pattern, laundry, meetings, tumbler, loads, shift, job, pairs, tally, scoring, game, records |
 | What the claims say | rules |
-| Motion | vector, drum, cloth, cling, aim |
+| Motion | vector, drum, cloth, cling, aim, arrival |
 | The page's state | session, aiming, keyboard, sound |
-| Views | app, porthole, panel, basket, clothesline, portrait, board, notices, help, advice |
+| Views | app, porthole, panel, basket, clothesline, portrait, board, stars, notices, help, advice |
 | Painting | flourishes, and art/ |
 
 The page uses Stet's look, icons, dialog, tooltips and shortcuts. Space and the arrows don't go

@@ -45,3 +45,12 @@ test "a highlight is shown midway between the socks that met" {
   shown = record(edit tally, [tangle], after_tossing([]), tangled([(1, 2)]), cloths)
   expect shown[0].position.distance_to(Vector(120.0, 50.0)) < 1.0
 }
+
+test "in a shift, a sock that sticks to two others at once costs two seconds for each" {
+  cloths = List.filled(6, Cloth(:wool, Vector {}))
+  met = [2, 4].map(b => Meeting { outcome: :tangled, a: 0, b })
+  var tally = Tally {}
+  shown =
+    record(edit tally, met, after_tossing([0]), tangled([(0, 2), (0, 4)]), cloths, stage: :first)
+  expect shown.map(highlight => highlight.seconds) == [-2, -2]
+}
