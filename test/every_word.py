@@ -19,6 +19,8 @@ MAY_BE_FAINTER = "h1, .clothesline, :disabled"
 
 
 class EveryWord(PageTest):
+    scripts = [*PageTest.scripts, "player.js"]
+
     def expect_clear(self, screen, windows=LAYOUTS, has_dialog=False):
         for window in windows:
             with self.subTest(screen, window=window):

@@ -8,6 +8,8 @@ OLD_RECORDS = '{"bests":{"warm_up":{"score":1090,"stars":3}}}'
 
 
 class NightShift(PageTest):
+    scripts = [*PageTest.scripts, "player.js"]
+
     def labels(self, selector):
         return self.tab.evaluate(f"[...document.querySelectorAll('{selector}')].map(it => it.ariaLabel)")
 

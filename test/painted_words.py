@@ -8,7 +8,7 @@ from support.page import PageTest
 
 
 class PaintedWords(PageTest):
-    scripts = [*PageTest.scripts, "canvas.js"]
+    scripts = [*PageTest.scripts, "canvas.js", "player.js"]
 
     def words(self, kind):
         return self.tab.evaluate(f"[...{kind}]")

@@ -9,7 +9,7 @@ AUDIBLE = 0.02
 
 
 class Sound(PageTest):
-    scripts = [*PageTest.scripts, "audio.js"]
+    scripts = [*PageTest.scripts, "audio.js", "player.js"]
 
     def lengths_heard(self):
         """Gives the seconds that each stretch of sound lasts, and checks that none distorts."""

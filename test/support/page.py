@@ -14,7 +14,7 @@ DARK, PALE, WHITE = 0.165, 0.3, 0.8
 
 class PageTest(unittest.TestCase):
     # These run in the page before it loads.
-    scripts = ["steps.js", "measure.js", "player.js"]
+    scripts = ["steps.js", "measure.js"]
 
     @classmethod
     def setUpClass(cls):
@@ -93,7 +93,10 @@ class PageTest(unittest.TestCase):
         return int(self.texts(".laundry h2")[0].split()[0])
 
     def take_turn(self):
-        """Tosses at the next sock to drop. If none does, it fishes, or else puts a sock in."""
+        """Tosses at the next sock to drop. If none does, it fishes, or else puts a sock in.
+
+        It needs player.js among the scripts.
+        """
         if drop := self.tab.call("watchForDrop"):
             self.click_at(self.point_at(f".wicker button:nth-child({drop['partner'] + 1})"))
             self.toss_at(drop["x"], drop["y"])

@@ -1,0 +1,53 @@
+"""Windows to try, and the check that all that a player needs is in one."""
+import itertools
+
+from .page import PageTest
+
+# Every window that's as large as one of these has to hold the whole game.
+SMALLEST = [(320, 568), (667, 375)]
+
+# The first has the least room for a sock beside its name, and the second a tall place for the title.
+TIGHT = [(320, 595), (762, 738)]
+
+# Lookalikes were told apart by eye at about this width and height.
+SMALLEST_PICTURE = (25, 35)
+
+
+def must_fit(window):
+    return any(window[0] >= width and window[1] >= height for width, height in SMALLEST)
+
+
+class FitTest(PageTest):
+    scripts = [*PageTest.scripts, "fit.js"]
+
+    def edge_windows(self):
+        """These are the extremes, and each side of wherever the styles change the layout."""
+        def lengths(side, extremes):
+            edges = self.tab.call("breakpoints", side)
+            return sorted({round(edge) - less for edge in edges for less in [0, 1]} | extremes)
+
+        widths, heights = lengths("width", {320, 667, 2560}), lengths("height", {375, 568, 1440})
+        squares = [(side + more, side) for side in widths + heights for more in [0, 1]]
+        return list(filter(must_fit, [*itertools.product(widths, heights), *squares]))
+
+    def drawn_windows(self, draw, count):
+        windows = ((draw.randint(320, 1400), draw.randint(375, 1000)) for _ in itertools.count())
+        return list(itertools.islice(filter(must_fit, windows), count))
+
+    def count_socks(self):
+        return self.tab.evaluate("document.querySelectorAll('.wicker button').length")
+
+    def expect_whole_game(self, copies=0, has_widest_figures=False):
+        """Gives the places of the drum and Fish out."""
+        game = self.tab.call("readGame", copies, has_widest_figures)
+        self.assertEqual(game["hidden"], [])
+        self.assertEqual(game["crowded"], [])
+        self.assertFalse(game["scrolls_sideways"])
+        self.assertGreaterEqual(game["boxes"]["drum"]["width"], 250)
+        for sock in game["socks"]:
+            self.assertTrue(sock["is_on_screen"], "a sock is covered or off the screen")
+            self.assertGreaterEqual(sock["least_side"], 32)
+            self.assertTrue(sock["is_whole"], "a sock or its fabric spills out of its button")
+            for length, least in zip(sock["picture"], SMALLEST_PICTURE):
+                self.assertGreaterEqual(length, least)
+        return game["boxes"]["drum"], game["boxes"]["fish"]
