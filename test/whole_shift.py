@@ -5,6 +5,9 @@ import unittest
 
 from support.fit import SMALLEST, TIGHT, FitTest
 
+# In these, the figures have little room beside Fish out, or their two lines come closest.
+NARROW = [(326, 666), (334, 568), (608, 568), (779, 515)]
+
 
 class WholeShift(FitTest):
     scripts = [*FitTest.scripts, "player.js"]
@@ -17,7 +20,7 @@ class WholeShift(FitTest):
         for has_scrollbar in [False, True]:
             self.open(1280, 800, has_scrollbar=has_scrollbar)
             self.start_shift()
-            for window in self.drawn_windows(draw, 30) + SMALLEST + TIGHT + self.edge_windows():
+            for window in self.drawn_windows(draw, 30) + SMALLEST + TIGHT + NARROW + self.edge_windows():
                 with self.subTest(window=window, has_scrollbar=has_scrollbar):
                     self.resize(*window, has_scrollbar)
                     self.assertEqual(self.expect_fullest_shift(), self.expect_whole_game())

@@ -14,7 +14,7 @@
   justify-content: center;
   gap: 0 0.8em;
   font-weight: 700;
-  line-height: 1.2;
+  line-height: 1.3;
 
   h2, p { margin: 0; color: inherit; font: inherit; white-space: nowrap }
 }
@@ -23,7 +23,7 @@
 
 /* In a small window, they have to fit beside Fish out. */
 @media (width < 60rem), (height < 34rem) {
-  .figures { font-size: clamp(0.7rem, 4.2cqw, 0.9rem) }
+  .figures { font-size: clamp(0.7rem, 4.1cqw, 0.875rem) }
 }
 
 ul {
