@@ -37,9 +37,27 @@ lift and drop them together for a *tumble*, which is worth less.
 - A tap on an arrow moves its dial by one. Only the arrows, A and D keep acting while they're held.
 - A double click or tap on a notice's button never tosses a sock.
 
+### The last toss
+
+If the timer reaches 0:00 while a tossed sock is in flight, the game waits up to a second for that
+sock to land, stick or be caught. With none in flight, it ends at once.
+
+- During the wait the drum turns, and the timer reads 0:00. You can pause, aim and pick, but not
+  toss or fish. Catches, tumbles and clumps count for points, the streak and stars.
+- A load whose last pair leaves during the wait is won, with no time bonus.
+- In a shift, a catch during the wait adds its stage's seconds in full. If there are any, play goes
+  on, and there can be another wait later. There's a wait too if it's a clump that empties the timer
+  while your toss is still in flight.
+- A clump during the wait costs no time, even in the same tick as the catch, so its caption shows
+  none.
+- The buzzer, the closing notice and the saving of bests come when the game has ended.
+- **A shift still ends after 210 seconds of play, waits included.** That cuts short any wait, and
+  drops any time that's left. Only a shift that's nearly perfect, or has had many waits, gets that
+  far. It's an open question whether the owner would rather let such a shift run on.
+
 ### The night shift
 
-A shift can't be won, and ends when its timer runs out. It starts with 60 seconds and four paddles.
+A shift can't be won, and ends when its time runs out. It starts with 60 seconds and four paddles.
 Each tenth pair begins the next stage, and the drum speeds up in even steps, from Warm-up's speed to
 that of Lost & found.
 
@@ -57,8 +75,8 @@ that of Lost & found.
   the shift. A sock that sticks to two separate ones costs 4, even if it hits both at once.
 - Points, the streak, fishing and pausing work as in a load, but there's no time bonus.
 - The clothesline has the latest nine pairs.
-- There's a star at 10, 25 and 40 pairs. The best score and the most stars are saved when the timer
-  runs out, so a shift that's dropped saves nothing. A tie isn't a new best.
+- There's a star at 10, 25 and 40 pairs. The best score and the most stars are saved when the shift
+  ends, so a shift that's dropped saves nothing. A tie isn't a new best.
 
 ## The rules, and how they're checked
 
