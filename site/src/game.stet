@@ -14,7 +14,11 @@ import ./tumbler { Tumbler, ends_flight_fairly, is_new, moves_only, only_adds_pa
 
 pub const fishing_seconds = 3
 
-// Until it's started, the drum turns just for show. It stops if the timer runs out.
+// A sock that's in flight at 0:00 has this long to come down.
+const longest_wait_ticks = ticks_per_second
+
+// Until it's started, the drum turns just for show. A game is still running while it waits for the
+// last toss, and the drum stops once it has timed out.
 pub type Phase = ready | running | won | timed_out
 
 pub type Game {
@@ -28,6 +32,8 @@ pub type Game {
   tossed: Set<Int> = Set(),
   seed: Int,
   ticks_left: Int,
+  // How long the timer has stood at 0:00.
+  ticks_waited: Int = 0,
   picked: Int? = none,
 }
   claim @ticks_left >= 0
@@ -166,6 +172,7 @@ pub fn Game.start(edit self) {
 }
 
 pub fn Game.is_over(self) -> Bool { @phase is :won | :timed_out }
+fn Game.is_waiting(self) -> Bool { @phase == :running and @ticks_left == 0 }
 pub fn Game.seconds_left(self) -> Int { @ticks_left.ceil_div(ticks_per_second) }
 pub fn Game.basket(self) -> List<Int> { @tumbler.laundry.ids_in(:basket) }
 pub fn Game.pattern(self, id: Int) -> Pattern { @tumbler.laundry.socks[id].pattern }
@@ -360,7 +367,7 @@ pub fn Game.tick(edit self) -> List<Highlight> {
 
   if @phase == :timed_out { return [] }
   tosses = Tosses { in_flight: @tumbler.in_flight, so_far: @tossed }
-  stage = @stage()
+  (stage, is_waiting) = (@stage(), @is_waiting())
   met = @tumbler.tick()
   if @phase != :running { return [] }
 
@@ -377,12 +384,15 @@ pub fn Game.tick(edit self) -> List<Highlight> {
     prove @tumbler.laundry.socks.count(sock => sock.place == :vented) < @tumbler.laundry.socks.size
   }
 
+  if is_waiting { @ticks_waited += 1 }
   if @tumbler.laundry.socks.all(sock => sock.place == :vented) {
     @phase = :won
   } else {
     ticks_won = highlights.sum(highlight => highlight.seconds) * ticks_per_second
     @ticks_left = max(@ticks_left + ticks_won - 1, 0)
-    if @ticks_left == 0 { @phase = :timed_out }
+    may_wait =
+      @job != :shift and @tumbler.in_flight is not none and @ticks_waited < longest_wait_ticks
+    if @ticks_left == 0 and not may_wait { @phase = :timed_out }
   }
 
   highlights

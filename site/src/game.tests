@@ -1,5 +1,7 @@
 import ./loads { Load }
-import ./players { line_up, make, started_shift }
+import ./players { line_up, make, started_shift, toss_for }
+import ./records { Best, Records }
+import ./tally { Feat }
 import ./vector { Vector }
 
 fn started(load: Load, seed: Int) -> Game {
@@ -250,4 +252,80 @@ test "a new sock that sticks to another that was never tossed costs nothing" {
   clump = game.next_meeting()
   expect clump.feat == :dryer_clumped and clump.socks == [4, 6] and game.tally.streak == 1
   expect game.ticks_left + game.tumbler.drum.ticks_turning == time
+}
+
+// This keeps a nylon sock in the air for two and a half seconds.
+const high_lob = Aim { angle: 70.0, strength: 0.7 }
+
+// Sets the timer, and plays until it reaches 0:00.
+fn Game.run_down_from(edit self, ticks: Int) {
+  @ticks_left = ticks
+  for _ in 0..ticks { _ = @tick() }
+}
+
+// Plays until 0:00, with a toss in flight that will have this outcome a third of a second later.
+fn Game.toss_late(edit self, feat: Feat) {
+  ticks = toss_for(edit self, feat) + 1
+  expect ticks > 40
+  @run_down_from(ticks - 40)
+}
+
+// Returns how many ticks the wait lasts. All through it, nothing can be tossed, fished or saved.
+fn Game.wait_out(edit self) -> Int {
+  start = @tumbler.drum.ticks_turning
+  while @seconds_left() == 0 and not @is_over() {
+    expect not @can_toss() and not @toss(Aim {}) and not @can_fish() and @fish_out().is_empty()
+    expect not @has_result() and @stars() == 0
+    _ = @tick()
+  }
+
+  @tumbler.drum.ticks_turning - start
+}
+
+fn Game.make_catches(edit self, catches: Int) {
+  for _ in 0..catches { _ = make(edit self, :caught) }
+}
+
+test "a last pair that's caught after 0:00 wins the load, with no time bonus" {
+  var game = started(:warm_up, 1), saved = Records {}
+  game.make_catches(2)
+  game.toss_late(:caught)
+  expect game.wait_out() == 40
+  expect game.phase == :won and game.seconds_left() == 0 and game.time_bonus() == 0
+  expect saved.add_game(game) and saved.best(game.job) == Best { score: 750, stars: 3 }
+}
+
+test "a last toss that misses ends the load as it lands, and one that's down by 0:00 gets no wait" {
+  var game = started(:warm_up, 1)
+  game.make_catches(2)
+  expect game.toss(Aim { angle: -30.0, strength: 0.1 })
+  var landed = copy game
+  while landed.tumbler.in_flight is not none { _ = landed.tick() }
+  flight = game.ticks_left - landed.ticks_left
+  late = each(60, 1, 0, -1)
+  game.run_down_from(flight - late)
+  expect game.wait_out() == max(late, 0)
+  expect game.phase == :timed_out and game.paired.size == 2
+}
+
+test "a catch after 0:00 that isn't a load's last is scored, and the load ends at once" {
+  var game = started(:gym_bag, 1), saved = Records {}
+  game.make_catches(2)
+  game.toss_late(:caught)
+  expect game.wait_out() == 40
+  expect game.phase == :timed_out and game.paired.size == 3 and game.score() == 750
+  expect not saved.add_game(game) and saved == Records {}
+}
+
+test "a sock that's still in the air a second after 0:00 is left there" {
+  var game = started(:warm_up, 1)
+  game.run(1)
+  expect game.toss(high_lob)
+  game.run_down_from(12)
+  game.pick(5)
+  expect game.in_hand() == 5 and game.wait_out() == 120
+  expect game.phase == :timed_out and game.tumbler.in_flight == 1
+  ended = copy game
+  game.run(1)
+  expect game == ended
 }

@@ -1,4 +1,4 @@
-// Scripted players for the night shift, which several files' tests share.
+// Scripted players, which several files' tests share.
 import ./aim { Aim }
 import ./cloth { Bead, ticks_per_second }
 import ./game { Game }
@@ -41,17 +41,16 @@ fn toss_at_sock(edit played: Game, target: Int, id: Int) -> Bool {
 }
 
 // Plays on until a toss has this outcome, with no pair or clump of the player's before it. Each
-// toss is tried on a copy first. It stops with the meeting due in the next tick.
-pub fn line_up(edit played: Game, feat: Feat) {
+// toss is tried on a copy first. Returns how many ticks will pass before the one with the meeting.
+pub fn toss_for(edit played: Game, feat: Feat) -> Int {
   while not played.is_over() {
     if (if feat == :tumbled { lying_sock(played) } else { falling_sock(played) }) is some(target) {
       wanted = played.basket().filter(id => (id == partner(target)) == (feat != :clumped))
       var trial = copy played
       if wanted.first() is some(id) and toss_at_sock(edit trial, target, id) {
         if ticks_until(trial, feat) is some(ticks) {
-          for _ in 0..ticks { _ = trial.tick() }
           played = trial
-          return
+          return ticks
         }
       }
     }
@@ -59,7 +58,13 @@ pub fn line_up(edit played: Game, feat: Feat) {
     _ = played.tick()
   }
 
-  panic("the shift ended first")
+  panic("the game ended first")
+}
+
+// This stops with the meeting due in the next tick.
+pub fn line_up(edit played: Game, feat: Feat) {
+  ticks = toss_for(edit played, feat)
+  for _ in 0..ticks { _ = played.tick() }
 }
 
 fn ticks_until(take trial: Game, feat: Feat) -> Int? {
