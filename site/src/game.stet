@@ -389,10 +389,16 @@ pub fn Game.tick(edit self) -> List<Highlight> {
     @phase = :won
   } else {
     ticks_won = highlights.sum(highlight => highlight.seconds) * ticks_per_second
-    @ticks_left = max(@ticks_left + ticks_won - 1, 0)
-    may_wait =
-      @job != :shift and @tumbler.in_flight is not none and @ticks_waited < longest_wait_ticks
-    if @ticks_left == 0 and not may_wait { @phase = :timed_out }
+    @ticks_left = max(@ticks_left + ticks_won - Int(not is_waiting), 0)
+    may_wait = @tumbler.in_flight is not none and @ticks_waited < longest_wait_ticks
+    if @job == :shift and @tumbler.drum.ticks_turning == shift.longest_seconds * ticks_per_second {
+      @ticks_left = 0
+      @phase = :timed_out
+    } else if @ticks_left > 0 {
+      @ticks_waited = 0
+    } else if not may_wait {
+      @phase = :timed_out
+    }
   }
 
   highlights

@@ -1,5 +1,5 @@
 import ./loads { Load }
-import ./players { line_up, make, started_shift, toss_for }
+import ./players { high_lob, line_up, make, started_shift, toss_for }
 import ./records { Best, Records }
 import ./tally { Feat }
 import ./vector { Vector }
@@ -254,20 +254,17 @@ test "a new sock that sticks to another that was never tossed costs nothing" {
   expect game.ticks_left + game.tumbler.drum.ticks_turning == time
 }
 
-// This keeps a nylon sock in the air for two and a half seconds.
-const high_lob = Aim { angle: 70.0, strength: 0.7 }
-
 // Sets the timer, and plays until it reaches 0:00.
 fn Game.run_down_from(edit self, ticks: Int) {
   @ticks_left = ticks
   for _ in 0..ticks { _ = @tick() }
 }
 
-// Plays until 0:00, with a toss in flight that will have this outcome a third of a second later.
-fn Game.toss_late(edit self, feat: Feat) {
+// Plays until 0:00, with a toss in flight that will have this outcome `late` ticks afterward.
+fn Game.toss_late(edit self, feat: Feat, late: Int = 40) {
   ticks = toss_for(edit self, feat) + 1
-  expect ticks > 40
-  @run_down_from(ticks - 40)
+  expect ticks > late
+  @run_down_from(ticks - late)
 }
 
 // Returns how many ticks the wait lasts. All through it, nothing can be tossed, fished or saved.
@@ -328,4 +325,50 @@ test "a sock that's still in the air a second after 0:00 is left there" {
   ended = copy game
   game.run(1)
   expect game == ended
+}
+
+test "a shift's catch after 0:00 adds its seconds in full, and each later toss gets its second" {
+  var game = started_shift(1)
+  for (score, basket_end) in [(200, 7), (450, 9)] {
+    game.toss_late(:caught)
+    expect game.wait_out() == 40
+    expect game.phase == :running and game.ticks_left == 5 * ticks_per_second
+    expect game.score() == score and game.basket().last() == basket_end and game.can_toss()
+  }
+
+  expect game.toss(high_lob)
+  game.run_down_from(1)
+  expect game.wait_out() == 120 and game.phase == :timed_out
+}
+
+test "a shift's tenth pair can be caught after 0:00, but a toss that sticks ends it" {
+  (feat, phase, time, stage) =
+    each((Feat.clumped, Phase.timed_out, 0, 1), (:caught, :running, 5, 2))
+  var game = started_shift(1)
+  game.make_catches(9)
+  game.toss_late(feat)
+  expect game.wait_out() == 40
+  expect game.phase == phase and game.seconds_left() == time and game.stars() == 0
+  expect game.stage()?.number() == stage and (game.tally.streak == 0) == (feat == :clumped)
+}
+
+test "in the last stage, a catch after 0:00 is scored and saved, and the shift ends" {
+  set_time_limit(120s)
+  var game = started_shift(1), saved = Records {}
+  game.make_catches(53)
+  while game.tumbler.drum.ticks_turning < 145 * ticks_per_second { _ = game.tick() }
+  _ = make(edit game, :clumped)
+
+  // Left in the drum, the tossed sock would clump again and end the new streak.
+  while game.tossed.any(id => game.tumbler.laundry.is_in(id, :drum)) {
+    expect not game.fish_out().is_empty()
+  }
+
+  game.make_catches(2)
+  game.toss_late(:caught, late: 20)
+  expect game.paired.size == 55 and game.tally.streak == 2
+  score = game.score() + 300
+  expect game.wait_out() == 20
+  expect game.phase == :timed_out and game.paired.size == 56 and game.tally.catches == 56
+  expect saved.add_game(game) and saved.best(:shift) == Best { score, stars: 3 }
 }

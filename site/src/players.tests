@@ -6,6 +6,9 @@ import ./laundry { partner }
 import ./scoring { Highlight }
 import ./tally { Feat }
 
+// This keeps a nylon sock in the air for two and a half seconds.
+pub const high_lob = Aim { angle: 70.0, strength: 0.7 }
+
 pub fn started_shift(seed: Int) -> Game {
   var played = Game(:shift, seed)
   played.start()

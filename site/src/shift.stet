@@ -12,6 +12,9 @@ pub const paddles: PaddleCount = 4
 pub const pairs_per_stage = 10
 pub const clump_seconds = 2
 
+// This is all the time that catches can win. Waits for a last toss mustn't take a shift past it.
+pub const longest_seconds = 210
+
 // There's a star for making this many pairs.
 pub const star_pairs = [10, 25, 40]
 

@@ -1,7 +1,9 @@
 import ./aim { Aim }
 import ./cloth { tick_seconds, ticks_per_second }
 import ./game { Game }
-import ./players { aim_at_falling_socks, line_up, make, press_space_blindly, started_shift }
+import ./players {
+  aim_at_falling_socks, high_lob, line_up, make, press_space_blindly, started_shift,
+}
 import ./records { Best, Records }
 import ./scoring { Highlight }
 
@@ -88,6 +90,24 @@ fn after_catches(catches: Int) -> Game {
 fn run_out(take played: Game) -> Game {
   while not played.is_over() { _ = played.tick() }
   played
+}
+
+test "a perfect shift ends after 210 seconds, even with a toss in flight or a wait behind it" {
+  set_time_limit(120s)
+  var played = started_shift(13)
+  has_waited = each(false, true)
+  while has_waited and played.seconds_left() > 1 { _ = played.tick() }
+  line_up(edit played, :caught)
+  expect (played.seconds_left() == 0) == has_waited
+  _ = played.tick()
+  for _ in 1..50 { _ = make(edit played, :caught) }
+  expect played.tally.catches == 50 and played.tally.clumps == 0
+
+  while played.tumbler.drum.ticks_turning < 210 * ticks_per_second - 1 { _ = played.tick() }
+  expect played.seconds_left() == 1 and played.toss(high_lob)
+  _ = played.tick()
+  expect played.phase == :timed_out and played.seconds_left() == 0
+  expect played.tumbler.in_flight is not none and played.stars() == 3
 }
 
 test "a shift earns a star at 10, 25 and 40 pairs, once its timer has run out" {
