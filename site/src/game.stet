@@ -350,12 +350,12 @@ pub fn Game.tick(edit self) -> List<Highlight> {
   // The timer runs from the start until the end, and the winning tick is free. In a shift, a catch
   // adds its seconds before the timer can run out.
   claim result.sum(highlight => highlight.seconds)
-    == scoring.seconds_won(old @stage(), old @tally, @tally)
+    == scoring.seconds_won(old @stage(), old @is_waiting(), old @tally, @tally)
   claim @ticks_left == max(
     0,
     old @ticks_left
       - Int(old @phase == :running and @phase != :won)
-      + scoring.seconds_won(old @stage(), old @tally, @tally) * ticks_per_second,
+      + scoring.seconds_won(old @stage(), old @is_waiting(), old @tally, @tally) * ticks_per_second,
   )
   claim @tumbler.drum.ticks_turning
     == old @tumbler.drum.ticks_turning + Int(old @phase != :timed_out)
@@ -374,8 +374,15 @@ pub fn Game.tick(edit self) -> List<Highlight> {
   proof pairs.follow_the_meetings(@paired, met, old @tumbler.laundry, @tumbler.laundry)
   pairs.hang_up(edit @paired, met)
   proof scoring.follows_the_meetings(met, tosses, old @tumbler.laundry, @tumbler.laundry)
-  highlights =
-    scoring.record(edit @tally, met, tosses, @tumbler.laundry, @tumbler.cloths, stage: stage)
+  highlights = scoring.record(
+    edit @tally,
+    met,
+    tosses,
+    @tumbler.laundry,
+    @tumbler.cloths,
+    stage: stage,
+    is_waiting: is_waiting,
+  )
   if @job == :shift {
     spec emptier = @tumbler
     shift.restock(edit @tumbler, @paired.size, @seed)

@@ -1,5 +1,5 @@
 import ./loads { Load }
-import ./players { high_lob, line_up, make, started_shift, toss_for }
+import ./players { aim_at_falling_socks, high_lob, line_up, make, started_shift, toss_for }
 import ./records { Best, Records }
 import ./tally { Feat }
 import ./vector { Vector }
@@ -371,4 +371,53 @@ test "in the last stage, a catch after 0:00 is scored and saved, and the shift e
   expect game.wait_out() == 20
   expect game.phase == :timed_out and game.paired.size == 56 and game.tally.catches == 56
   expect saved.add_game(game) and saved.best(:shift) == Best { score, stars: 3 }
+}
+
+// Returns the feats up to the end of the toss that's in flight, with a list for each tick that has
+// any.
+fn rest_of_flight(take game: Game) -> List<List<Feat>> {
+  var feats = List<List<Feat>>()
+  while game.tumbler.in_flight is not none and not game.is_over() {
+    feats.push(game.tick().map(highlight => highlight.feat))
+  }
+
+  feats.filter(some_feats => not some_feats.is_empty())
+}
+
+// A shift's first or second stage, with a toss in flight that other socks will beat to a meeting.
+fn before_feat_and_catch(feat: Feat) -> Game {
+  for seed in 0..50 {
+    var game = started_shift(seed)
+    while game.paired.size < 18 and not game.is_over() {
+      was_in_flight = game.tumbler.in_flight is not none
+      aim_at_falling_socks(edit game)
+      if not was_in_flight and rest_of_flight(game) == [[feat], [:caught]] { return game }
+      _ = game.tick()
+    }
+  }
+
+  panic("no shift had such a toss")
+}
+
+test "other socks that meet after 0:00 are scored, and neither end the wait nor cost time" {
+  set_time_limit(120s)
+  feat = each(Feat.clumped, Feat.tumbled)
+  var game = before_feat_and_catch(feat)
+  before = copy game.tally
+  game.run_down_from(1)
+  met = game.next_meeting()
+  expect met.feat == feat and met.seconds == 0 and game.is_waiting()
+  caught = game.next_meeting()
+  expect caught.seconds >= 4 and game.ticks_left == caught.seconds * ticks_per_second
+  expect game.score() - before.points
+    == if feat == :clumped { 200 } else { 300 + 50 * before.streak }
+}
+
+test "a clump that empties the timer leaves the toss that's in flight its chance" {
+  set_time_limit(120s)
+  var game = before_feat_and_catch(:clumped)
+  game.ticks_left = 2 * ticks_per_second
+  expect game.next_meeting().seconds == -2 and game.is_waiting()
+  caught = game.next_meeting()
+  expect caught.seconds >= 4 and game.ticks_left == caught.seconds * ticks_per_second
 }

@@ -41,10 +41,11 @@ pub spec fn is_fair(
 }
 
 // The seconds that a tick wins or loses, which in a load is none. It has one catch at most.
-pub spec fn seconds_won(stage: Stage?, before: Tally, after: Tally) -> Int {
+// While the game waits for the last toss, there's no time to lose.
+pub spec fn seconds_won(stage: Stage?, is_waiting: Bool, before: Tally, after: Tally) -> Int {
   current = stage else return 0
   won = if after.catches > before.catches { 6 - current.number() } else { 0 }
-  won - 2 * (after.clumps - before.clumps)
+  if is_waiting { won } else { won - 2 * (after.clumps - before.clumps) }
 }
 
 pub spec fn is_caught(in_flight: Int?, before: Laundry, after: Laundry) -> Bool {
@@ -63,6 +64,7 @@ pub fn record(
   load: Laundry,
   cloths: [Cloth],
   stage: Stage? = none,
+  is_waiting: Bool = false,
 ) -> List<Highlight> {
   proved require rules.has_matches_first(met), has_one_catch_at_most(met, tosses, load)
   claim is_fair_for(met, tosses, load, old tally, tally)
@@ -75,14 +77,15 @@ pub fn record(
   }
 
   claim result.sum(highlight => highlight.points) == tally.points - old tally.points
-  claim result.sum(highlight => highlight.seconds) == seconds_won(stage, old tally, tally)
+  claim result.sum(highlight => highlight.seconds)
+    == seconds_won(stage, is_waiting, old tally, tally)
 
   var highlights = List<Highlight>()
   for meeting in met {
     feat = feat_of(meeting, tosses, load)
     socks: List<Int> = [meeting.a, meeting.b]
     position = cling.center_of(socks, cloths)
-    seconds = if stage is some(current) { current.seconds_for(feat) } else { 0 }
+    seconds = if stage is some(current) { current.seconds_for(feat, is_waiting) } else { 0 }
     highlights.push(Highlight { feat, points: tally.record(feat), seconds, socks, position })
   }
 

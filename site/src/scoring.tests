@@ -54,3 +54,13 @@ test "in a shift, a sock that sticks to two others at once costs two seconds for
     record(edit tally, met, after_tossing([0]), tangled([(0, 2), (0, 4)]), cloths, stage: :first)
   expect shown.map(highlight => highlight.seconds) == [-2, -2]
 }
+
+test "during a wait, a clump takes nothing even from a catch in the same tick" {
+  cloths = List.filled(6, Cloth(:wool, Vector {}))
+  met = [Meeting { outcome: :matched, a: 0, b: 1 }, Meeting { outcome: :tangled, a: 2, b: 4 }]
+  (tosses, load) = (after_tossing([1, 2], in_flight: 1), tangled([(2, 4)]))
+  var tally = Tally {}
+  shown = record(edit tally, met, tosses, load, cloths, stage: :fifth, is_waiting: true)
+  expect shown.map(highlight => highlight.seconds) == [1, 0]
+  expect tally == Tally { points: 200, catches: 1, longest_streak: 1, clumps: 1 }
+}

@@ -39,11 +39,11 @@ pub fn Stage.speed(self) -> F64 {
   Load.warm_up.speed * (1.0 - share) + Load.lost_and_found.speed * share
 }
 
-// What a feat in this stage adds to the timer.
-pub fn Stage.seconds_for(self, feat: Feat) -> Int {
+// What a feat in this stage adds to the timer. During a wait at 0:00, a clump has nothing to take.
+pub fn Stage.seconds_for(self, feat: Feat, is_waiting: Bool) -> Int {
   match feat {
     :caught => @catch_seconds
-    :clumped => -clump_seconds
+    :clumped => if is_waiting { 0 } else { -clump_seconds }
     :tumbled | :dryer_clumped => 0
   }
 }
