@@ -49,6 +49,10 @@ view Rules() {
       "Spend {fishing_seconds} seconds to take back the biggest clump, or one of a pair that missed."
     </p>
     <p>
+      <b>"Last toss. "</b>
+      "A toss that's still in flight at 0:00 gets up to one more second to land, stick or be caught."
+    </p>
+    <p>
       "In a load, each second to spare is worth {points_per_spare_second} points, and these earn a "
       "star:"
     </p>

@@ -10,6 +10,7 @@ test "reading the instructions costs no time" {
   expect tab.has_text(role(:dialog), "for 200 points, plus 50")
   expect tab.has_text(role(:dialog), "against you only if it holds a sock that you've tossed.")
   expect tab.has_text(role(:dialog), "There's a star at 10, 25 and 40 pairs.")
+  expect tab.has_text(role(:dialog), "in flight at 0:00 gets up to one more second to land")
   tab.click("Got it")
   tab.click("Keep going")
   wait(1.5s)

@@ -11,3 +11,11 @@ async function peaks() {
   return Array.from({ length: longestRecording * 10 }, (_, at) =>
     Math.max(...samples.subarray(at * tenth, (at + 1) * tenth).map(Math.abs)));
 }
+
+// The buzzer is the only harsh note that lasts over a second.
+let buzzes = 0;
+const stopNote = OscillatorNode.prototype.stop;
+OscillatorNode.prototype.stop = function (end) {
+  if (this.type === "sawtooth" && end - recording.currentTime > 1) buzzes++;
+  stopNote.call(this, end);
+};

@@ -12,9 +12,9 @@ window.requestAnimationFrame = request => frameRequests.push(request);
 
 const yieldToPage = () => scheduler.postTask(() => {});
 
-async function runFrames(seconds) {
-  for (let frame = 0; frame < Math.round(seconds * 10); frame++) {
-    frameTime += 100;
+async function runFrames(seconds, framesPerSecond = 10) {
+  for (let frame = 0; frame < Math.round(seconds * framesPerSecond); frame++) {
+    frameTime += 1000 / framesPerSecond;
     for (const request of frameRequests.splice(0)) request(frameTime);
     await yieldToPage();
   }
