@@ -32,12 +32,24 @@ pub type Game {
   tossed: Set<Int> = Set(),
   seed: Int,
   ticks_left: Int,
-  // How long the timer has stood at 0:00.
+  // How long the timer has stood at 0:00, this time and in the whole game.
   ticks_waited: Int = 0,
+  all_ticks_waited: Int = 0,
   picked: Int? = none,
 }
   claim @ticks_left >= 0
-  claim (@phase == :timed_out) == (@ticks_left == 0)
+  claim @phase != :timed_out or @ticks_left == 0
+  // Play goes on at 0:00 only for a sock that's in flight, and never for more than a second.
+  claim if @is_waiting() {
+    @tumbler.in_flight is not none and @ticks_waited < ticks_per_second
+  }
+  claim 0 <= @ticks_waited <= min(ticks_per_second, @all_ticks_waited)
+  claim @ticks_left == 0 or @ticks_waited == 0
+  claim @phase != :won or @ticks_left > 0 or @ticks_waited > 0
+  // So a load is over within a second of the time that the board gives it.
+  claim if @job is :load(load) and @phase is :running | :timed_out {
+    @tumbler.drum.ticks_turning + @ticks_left <= load.seconds * ticks_per_second + @ticks_waited
+  }
   // Nobody wins with a sock left over, and everybody wins with none. A shift always has some.
   claim (@phase == :won) == every sock in @tumbler.laundry.socks { sock.place == :vented }
   claim @job != :shift or @phase != :won
@@ -51,9 +63,14 @@ pub type Game {
       and @tumbler.laundry.socks.size == 2 * (@paired.size + Stage.after(@paired.size).pairs)
       and shift.has_no_lookalikes(@tumbler.laundry)
   }
-  // A shift's time, spent and left, is never more than its pairs could have won.
+  // Waits aside, a shift's time, spent and left, is never more than its pairs could have won.
   claim if @job == :shift and @phase != :ready {
-    @tumbler.drum.ticks_turning + @ticks_left <= shift.most_seconds(@paired.size) * ticks_per_second
+    @tumbler.drum.ticks_turning - @all_ticks_waited + @ticks_left
+      <= shift.most_seconds(@paired.size) * ticks_per_second
+  }
+  // Even with its waits, it's over by 210 seconds.
+  claim if @job == :shift and @phase != :ready {
+    @tumbler.drum.ticks_turning + Int(@phase == :running) <= 210 * ticks_per_second
   }
   // A load's socks are the ones that were dealt.
   claim if @job is :load(load) {
@@ -66,6 +83,7 @@ pub type Game {
     @tumbler.in_flight is none
       and @tossed.is_empty()
       and @tally == Tally {}
+      and @all_ticks_waited == 0
       and @ticks_left == @job.seconds() * ticks_per_second
       and every id, sock in @tumbler.laundry.socks { sock.place == @job.starting_place(id) }
   }
@@ -106,6 +124,12 @@ pub type Game {
   // Only a tick scores, and only ticks and fishing take time.
   claim every pub method except [tick] { @tally == old @tally and @paired == old @paired }
   claim every pub method except [tick, fish_out] { @ticks_left == old @ticks_left }
+  // Only a tick moves a wait on, and nothing is tossed or fished out during one.
+  claim every pub method except [tick] {
+    @ticks_waited == old @ticks_waited
+      and @all_ticks_waited == old @all_ticks_waited
+      and (not old @is_waiting() or (@is_waiting() and identical(@tumbler, old @tumbler)))
+  }
   claim every pub method { @job == old @job and @paired.starts_with(old @paired) }
   // A result is final.
   claim every pub method {
@@ -206,7 +230,7 @@ pub fn Game.goals_met(self) -> List<Goal> {
   if @phase == :won { @tally.goals_met(@paired.size) } else { [] }
 }
 
-// A load has a result only if it's won, and a shift only once its timer has run out.
+// A load has a result only if it's won, and a shift only once it's over.
 pub fn Game.has_result(self) -> Bool {
   @phase == if @job == :shift { :timed_out } else { :won }
 }
@@ -307,6 +331,13 @@ pub fn Game.fish_out(edit self) -> List<Int> {
   @tumbler.fish_out()
 }
 
+spec fn Game.is_at_limit(self) -> Bool {
+  @job == :shift and @phase != :ready and @tumbler.drum.ticks_turning == 210 * ticks_per_second
+}
+
+// The limit takes no time from a shift that has had no wait.
+spec fn Game.is_cut_short(self) -> Bool { @is_at_limit() and @all_ticks_waited > 0 }
+
 pub fn Game.tick(edit self) -> List<Highlight> {
   claim rules.stay_put_or_leave(old @tumbler.laundry, @tumbler.laundry)
   claim if old @phase == :timed_out {
@@ -351,18 +382,37 @@ pub fn Game.tick(edit self) -> List<Highlight> {
   // adds its seconds before the timer can run out.
   claim result.sum(highlight => highlight.seconds)
     == scoring.seconds_won(old @stage(), old @is_waiting(), old @tally, @tally)
-  claim @ticks_left == max(
-    0,
-    old @ticks_left
-      - Int(old @phase == :running and @phase != :won)
-      + scoring.seconds_won(old @stage(), old @is_waiting(), old @tally, @tally) * ticks_per_second,
-  )
+  claim @is_cut_short()
+    or @ticks_left == max(
+      0,
+      old @ticks_left
+        - Int(old @phase == :running and old @ticks_left > 0 and @phase != :won)
+        + scoring.seconds_won(old @stage(), old @is_waiting(), old @tally, @tally)
+          * ticks_per_second,
+    )
+
+  // At 0:00 a game ends at once, unless a tossed sock is in flight and has yet to have its second.
+  claim if old @phase == :running and @phase != :won {
+    is_owed_time = @tumbler.in_flight is not none and @ticks_waited < ticks_per_second
+    (@phase == :timed_out) == (@is_at_limit() or (@ticks_left == 0 and not is_owed_time))
+  }
+
+  claim @ticks_waited
+    == if @ticks_left > 0 { 0 } else { old @ticks_waited + Int(old @is_waiting()) }
+  claim @all_ticks_waited == old @all_ticks_waited + Int(old @is_waiting())
+
+  // No clump can rob the player of a late catch that adds seconds.
+  claim if old @is_waiting() and @job == :shift and @tally.catches > old @tally.catches {
+    @is_at_limit() or old @paired.size >= 50 or @ticks_left >= ticks_per_second
+  }
+
   claim @tumbler.drum.ticks_turning
     == old @tumbler.drum.ticks_turning + Int(old @phase != :timed_out)
   claim (@phase == :ready) == (old @phase == :ready)
 
   // Nothing that the dryer does by itself costs the player time.
   claim @ticks_left >= old @ticks_left - 1
+    or @is_cut_short()
     or rules.is_players_clump(@tossed, old @tumbler.laundry, @tumbler.laundry)
 
   if @phase == :timed_out { return [] }
@@ -391,7 +441,8 @@ pub fn Game.tick(edit self) -> List<Highlight> {
     prove @tumbler.laundry.socks.count(sock => sock.place == :vented) < @tumbler.laundry.socks.size
   }
 
-  if is_waiting { @ticks_waited += 1 }
+  @ticks_waited += Int(is_waiting)
+  @all_ticks_waited += Int(is_waiting)
   if @tumbler.laundry.socks.all(sock => sock.place == :vented) {
     @phase = :won
   } else {
