@@ -95,7 +95,11 @@ worded in rules.stet.
   as many pairs as the board says.
 - **A shift always has just its stage's number of pairs in play,** and is never won. Any two of them
   differ in their main color or their motif.
-- **No shift lasts more than 210 seconds of play.**
+- **No shift lasts more than 210 seconds of play,** waits included. That limit takes no time from a
+  shift that has had no wait.
+- **No wait lasts more than a second of play, and nothing is tossed or fished out during one.**
+- **A game with no tossed sock in flight ends as soon as its timer reaches 0:00.** With one, it goes
+  on until that flight ends or the second is up, unless it's a shift that reaches 210 seconds.
 - A new pair has one sock in the drum, by itself and not airborne, and one in the basket. Neither
   counts as tossed. Its arrival changes no other sock's clump or motion (`shift.restock`), or which
   sock is picked. The drum has its stage's speed, and in each tick the paddles move on by just a
@@ -111,14 +115,15 @@ worded in rules.stet.
   won exactly when no sock is left over.
 - Each pair that leaves is scored once. It's a catch just if one of the two was tossed, and hasn't
   yet landed or stuck to another. A load's stars and the time bonus are only given for a win. A
-  shift has its stars for 10, 25 and 40 pairs once its timer has run out.
+  shift has its stars for 10, 25 and 40 pairs once it's over.
 - The streak ends, and the star for no clumps is lost, just when socks stick in a clump that holds
   one which was tossed in this game. A game starts with none tossed, and a player who tosses nothing
   is never blamed.
-- The timer loses a tick for each tick of play but the winning one, and three seconds for fishing,
-  which never ends a game. A finished game's score and stars never change.
-- In a shift, a catch adds its stage's seconds, even on the last tick, and each clump that's counted
-  against you takes two. Nothing else changes the timer, so the dryer's clumps cost no time.
+- Until it reaches 0:00, the timer loses a tick for each tick of play but the winning one, and three
+  seconds for fishing, which never ends a game. A finished game's score and stars never change.
+- In a shift, a catch adds its stage's seconds, even on the last tick or during a wait, and each
+  clump that's counted against you takes two, except during a wait. Nothing else changes the timer
+  but the limit of 210 seconds, so the dryer's clumps cost no time.
 - Recording a game raises its own bests to its score and stars, if it's a load that was won or a
   shift that ran out. It never lowers a best or changes any other, and reports a new best just when
   the score beats the old one (`Records.add_game`).
@@ -138,14 +143,17 @@ are only tested:
 - **A shift's variety and balance:** that its socks differ from one shift to the next, and that the
   start keeps the ones on show. In twenty shifts, a player who aims has to earn three stars at least
   once, and one who presses Space blindly never may.
-- **The terms of play:** when a toss or fishing is allowed, which sock is in hand if none is picked,
-  the points that each feat is worth, which caption a clump gets, and how many clumps are counted
-  when several socks stick in one tick.
+- **The terms of play:** when a toss or fishing is allowed outside a wait, which sock is in hand if
+  none is picked, the points that each feat is worth, which caption a clump gets, and how many
+  clumps are counted when several socks stick in one tick.
 - **The page:** the controls, pausing, that ticks keep up with the clock, saving the records and
   reading them back, and what's shown. The tests read back the figures, the clothesline, the stars
   and a few places on the canvas. The rest of the picture was checked by eye. test/sound.py records
   a win and a new stage, and checks that they're audible and don't clip, and that muting works, but
   nobody has listened to them. test/night_shift.py plays whole shifts, by aiming at what's painted.
+  test/last_toss.py plays games into a wait, and checks that the buzzer, the notice and the saving
+  hold off, and that a pause holds up the wait. The waits in game.tests are reached by setting the
+  timer.
 
 ## The room
 
