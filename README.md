@@ -80,9 +80,9 @@ that of Lost & found.
 
 ## The rules, and how they're checked
 
-These are proved of `Game`, which is all that the page calls, for every load, shift, deal and order
-of play. The ones below the type in game.stet also bind any method that's added later. Most are
-worded in rules.stet.
+These are proved for every load, shift, deal and order of play. Most of the claims are in game.stet
+and rules.stet. A *tick* is one step of the game, a 120th of a second. A tossed sock is *in flight*
+until it lands, sticks or is caught.
 
 - **A sock leaves only with one whose pattern matches, and only if they touch while both are
   airborne.** Partners that do so always leave. Tossing, fishing, picking and starting never send a
@@ -95,57 +95,59 @@ worded in rules.stet.
   as many pairs as the board says.
 - **A shift always has just its stage's number of pairs in play,** and is never won. Any two of them
   differ in their main color or their motif.
-- **No shift lasts more than 210 seconds of play,** waits included. That limit takes no time from a
-  shift that has had no wait.
+- **A game with no tossed sock in flight ends as soon as its timer reaches 0:00.** With one, it
+  waits until that flight ends or a second is up.
 - **No wait lasts more than a second of play, and nothing is tossed or fished out during one.**
-- **A game with no tossed sock in flight ends as soon as its timer reaches 0:00.** With one, it goes
-  on until that flight ends or the second is up, unless it's a shift that reaches 210 seconds.
+- **No shift lasts more than 210 seconds of play,** waits included. This comes before the other
+  rules: at 210 seconds a toss in flight gets no more time, even in a shift that has had no wait.
+  A shift that has had one can also lose time that's still on its timer.
 - A new pair has one sock in the drum, by itself and not airborne, and one in the basket. Neither
   counts as tossed. Its arrival changes no other sock's clump or motion (`shift.restock`), or which
-  sock is picked. The drum has its stage's speed, and in each tick the paddles move on by just a
-  tick's worth.
+  sock is picked. The drum has its stage's speed, and the paddles never jump when that changes.
 - A tossed sock is airborne from the moment that it leaves the hand until its flight ends. At the
   start, and after touching the drum, a sock is airborne only once its whole clump has been clear
   for a twelfth of a second.
 - A toss moves only the sock in hand. Fishing moves only the socks that it returns, which are the
   biggest clump, or else one of a pair that's in the drum. Every other sock keeps its clump and its
   motion.
-- The meetings that a tick reports are just the ones that happened, each once (`Tumbler.tick`).
+- The game notices each match and each new clump once, and never makes one up (`Tumbler.tick`).
 - The clothesline's list has each pair that has left, once, so the pair count is right. A load is
   won exactly when no sock is left over.
-- Each pair that leaves is scored once. It's a catch just if one of the two was tossed, and hasn't
-  yet landed or stuck to another. A load's stars and the time bonus are only given for a win. A
-  shift has its stars for 10, 25 and 40 pairs once it's over.
+- Each pair that leaves is scored once, during a wait too. It's a catch exactly when one of the two
+  was in flight. A load's stars and the time bonus are only given for a win. A shift has its stars
+  for 10, 25 and 40 pairs once it's over.
 - The streak ends, and the star for no clumps is lost, just when socks stick in a clump that holds
   one which was tossed in this game. A game starts with none tossed, and a player who tosses nothing
   is never blamed.
-- Until it reaches 0:00, the timer loses a tick for each tick of play but the winning one, and three
-  seconds for fishing, which never ends a game. A finished game's score and stars never change.
-- In a shift, a catch adds its stage's seconds, even on the last tick or during a wait, and each
-  clump that's counted against you takes two, except during a wait. Nothing else changes the timer
-  but the limit of 210 seconds, so the dryer's clumps cost no time.
-- Recording a game raises its own bests to its score and stars, if it's a load that was won or a
-  shift that ran out. It never lowers a best or changes any other, and reports a new best just when
-  the score beats the old one (`Records.add_game`).
-- A sock's motion is worked out for the fabric in its pattern. A heavier sock's slipping point is
-  never higher than a lighter one's. Wool's is no higher than the axle, nylon's is within 20 degrees
-  of the top, and cotton's is in between (`slip_degrees`).
+- The timer counts down in step with play, and stops at 0:00 or on a win. Fishing costs a fixed
+  time, and never ends a game. A finished game's score and stars never change.
+- In a shift, a catch adds its stage's seconds, even on the last tick or during a wait. Each clump
+  that's counted against you takes two, except during a wait. A tumble adds no time, and the dryer's
+  clumps cost none.
+- A load that's won, or a shift that runs out, raises its own bests to its score and stars. No other
+  best changes, and none is ever lowered. A score is a new best exactly when it beats the old one
+  (`Records.add_game`).
+- A sock moves as its own fabric. A heavier sock is never set to slip off higher than a lighter one.
+  Wool is set to slip no higher than the axle, nylon within 20 degrees of the top, and cotton in
+  between (`slip_degrees`).
 
 The proofs are about calls that return, so they don't rule out a panic. They stop at these, which
 are only tested:
 
-- **The geometry.** The proofs take `Drum.contact` and the distance between two points on trust, and
-  don't say that a sock which is clear of the drum becomes airborne, or stays so. referee.tests
-  judges generated games by the socks' positions, for meetings that are false and ones that are
-  missed.
+- **What's touching, and what has landed.** The proofs trust the sums that say whether a sock
+  touches the drum or another sock. Nor do they say that a sock in mid-air always counts as
+  airborne. So it's only tested that a toss stays in flight until it really lands, which catches and
+  the last toss's wait both rely on. referee.tests judges generated games by the socks' positions,
+  for meetings that are false and ones that are missed.
 - **Motion:** how socks move and where each fabric really drops, aiming, and that a scripted player
   can earn every star. Also that a new sock lies against the wall, and the speed of each stage.
 - **A shift's variety and balance:** that its socks differ from one shift to the next, and that the
   start keeps the ones on show. In twenty shifts, a player who aims has to earn three stars at least
   once, and one who presses Space blindly never may.
 - **The terms of play:** when a toss or fishing is allowed outside a wait, which sock is in hand if
-  none is picked, the points that each feat is worth, which caption a clump gets, and how many
-  clumps are counted when several socks stick in one tick.
+  none is picked, the time that a game starts with, that fishing costs three seconds, the points for
+  a catch, a tumble or a spare second, which caption a clump gets, and how many clumps are counted
+  when several socks stick in one tick.
 - **The page:** the controls, pausing, that ticks keep up with the clock, saving the records and
   reading them back, and what's shown. The tests read back the figures, the clothesline, the stars
   and a few places on the canvas. The rest of the picture was checked by eye. test/sound.py records
