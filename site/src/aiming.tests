@@ -1,3 +1,4 @@
+import random
 import test_tabs { BrowserTab, css, wait }
 import ./playing { start_game }
 
@@ -44,4 +45,63 @@ test "a held arrow runs after a fifth of a second, and a tap on another is still
   expect dials(tab) == ["76°", "69%"]
   wait(300ms)
   expect dials(tab) == ["76°", "69%"]
+}
+
+// This plays the README's rule a millisecond at a time. An arrow that's down has a count of them.
+data Model { degrees: F64 = 40.0, percent: F64 = 70.0, down: Map<Text, Int> = Map() }
+
+fn Model.turn(edit self, key: Str, degrees: F64, percent: F64) {
+  match key {
+    "up" => @degrees += degrees
+    "down" => @degrees -= degrees
+    "left" => @percent += percent
+    else => @percent -= percent
+  }
+}
+
+fn Model.stop_at_ends(edit self) {
+  @degrees = @degrees.clamp(-80.0, 130.0)
+  @percent = @percent.clamp(10.0, 100.0)
+}
+
+fn Model.pass_one_ms(edit self) {
+  for key in @down.keys() {
+    if @down[key] >= 200 { @turn(key, 0.07, 0.05) }
+    @down[key] += 1
+  }
+
+  @stop_at_ends()
+}
+
+fn is_rounded(reading: Str, unit: Str, exact: F64) -> Bool {
+  shown = reading.strip_suffix(unit)?.to_float() else return false
+  (shown - exact).abs() < 0.5001
+}
+
+test "the dials go by how long each arrow is down, at any frame rate" {
+  set_time_limit(120s)
+  frames_per_second = each(2, 7, 12, 30, 60)
+  tab = start_game_at(frames_per_second)
+  var rng = random.new(frames_per_second), model = Model {}
+  for _ in 0..25 {
+    // The presses overlap, and have lengths on each side of a fifth of a second.
+    keys = rng.sample(["up", "down", "left", "right"], 1 + rng.below(3))
+    for key in keys + rng.sample(keys, keys.size) {
+      if model.down.swap_remove(key) is none {
+        tab.key_down(key)
+        model.down[key] = 0
+        model.turn(key, 1.0, 1.0)
+        model.stop_at_ends()
+      } else {
+        tab.key_up(key)
+      }
+
+      gap_ms = [0, 199, rng.below(100), rng.below(300)][rng.below(4)]
+      wait(Duration.from_ms(gap_ms))
+      for _ in 0..gap_ms { model.pass_one_ms() }
+    }
+
+    shown = dials(tab)
+    expect is_rounded(shown[0], "°", model.degrees) and is_rounded(shown[1], "%", model.percent)
+  }
 }
