@@ -34,7 +34,10 @@ lift and drop them together for a *tumble*, which is worth less.
   common. It glows once it can cling.
 - Choosing a load drops the game at once, since games are short.
 - Aiming and picking go on during a pause.
-- A tap on an arrow moves its dial by one. Only the arrows, A and D keep acting while they're held.
+- A press on an arrow that's shorter than a fifth of a second moves its dial by exactly one, at any
+  frame rate, unless the dial is at its end. After that the dial runs until you let go, at 70 degrees
+  or 50 percent a second. Each arrow counts its own time.
+- Only the arrows, A and D keep acting while they're held.
 - A double click or tap on a notice's button never tosses a sock.
 
 ### The last toss
@@ -196,7 +199,7 @@ It's all in site/src, and the room is in site/style.css.
 | The rules | pattern, laundry, meetings, tumbler, loads, shift, job, pairs, tally, scoring, game, records |
 | What the claims say | rules |
 | Motion | vector, drum, cloth, cling, aim, arrival |
-| The page's state | session, aiming, keyboard, sound |
+| The page's state | session, aiming, steering, keyboard, sound |
 | Views | app, porthole, panel, basket, clothesline, portrait, board, stars, notices, help, advice |
 | Painting | flourishes, and art/ |
 

@@ -37,6 +37,14 @@ fn after_flight(velocity: Vector, fabric: Fabric) -> Vector {
   bead.position
 }
 
+// What the dials read.
+pub fn Aim.degrees(self) -> Int { reading(@angle) }
+pub fn Aim.percent(self) -> Int { reading(@strength * 100.0) }
+
+// A dial can stop halfway between two readings. It then has to round up, whatever its sign and a
+// float's last digit, or a tap could seem to move it by two, or not at all.
+fn reading(exact: F64) -> Int { (exact + 1e-9).round().to_int_clamped() }
+
 pub fn Aim.velocity(self) -> Vector {
   Vector(-top_speed * @strength, 0.0).rotated(@angle.to_radians())
 }

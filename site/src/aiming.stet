@@ -1,57 +1,48 @@
 // Turns the pointer and the arrow keys into an aim.
 import ./aim { Aim }
 import ./session
+import ./steering { Steering }
 import ./vector { Vector }
-
-const degrees_per_second = 70.0
-const strength_per_second = 0.5
 
 // The aim follows the pointer until an arrow key takes over.
 var target: Vector? = none
-var steered = Aim {}
-var held_keys = Set<Text>()
+var arrows = Steering()
+var frame_ms = 0.0
 
 live fabric = session.current.in_hand().map(id => session.current.pattern(id).fabric)
 
 pub live current = if @target is some(target) {
   Aim.through(target, @fabric else :cotton)
 } else {
-  @steered
+  @arrows.aim_at(@frame_ms)
 }
 
 pub fn point_at(place: Vector) { @target = place }
 
-// A press moves its dial by one at once, since it may be over before the next frame.
-pub fn hold(key: Str) {
-  if @held_keys.has(key) { return }
-  @held_keys.add(key)
-  turn_dials(Set.of([Text(key)]), 1.0, 0.01)
+pub fn hold(event: KeyEvent) {
+  if @arrows.is_down(event.key) { return }
+  take_over_from_pointer(event.time_stamp)
+  @arrows.press(event.key, event.time_stamp)
 }
 
-pub fn release(key: Str) { @held_keys.swap_remove(key) }
+pub fn release(event: KeyEvent) { @arrows.release(event.key, event.time_stamp) }
 
-pub fn steer(seconds: F64) {
-  if @held_keys.is_empty() { return }
-  turn_dials(@held_keys, degrees_per_second * seconds, strength_per_second * seconds)
+pub fn steer(now_ms: F64) {
+  if @arrows.is_running(now_ms) { take_over_from_pointer(@frame_ms) }
+  @frame_ms = now_ms
 }
 
-// Socks are tossed to the left, so the left arrow tosses harder.
-fn turn_dials(keys: Set<Text>, degrees: F64, strength: F64) {
-  @steered = Aim.nearest(
-    @current.angle + axis(keys, "ArrowDown", "ArrowUp") * degrees,
-    @current.strength + axis(keys, "ArrowRight", "ArrowLeft") * strength,
-  )
+fn take_over_from_pointer(since_ms: F64) {
+  if @target is none { return }
+  pointed = @current
+  @arrows.go_on_from(pointed, since_ms)
   @target = none
-}
-
-fn axis(keys: Set<Text>, less: Str, more: Str) -> F64 {
-  (if keys.has(more) { 1.0 } else { 0.0 }) - (if keys.has(less) { 1.0 } else { 0.0 })
 }
 
 // A key that's let go in another window is never reported.
 task release_keys_on_leaving {
   loop {
     await Window.wait_for(["blur"])
-    @held_keys = Set<Text>()
+    @arrows.release_all(@frame_ms)
   }
 }

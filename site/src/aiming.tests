@@ -1,6 +1,6 @@
 import random
 import test_tabs { BrowserTab, css, wait }
-import ./playing { start_game }
+import ./playing { aim_at, start_game }
 
 with test_tabs
 
@@ -14,6 +14,10 @@ fn press_for(tab: BrowserTab, key: Str, time: Duration) {
 
 fn start_game_at(frames_per_second: Int) -> BrowserTab {
   tab = start_game()
+
+  // This is about the smallest window that shows the dials, so its frames are the quickest to
+  // paint.
+  tab.resize(1000, 640)
   tab.set_frame_rate(frames_per_second)
   wait(100ms)
   tab
@@ -45,6 +49,34 @@ test "a held arrow runs after a fifth of a second, and a tap on another is still
   expect dials(tab) == ["76°", "69%"]
   wait(300ms)
   expect dials(tab) == ["76°", "69%"]
+}
+
+test "an arrow goes on from the pointer's aim, even if the pointer moves while it's held" {
+  tab = start_game_at(10)
+
+  // As in panel.tests, this is 0° and 50%.
+  (x, y) = (150.0 - 0.5 * 1100.0 * 0.373, 70.0 + 69.0)
+  aim_at(tab, x, y)
+  press_for(tab, "up", 150ms)
+  expect dials(tab) == ["1°", "50%"]
+  tab.set_frame_rate(100)
+  tab.key_down("up")
+  wait(500ms)
+  aim_at(tab, x, y)
+  wait(200ms)
+  tab.key_up("up")
+  expect dials(tab) == ["14°", "50%"]
+}
+
+test "leaving the window lets go of an arrow, and leaves its dial where it was" {
+  tab = start_game_at(60)
+  tab.key_down("up")
+  wait(500ms)
+  held = dials(tab)
+  tab.hide()
+  tab.show()
+  wait(500ms)
+  expect dials(tab) == held and held != ["41°", "70%"]
 }
 
 // This plays the README's rule a millisecond at a time. An arrow that's down has a count of them.

@@ -12,7 +12,7 @@ import ./porthole { Porthole }
 import ./session
 
 view Page() {
-  <main on.keydown={keyboard.press(event)} on.keyup={aiming.release(event.key)}>
+  <main on.keydown={keyboard.press(event)} on.keyup={aiming.release(event)}>
     <h1>"Socks " <small>"in the"</small> " Tumbler"</h1>
     <section class="machine" aria-label="Dryer">
       <Panel/>

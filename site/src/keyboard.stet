@@ -21,7 +21,7 @@ pub fn press(event: KeyEvent) {
   is_arrow = event.key.starts_with("Arrow") and not (event.alt or event.ctrl or event.meta)
   if is_arrow and session.current.phase == :running {
     event.prevent_default()
-    aiming.hold(event.key)
+    aiming.hold(event)
   }
 
   // A click on the wall, or on a disabled button, leaves nothing with the focus.

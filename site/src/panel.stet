@@ -9,8 +9,8 @@ const hurry_seconds = 10
 
 pub view Panel() {
   live seconds = session.current.seconds_left()
-  live degrees = aiming.current.angle.round().to_int_clamped()
-  live percent = (aiming.current.strength * 100.0).round().to_int_clamped()
+  live degrees = aiming.current.degrees()
+  live percent = aiming.current.percent()
 
   <header class.shift={session.current.job == :shift}>
     <dl>

@@ -75,7 +75,7 @@ fn animate(canvas: HTMLCanvasElement) {
     now = await Window.next_frame()
     seconds = min(now - last_frame, longest_frame_ms) / 1000.0
     last_frame = now
-    aiming.steer(seconds)
+    aiming.steer(now)
     session.advance(seconds)
     scene.paint(pen, fit_to_screen(canvas), session.current, aiming.current, session.effects)
   }
