@@ -35,9 +35,11 @@ class LastToss(PageTest):
         self.assertEqual(self.readouts()[0], "0:00")
         self.assertEqual((self.is_playing(), self.buzzes(), self.saved()), (True, 0, None))
         self.assertEqual(self.texts("article"), [])
+        self.assertEqual(self.texts(".advice"), ["The last toss is still in the air."])
 
     def expect_out_of_time(self, pairs):
         self.assertEqual((self.is_playing(), self.buzzes()), (False, 1))
+        self.assertEqual(self.texts(".advice"), ["The dryer has stopped."])
         self.play_for(2)
         self.wait_for("article", f"You made {pairs} of 3 pairs.")
         self.assertEqual((self.readouts()[0], self.buzzes(), self.saved()), ("0:00", 1, None))

@@ -1,4 +1,7 @@
 import test_tabs { role, wait }
+import ./aim { Aim }
+import ./loads { Load }
+import ./players { high_lob }
 import ./playing { basket_size, catch_first_sock, fish_out, readouts, start_game, toss_at }
 
 test "a pair that's wholly in the basket has to be started off" {
@@ -28,4 +31,63 @@ test "a player who has missed with every sock is told to fish" with test_tabs {
 
   expect tab.is_visible("The basket is empty.") and tab.has_text(role(:status), "fish a sock")
   expect tab.is_enabled(fish_out)
+}
+
+fn Game.play_until(edit self, seconds_left: Int) {
+  while @seconds_left() > seconds_left { _ = @tick() }
+}
+
+fn Game.has_clump_in_drum(self) -> Bool { @tumbler.laundry.clumps().any(clump => clump.size > 1) }
+
+// Tosses all but `kept` socks, and plays until the timer shows `seconds_left`. It tries one aim
+// after another, until the drum then has a clump, or has none.
+fn late_game(load: Load, kept: Int, seconds_left: Int, has_clump: Bool) -> Game {
+  for degrees in -80..130 by 5 {
+    var played = Game(:load(load), 1)
+    played.start()
+    while played.seconds_left() > seconds_left and not played.is_over() {
+      if played.basket().size > kept { _ = played.toss(Aim.nearest(F64(degrees), 0.7)) }
+      _ = played.tick()
+    }
+
+    if not played.is_over() and played.has_clump_in_drum() == has_clump { return played }
+  }
+
+  panic("no aim gave such a game")
+}
+
+// Whether the words suggest a toss, and whether they suggest fishing.
+fn suggestions(words: Str) -> (Bool, Bool) {
+  lower = words.lower_ascii()
+  (
+    ["hit it", "land this", "its partner will"].any(it => lower.contains(it)),
+    lower.contains("fish"),
+  )
+}
+
+test "a clump's advice leaves out a toss with an empty basket, and fishing at 0:03" {
+  kept = each(0, 1)
+  var played = late_game(:express, kept, 5, true)
+  expect played.basket().size == kept and suggestions(advice_for(played)) == (kept > 0, true)
+  played.play_until(3)
+  expect played.has_clump_in_drum() and suggestions(advice_for(played)) == (kept > 0, false)
+}
+
+test "a player who has missed with every sock isn't told to fish at 0:03" {
+  var played = late_game(:warm_up, 0, 4, false)
+  expect suggestions(advice_for(played)) == (false, true)
+  played.play_until(3)
+  expect not played.has_clump_in_drum() and suggestions(advice_for(played)) == (false, false)
+}
+
+test "during the wait, the advice is that the last toss is still in the air" {
+  has_clump = each(false, true)
+  var played = late_game(:warm_up, 1, 1, has_clump)
+  for _ in 0..110 { _ = played.tick() }
+  expect played.toss(high_lob)
+  played.play_until(0)
+  expect played.has_clump_in_drum() == has_clump
+  expect advice_for(played) == "The last toss is still in the air."
+  while not played.is_over() { _ = played.tick() }
+  expect advice_for(played) == "The dryer has stopped."
 }
