@@ -2,22 +2,44 @@
 import ./game { Game }
 import ./laundry { partner }
 
-pub fn advice_for(played: Game) -> Text {
+// `tosses` and `fishes` say what the words suggest.
+pub table Advice | tosses: Bool | fishes: Bool | wording: Str {
+  won            | false        | false        | "Not an odd sock in the house."
+  stopped        | false        | false        | "The dryer has stopped."
+  waiting        | false        | false        | "The last toss is still in the air."
+  hit_or_fish    | true         | true         | "A clump! Hit it with a partner as it falls, or fish it out."
+  fish_a_miss    | false        | true         | "Nothing left to toss. If you missed, fish a sock back out."
+  start_pair     | true         | false        | "Both of these are in the basket. Land this one in a clear spot."
+  wool           | true         | false        | "Wool is heavy. Its partner will drop halfway up."
+  cotton         | true         | false        | "Cotton rides a paddle. Its partner will drop at the upper left."
+  nylon          | true         | false        | "Nylon rides the wall. Its partner will float down from the top."
+}
+
+pub fn advice_for(played: Game) -> Advice {
+  spec is_running = played.phase == :running
+  spec is_waiting = is_running and played.seconds_left() == 0
+  spec has_clump = played.tumbler.laundry.clumps().any(clump => clump.size > 1)
+  claim (result == :waiting) == is_waiting
+  claim (result == :stopped) == (played.phase == :timed_out)
+  claim result.tosses == not (played.is_over() or is_waiting or played.basket().is_empty())
+  claim result.fishes
+    == (is_running and played.seconds_left() > 3 and (has_clump or played.basket().is_empty()))
+
+  // Once the last sock has come down, a player who does as it says isn't refused.
+  claim if is_running and played.tumbler.in_flight is none {
+    (not result.tosses or played.can_toss()) and (not result.fishes or played.can_fish())
+  }
+
   load = played.tumbler.laundry
-  if played.phase == :won { return "Not an odd sock in the house." }
-  if played.phase == :timed_out { return "The dryer has stopped." }
-  if played.phase == :running and load.clumps().any(clump => clump.size > 1) {
-    return "A clump! Hit it with a partner as it falls, or fish it out."
-  }
+  if played.phase == :won { return :won }
+  if played.phase == :timed_out { return :stopped }
+  if played.phase == :running and load.clumps().any(clump => clump.size > 1) { return :hit_or_fish }
 
-  id = played.in_hand() else return "Nothing left to toss. If you missed, fish a sock back out."
-  if not load.is_in(partner(id), :drum) {
-    return "Both of these are in the basket. Land this one in a clear spot."
-  }
-
+  id = played.in_hand() else return :fish_a_miss
+  if not load.is_in(partner(id), :drum) { return :start_pair }
   match played.pattern(id).fabric {
-    :wool => "Wool is heavy. Its partner will drop halfway up."
-    :cotton => "Cotton rides a paddle. Its partner will drop at the upper left."
-    :nylon => "Nylon rides the wall. Its partner will float down from the top."
+    :wool => :wool
+    :cotton => :cotton
+    :nylon => :nylon
   }
 }

@@ -7,9 +7,9 @@ import ./playing { basket_size, catch_first_sock, fish_out, readouts, start_game
 test "a pair that's wholly in the basket has to be started off" {
   var played = Game(:load(:gym_bag), 1)
   played.pick(6)
-  expect advice_for(played).starts_with("Both of these")
+  expect advice_for(played).wording.starts_with("Both of these")
   played.pick(5)
-  expect advice_for(played).starts_with("Wool is heavy")
+  expect advice_for(played).wording.starts_with("Wool is heavy")
 }
 
 test "tossing the wrong sock makes a clump, which fishing undoes" with test_tabs {
@@ -65,19 +65,27 @@ fn suggestions(words: Str) -> (Bool, Bool) {
   )
 }
 
+test "each piece of advice suggests just what its row says" {
+  for advice in Advice.all {
+    expect suggestions(advice.wording) == (advice.tosses, advice.fishes)
+  }
+}
+
 test "a clump's advice leaves out a toss with an empty basket, and fishing at 0:03" {
   kept = each(0, 1)
   var played = late_game(:express, kept, 5, true)
-  expect played.basket().size == kept and suggestions(advice_for(played)) == (kept > 0, true)
+  expect played.basket().size == kept
+    and suggestions(advice_for(played).wording) == (kept > 0, true)
   played.play_until(3)
-  expect played.has_clump_in_drum() and suggestions(advice_for(played)) == (kept > 0, false)
+  expect played.has_clump_in_drum() and suggestions(advice_for(played).wording) == (kept > 0, false)
 }
 
 test "a player who has missed with every sock isn't told to fish at 0:03" {
   var played = late_game(:warm_up, 0, 4, false)
-  expect suggestions(advice_for(played)) == (false, true)
+  expect suggestions(advice_for(played).wording) == (false, true)
   played.play_until(3)
-  expect not played.has_clump_in_drum() and suggestions(advice_for(played)) == (false, false)
+  expect not played.has_clump_in_drum()
+    and suggestions(advice_for(played).wording) == (false, false)
 }
 
 test "during the wait, the advice is that the last toss is still in the air" {
@@ -87,7 +95,7 @@ test "during the wait, the advice is that the last toss is still in the air" {
   expect played.toss(high_lob)
   played.play_until(0)
   expect played.has_clump_in_drum() == has_clump
-  expect advice_for(played) == "The last toss is still in the air."
+  expect advice_for(played).wording == "The last toss is still in the air."
   while not played.is_over() { _ = played.tick() }
-  expect advice_for(played) == "The dryer has stopped."
+  expect advice_for(played).wording == "The dryer has stopped."
 }

@@ -23,7 +23,7 @@ view Page() {
     </section>
     <div class="laundry">
       <Clothesline/>
-      <p class="advice" role="status">{advice_for(session.current)}</p>
+      <p class="advice" role="status">{advice_for(session.current).wording}</p>
       <Basket/>
     </div>
     <Board/>
