@@ -38,6 +38,8 @@ lift and drop them together for a *tumble*, which is worth less.
   frame rate, unless the dial is at its end. After that the dial runs until you let go, at 70 degrees
   or 50 percent a second. Each arrow counts its own time.
 - Only the arrows, A and D keep acting while they're held.
+- The advice never suggests a toss when the basket is empty, or fishing when 0:03 or less is showing.
+  A pause, or an ordinary toss in flight, doesn't hold either suggestion back.
 - A double click or tap on a notice's button never tosses a sock.
 
 ### The last toss
@@ -47,6 +49,7 @@ sock to land, stick or be caught. With none in flight, it ends at once.
 
 - During the wait the drum turns, and the timer reads 0:00. You can pause, aim and pick, but not
   toss or fish. Catches, tumbles and clumps count for points, the streak and stars.
+- The advice suggests neither, and says that the last toss is still in the air.
 - A load whose last pair leaves during the wait is won, with no time bonus.
 - In a shift, a catch during the wait adds its stage's seconds in full. If there are any, play goes
   on, and there can be another wait later. There's a wait too if it's a clump that empties the timer
@@ -130,6 +133,10 @@ until it lands, sticks or is caught.
 - A load that's won, or a shift that runs out, raises its own bests to its score and stars. No other
   best changes, and none is ever lowered. A score is a new best exactly when it beats the old one
   (`Records.add_game`).
+- The advice that's chosen never suggests a toss with an empty basket, fishing at 0:03 or less, or
+  either during a wait, which has a line of its own. While the game runs and no sock is in flight,
+  what it suggests is allowed, pauses aside. With a clump in the drum, it suggests each of the two
+  unless those rules forbid it (`advice_for`). That each line's words fit its meaning is only tested.
 - A sock moves as its own fabric. A heavier sock is never set to slip off higher than a lighter one.
   Wool is set to slip no higher than the axle, nylon within 20 degrees of the top, and cotton in
   between (`slip_degrees`).

@@ -8,6 +8,9 @@ pub table Advice | tosses: Bool | fishes: Bool | wording: Str {
   stopped        | false        | false        | "The dryer has stopped."
   waiting        | false        | false        | "The last toss is still in the air."
   hit_or_fish    | true         | true         | "A clump! Hit it with a partner as it falls, or fish it out."
+  hit_clump      | true         | false        | "A clump! Hit it with a partner as it falls."
+  fish_clump     | false        | true         | "A clump! The basket is empty, so fish it out."
+  too_late       | false        | false        | "Nothing left in the basket, and time is nearly up."
   fish_a_miss    | false        | true         | "Nothing left to toss. If you missed, fish a sock back out."
   start_pair     | true         | false        | "Both of these are in the basket. Land this one in a clear spot."
   wool           | true         | false        | "Wool is heavy. Its partner will drop halfway up."
@@ -33,9 +36,18 @@ pub fn advice_for(played: Game) -> Advice {
   load = played.tumbler.laundry
   if played.phase == :won { return :won }
   if played.phase == :timed_out { return :stopped }
-  if played.phase == :running and load.clumps().any(clump => clump.size > 1) { return :hit_or_fish }
+  if played.is_waiting() { return :waiting }
 
-  id = played.in_hand() else return :fish_a_miss
+  shows_clump = played.phase == :running and load.clumps().any(clump => clump.size > 1)
+  id = played.in_hand() else {
+    if not played.has_time_to_fish() { return :too_late }
+    return if shows_clump { :fish_clump } else { :fish_a_miss }
+  }
+
+  if shows_clump {
+    return if played.has_time_to_fish() { :hit_or_fish } else { :hit_clump }
+  }
+
   if not load.is_in(partner(id), :drum) { return :start_pair }
   match played.pattern(id).fabric {
     :wool => :wool

@@ -196,7 +196,7 @@ pub fn Game.start(edit self) {
 }
 
 pub fn Game.is_over(self) -> Bool { @phase is :won | :timed_out }
-fn Game.is_waiting(self) -> Bool { @phase == :running and @ticks_left == 0 }
+pub fn Game.is_waiting(self) -> Bool { @phase == :running and @ticks_left == 0 }
 pub fn Game.seconds_left(self) -> Int { @ticks_left.ceil_div(ticks_per_second) }
 pub fn Game.basket(self) -> List<Int> { @tumbler.laundry.ids_in(:basket) }
 pub fn Game.pattern(self, id: Int) -> Pattern { @tumbler.laundry.socks[id].pattern }
@@ -304,10 +304,12 @@ pub fn Game.toss(edit self, how: Aim) -> Bool {
   true
 }
 
+pub fn Game.has_time_to_fish(self) -> Bool { @seconds_left() > fishing_seconds }
+
 pub fn Game.can_fish(self) -> Bool {
   @phase == :running
     and @tumbler.in_flight is none
-    and @seconds_left() > fishing_seconds
+    and @has_time_to_fish()
     and not @tumbler.worst_snag().is_empty()
 }
 
