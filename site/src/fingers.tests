@@ -5,10 +5,10 @@ with test_tabs
 
 const cotton = css(".wicker button", text: "cotton")
 
-fn start_on_phone() -> BrowserTab {
-  tab = open_blank_tab()
+fn start_on_phone(browser: Str = "phone", width: Int = 390) -> BrowserTab {
+  tab = open_blank_tab(browser: browser)
   tab.add_touch_screen()
-  tab.resize(390, 800)
+  tab.resize(width, 800)
   tab.visit("/")
   tab.set_frame_rate(10)
   tab.tap("Start the dryer")
@@ -60,4 +60,89 @@ test "a second finger fishes once, and pauses, and then the first tosses nothing
   tab.finger_up()
   wait(1s)
   expect tab.is_visible("Paused") and readouts(tab)[0] == "0:57" and basket_size(tab) == 4
+}
+
+// Gives a game with two socks to fish out, so that fishing twice would show. It's wide enough to
+// have the dials.
+fn with_two_misses(browser: Str) -> BrowserTab {
+  tab = start_on_phone(browser: browser, width: 1280)
+  for _ in 0..2 {
+    toss_at(tab, -100.0, 300.0)
+    wait(600ms)
+  }
+
+  tab
+}
+
+fn all_that_shows(tab: BrowserTab) -> List<Text> {
+  [tab.screen(), fabric_in_hand(tab), tab.name_of(css(".switches button:nth-child(2)"))]
+}
+
+type Order = aim_first | button_first
+
+test "beside a finger that aims, a tap on any button does just what it does alone" {
+  set_time_limit(120s)
+  order = each(Order.aim_first, Order.button_first)
+  targets: List<Text> = each(
+    [fish_out, css(".wicker button:last-child"), fish_out, "Mute", "Unmute"],
+    ["Pause", "Resume", "How to play", "Got it", "Keep going"],
+    ["Pause", "Start over", "Start the dryer", css("nav button", showing: "Express")],
+  )
+  alone = with_two_misses("alone")
+  hold_drum(alone, -150.0, -250.0)
+  alone.cancel_touch()
+  var expected = List<List<Text>>()
+  for target in targets {
+    touch(alone, target)
+    alone.finger_up(finger: 2)
+    expected.push(all_that_shows(alone))
+  }
+
+  alone.close()
+  tab = with_two_misses("beside")
+  if order == :aim_first { hold_drum(tab, -150.0, -250.0) }
+  for at, target in targets {
+    touch(tab, target)
+    if order == :button_first and at == 0 { hold_drum(tab, -150.0, -250.0) }
+    tab.finger_up(finger: 2)
+    expect all_that_shows(tab) == expected[at]
+  }
+}
+
+test "a swipe presses nothing, alone or beside a finger that aims, even if it comes back" {
+  set_time_limit(120s)
+  tab = start_on_phone()
+  toss_at(tab, -100.0, 300.0)
+  wait(600ms)
+  before = all_that_shows(tab)
+  (is_aiming, comes_back) = (each(false, true), each(false, true))
+  if is_aiming { hold_drum(tab, 0.0, 0.0) }
+  for target in [cotton, fish_out, "Pause", "Mute", "How to play"] {
+    tab.finger_down(target, 20.0, 32.0, finger: 2)
+    tab.finger_move(target, 20.0, 4.0, finger: 2)
+    if comes_back { tab.finger_move(target, 20.0, 32.0, finger: 2) }
+    tab.finger_up(finger: 2)
+    expect all_that_shows(tab) == before
+  }
+}
+
+test "a tap still counts if it wobbles, or if the finger that aims is lifted first" {
+  tab = start_on_phone()
+  hold_drum(tab, -100.0, 300.0)
+  tab.finger_down("Mute", 20.0, 20.0, finger: 2)
+  tab.finger_move("Mute", 24.0, 25.0, finger: 2)
+  tab.finger_up()
+  tab.finger_up(finger: 2)
+  expect tab.is_visible("Unmute") and basket_size(tab) == 2
+}
+
+test "a tap on Fish out does nothing while it's disabled, and the first finger still tosses" {
+  tab = start_on_phone()
+  hold_drum(tab, -100.0, 300.0)
+  (button, page) = (tab.bounding_box(fish_out), tab.bounding_box(css("main")))
+  tab.finger_down(css("main"), button.x - page.x + 20.0, button.y - page.y + 20.0, finger: 2)
+  tab.finger_up(finger: 2)
+  expect readouts(tab)[0] == "1:15" and basket_size(tab) == 3
+  tab.finger_up()
+  expect basket_size(tab) == 2
 }
