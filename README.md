@@ -40,6 +40,8 @@ lift and drop them together for a *tumble*, which is worth less.
 - Only the arrows, A and D keep acting while they're held.
 - The advice never suggests a toss when the basket is empty, or fishing when 0:03 or less is showing.
   A pause, or an ordinary toss in flight, doesn't hold either suggestion back.
+- While one finger aims, another's tap on any button does just what it does alone, once. It doesn't
+  toss or change the aim. A swipe, which is a move of over 15 pixels, presses nothing.
 - A double click or tap on a notice's button never tosses a sock.
 
 ### The last toss
@@ -206,7 +208,7 @@ It's all in site/src, and the room is in site/style.css.
 | The rules | pattern, laundry, meetings, tumbler, loads, shift, job, pairs, tally, scoring, game, records |
 | What the claims say | rules |
 | Motion | vector, drum, cloth, cling, aim, arrival |
-| The page's state | session, aiming, steering, keyboard, sound |
+| The page's state | session, aiming, steering, keyboard, fingers, sound |
 | Views | app, porthole, panel, basket, clothesline, portrait, board, stars, notices, help, advice |
 | Painting | flourishes, and art/ |
 

@@ -4,6 +4,7 @@ import ./aiming
 import ./basket { Basket }
 import ./board { Board }
 import ./clothesline { Clothesline }
+import ./fingers
 import ./help { Help }
 import ./keyboard
 import ./notices { Notice }
@@ -12,7 +13,11 @@ import ./porthole { Porthole }
 import ./session
 
 view Page() {
-  <main on.keydown={keyboard.press(event)} on.keyup={aiming.release(event)}>
+  <main
+    on.mount={fingers.listen()}
+    on.keydown={keyboard.press(event)}
+    on.keyup={aiming.release(event)}
+  >
     <h1>"Socks " <small>"in the"</small> " Tumbler"</h1>
     <section class="machine" aria-label="Dryer">
       <Panel/>

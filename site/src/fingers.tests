@@ -74,8 +74,13 @@ fn with_two_misses(browser: Str) -> BrowserTab {
   tab
 }
 
+// This leaves out the socks' patterns, which differ from one deal to the next.
 fn all_that_shows(tab: BrowserTab) -> List<Text> {
-  [tab.screen(), fabric_in_hand(tab), tab.name_of(css(".switches button:nth-child(2)"))]
+  socks = List.filled_by(basket_size(tab), at => css(".wicker button:nth-child({at + 1})"))
+  switches = List.filled_by(3, at => css(".switches button:nth-child({at + 1})"))
+  tab.texts(css("main, dialog"))
+    + socks.map(sock => tab.attribute(sock, "aria-pressed") else "")
+    + switches.map(switch => tab.name_of(switch))
 }
 
 type Order = aim_first | button_first
@@ -144,5 +149,18 @@ test "a tap on Fish out does nothing while it's disabled, and the first finger s
   tab.finger_up(finger: 2)
   expect readouts(tab)[0] == "1:15" and basket_size(tab) == 3
   tab.finger_up()
+  expect basket_size(tab) == 2
+}
+
+test "the instructions stay open when the finger that was aiming is lifted" {
+  tab = start_on_phone()
+  hold_drum(tab, 0.0, 0.0)
+  tap_beside(tab, "How to play")
+  tab.finger_up()
+  tab.tap("Got it")
+  tab.tap("Keep going")
+  expect basket_size(tab) == 3
+  wait(1s)
+  tab.tap(css("#drum"))
   expect basket_size(tab) == 2
 }
