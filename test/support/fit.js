@@ -1,6 +1,7 @@
 // Measures what a player needs to see during play.
 const needed = {
   timer: "#time", score: "#score", count: ".laundry h2", drum: "#drum", fish: ".fish",
+  pause: ".switches > :nth-child(1)", mute: ".switches > :nth-child(2)", help: ".switches > :nth-child(3)",
   stage: "#stage", next_catch: "#next-catch",
 };
 

@@ -24,7 +24,8 @@ class PageTest(unittest.TestCase):
             source = pathlib.Path(__file__).with_name(name).read_text()
             cls.tab.send("Page.addScriptToEvaluateOnNewDocument", source=source)
 
-    def open(self, width, height, mode="light", has_scrollbar=None):
+    def open(self, width, height, mode="light", has_scrollbar=None, font_size=16):
+        self.set_font_size(font_size)
         self.resize(width, height, has_scrollbar)
         self.set_mode(mode)
         self.tab.send("Storage.clearDataForOrigin", origin=self.tab.address, storageTypes="all")
@@ -39,6 +40,11 @@ class PageTest(unittest.TestCase):
         self.tab.send("Emulation.setScrollbarsHidden", hidden=not has_scrollbar)
         self.tab.send("Emulation.setDeviceMetricsOverride", width=width, height=height,
                       deviceScaleFactor=1, mobile=False)
+
+    def set_font_size(self, pixels):
+        """This is the browser's own setting, which media queries follow too."""
+        self.font_size = pixels
+        self.tab.send("Page.setFontSizes", fontSizes={"standard": pixels})
 
     def set_mode(self, mode):
         scheme = {"name": "prefers-color-scheme", "value": mode}
