@@ -14,9 +14,6 @@ ODD_WINDOWS = [(280, 560), (2560, 1440), (1000, 1800), (1920, 300), (607, 500), 
 # These are the smallest that hold the whole game.
 SMALL_WINDOWS = [(320, 568), (667, 375)]
 
-# These need a contrast of 3 to 1, and every other word needs 4.5.
-MAY_BE_FAINTER = "h1, .clothesline, :disabled"
-
 
 class EveryWord(PageTest):
     scripts = [*PageTest.scripts, "player.js"]
@@ -33,11 +30,6 @@ class EveryWord(PageTest):
                 self.assertTrue(self.pictures == in_light_mode, "dark mode looks different")
                 if not has_dialog:
                     self.expect_room()
-
-    def faint_marks(self):
-        marks = zip(self.marks("body"), self.tab.call("marksIn", MAY_BE_FAINTER), strict=True)
-        return [(mark["text"], round(mark["contrast"], 2)) for mark, may_be_fainter in marks
-                if mark["contrast"] < (3 if may_be_fainter else 4.5)]
 
     def test_the_fullest_load(self):
         self.open(1280, 800)

@@ -77,11 +77,11 @@ async function readGame(copies, hasWidestFigures = false) {
 }
 
 // Gives each length at which a media query changes the layout, in pixels.
-function breakpoints(side) {
+function breakpoints(side, fontSize) {
   const queries = rules => [...rules].flatMap(rule =>
     [rule.media?.mediaText ?? "", ...queries(rule.cssRules ?? [])]);
   const conditions = [...document.styleSheets].flatMap(sheet => queries(sheet.cssRules))
     .flatMap(query => query.match(/\([^()]*\)/g) ?? []).filter(condition => condition.includes(side));
   return conditions.flatMap(condition =>
-    [...condition.matchAll(/([\d.]+)(r?em|px)/g)].map(([, size, unit]) => size * (unit === "px" ? 1 : 16)));
+    [...condition.matchAll(/([\d.]+)(r?em|px)/g)].map(([, size, unit]) => size * (unit === "px" ? 1 : fontSize)));
 }

@@ -23,15 +23,15 @@ class FitTest(PageTest):
     def edge_windows(self):
         """These are the extremes, and each side of wherever the styles change the layout."""
         def lengths(side, extremes):
-            edges = self.tab.call("breakpoints", side)
+            edges = self.tab.call("breakpoints", side, self.font_size)
             return sorted({round(edge) - less for edge in edges for less in [0, 1]} | extremes)
 
         widths, heights = lengths("width", {320, 667, 2560}), lengths("height", {375, 568, 1440})
         squares = [(side + more, side) for side in widths + heights for more in [0, 1]]
         return list(filter(must_fit, [*itertools.product(widths, heights), *squares]))
 
-    def drawn_windows(self, draw, count):
-        windows = ((draw.randint(320, 1400), draw.randint(375, 1000)) for _ in itertools.count())
+    def drawn_windows(self, draw, count, largest=(1400, 1000)):
+        windows = ((draw.randint(320, largest[0]), draw.randint(375, largest[1])) for _ in itertools.count())
         return list(itertools.islice(filter(must_fit, windows), count))
 
     def count_socks(self):

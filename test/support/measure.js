@@ -61,6 +61,9 @@ function* marks() {
 
 const marksIn = selector => [...marks()].map(mark => mark.element.closest(selector) !== null);
 
+const fontSizesIn = selector => [...marks()].filter(mark => mark.element.closest(selector))
+  .map(mark => parseFloat(getComputedStyle(mark.element).fontSize));
+
 // Gives a function from what's behind a mark to the color that the mark has there.
 function inkOf({ element, color }, strength = 1) {
   const pen = new OffscreenCanvas(1, 1).getContext("2d");

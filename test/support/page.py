@@ -11,6 +11,9 @@ from . import chromium
 # These are luminances, from 0 for black to 1 for white. Cream on DARK has a contrast of 4.5.
 DARK, PALE, WHITE = 0.165, 0.3, 0.8
 
+# These need a contrast of 3 to 1, and every other word needs 4.5.
+MAY_BE_FAINTER = "h1, .clothesline, :disabled"
+
 
 class PageTest(unittest.TestCase):
     # These run in the page before it loads.
@@ -87,6 +90,9 @@ class PageTest(unittest.TestCase):
     def texts(self, selector):
         return self.tab.call("textsOf", selector)
 
+    def font_sizes(self, selector):
+        return self.tab.call("fontSizesIn", selector)
+
     def is_playing(self):
         return self.texts("[aria-label=Pause]:enabled") != []
 
@@ -150,6 +156,11 @@ class PageTest(unittest.TestCase):
             seen = [reading for reading in readings if reading["contrast"]]
             self.assertTrue(seen, f"{readings[0]['text']!r} is covered or cut off")
             yield min(seen, key=lambda reading: reading["contrast"])
+
+    def faint_marks(self):
+        marks = zip(self.marks("body"), self.tab.call("marksIn", MAY_BE_FAINTER), strict=True)
+        return [(mark["text"], round(mark["contrast"], 2)) for mark, may_be_fainter in marks
+                if mark["contrast"] < (3 if may_be_fainter else 4.5)]
 
     def expect_readable(self, selector, text, least):
         marks = list(self.marks(selector))
