@@ -171,7 +171,7 @@ are only tested:
 
 ## The room
 
-These rules are only tested:
+These rules hold at any browser font size from 16 to 24 pixels, and are only tested:
 
 - The dryer stands in a laundromat, with a dark wall and a floor. The room fills the page at every
   window size, however far it's scrolled, with no white patch.
@@ -180,10 +180,13 @@ These rules are only tested:
   to 1. The title, the clothesline and a disabled button have at least 3 to 1.
 - No word that's painted on the canvas is cut off by its edge. Each has a contrast of at least 4.5
   to 1 too, which for a caption is at full strength and against its outline.
-- During play, the timer, the score, the pair count, the drum, every sock in the basket and Fish out
-  are wholly on the screen together, however full the basket is. So are a shift's stage and next
-  catch, with a score of up to six figures. That holds in any window of at least 320 by 568, or at
-  least 667 by 375. The title, advice, clothesline and board may shrink or move below.
+- During play, the timer, the score, the pair count, the drum, every sock in the basket, Fish out and
+  the dryer's three buttons are wholly on the screen together, however full the basket is. So are a
+  shift's stage and next catch, with a score of up to six figures. That holds in any window of at
+  least 320 by 568, or at least 667 by 375. The title, advice, clothesline and board may shrink or
+  move below.
+- The instructions, the advice and the board grow with the font size. Other words grow as far as the
+  window has room for, and in the smallest they stay at their usual size.
 - The drum and Fish out keep their place and size from the start of a game to its end.
 - The drum's canvas is at least 250 pixels wide. Each sock's button is at least 32 pixels each way,
   and lookalikes can be told apart.
@@ -195,9 +198,10 @@ new caption needs one in test/painted_words.py, which measures each word as it's
 
 test/whole_game.py tries each load in many windows, with copies of a sock to fill the basket.
 test/whole_shift.py does that for a shift, with stand-ins for its widest figures too, and plays one
-through every stage in the two smallest. For lookalikes, they check only that each sock has its
-fabric's name and a picture of at least 25 by 35 pixels. The rest was checked by eye. No real phone
-has been tried.
+through every stage in the two smallest. test/large_text.py tries the fullest baskets at each larger
+font size, and measures one screen's contrast at 24 pixels. The rest use 16. For lookalikes, they
+check only that each sock has its fabric's name and a picture of at least 25 by 35 pixels. The rest
+was checked by eye. No real phone has been tried, so a second finger is only tested by emulation.
 
 ## The code
 

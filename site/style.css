@@ -16,9 +16,24 @@
   --machine: clamp(17rem, min(100svh - 9.5rem, 100vw - 32rem), 58rem);
 }
 
+/* The game is measured in rems. A rem is the browser's font size, but a small window's layout holds
+   it down to `--largest-rem`, though never below the usual 16 pixels. Words that can be scrolled to
+   go by `--chosen-rem`, which is never held down. Nor are a media query's rems. */
+@property --chosen-rem { syntax: "<length>"; inherits: true; initial-value: 16px }
+
+html {
+  /* Chromium restyles an open page for a new setting only if this size changes, however little. */
+  --nudge: calc((1rem - 16px) / 1000);
+  font-size: min(1rem, max(16px, var(--largest-rem, 1rem)) + var(--nudge));
+}
+
 body {
+  --chosen-rem: 1em;
   min-height: 100svh;
   color: var(--ink);
+  font-size: medium;
+
+  > * { font-size: var(--font-size) }
 }
 
 /* Only the root's background reaches under the scrollbar and past the page's ends. The look's
@@ -118,7 +133,7 @@ h1 {
   border-radius: var(--radius);
   background: #06222acc;
   color: var(--cream);
-  font-size: 0.9rem;
+  font-size: calc(0.9 * var(--chosen-rem));
   line-height: 1.35;
   text-align: center;
 }
@@ -158,8 +173,10 @@ button:not(.plain) {
 }
 
 /* On a phone, the basket goes straight under the dryer, where a thumb can reach both. */
-@media (width < 60rem) and (orientation: portrait), (width < 38rem) {
+@media (width < 60rem) and (orientation: portrait), (width < 608px) {
   :root {
+    /* This layout needs 320 by 568 pixels at the usual size. */
+    --largest-rem: min(100vw / 320 * 16, 100svh / 568 * 16);
     --floor: 2.5rem;
     --column: min(100vw - 1rem, max(62svh, 22rem));
     /* This much of the height goes to the title, the dryer's panel, Fish out and the gaps. */
@@ -197,8 +214,10 @@ button:not(.plain) {
 }
 
 /* A phone on its side has the two next to each other. */
-@media (38rem <= width < 60rem) and (orientation: landscape), (width >= 38rem) and (height < 34rem) {
+@media (608px <= width < 60rem) and (orientation: landscape), (width >= 60rem) and (height < 34rem) {
   :root {
+    /* This one needs 667 by 375. */
+    --largest-rem: min(100vw / 667 * 16, 100svh / 375 * 16);
     --machine: clamp(18rem, 100svh - 6rem, min(56vw, 100vw - 22rem));
     --basket-room: max(9rem, 100svh - 4rem);
   }

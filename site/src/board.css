@@ -9,12 +9,13 @@ nav {
   outline: var(--edge);
   background: repeating-linear-gradient(#252a3c 0 5px, var(--ink) 0 7px);
   box-shadow: 0 0.7rem 1rem #0007;
+  font-size: var(--chosen-rem);
 }
 
 h2 {
   margin: 0.2rem 0 0.5rem;
   color: var(--yolk);
-  font-size: 0.8rem;
+  font-size: 0.8em;
   letter-spacing: 0.2em;
   text-align: center;
   text-transform: uppercase;
@@ -27,7 +28,7 @@ button {
   padding: clamp(0.1rem, 4dvh - 1.5rem, 0.5rem) 0.5rem;
   border-radius: 0.4rem;
   color: var(--cream);
-  font-size: 0.9rem;
+  font-size: 0.9em;
   line-height: 1.25;
   text-align: left;
 
@@ -38,6 +39,6 @@ button {
 small {
   display: block;
   color: inherit;
-  font-size: 0.72rem;
+  font-size: 0.8em;
   opacity: 0.8;
 }

@@ -4,6 +4,7 @@
   border: var(--edge);
   background: var(--cream);
   color: var(--ink);
+  font-size: calc(0.875 * var(--chosen-rem));
 }
 
 .columns { --column-width: 16rem }

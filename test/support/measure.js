@@ -106,7 +106,8 @@ function readRoom(bare) {
   const pieces = Object.entries(furniture).flatMap(([selector, margin]) =>
     [...document.querySelectorAll(selector)].map(piece => [piece.getBoundingClientRect(), margin]));
   const { clientWidth, clientHeight, scrollHeight } = document.documentElement;
-  const deepestFloor = 56, wallBottom = scrollHeight - deepestFloor - scrollY;
+  const deepestFloor = 3.5 * parseFloat(getComputedStyle(document.documentElement).fontSize);
+  const wallBottom = scrollHeight - deepestFloor - scrollY;
   const room = { palest: 0, palest_wall: 0, bottom_edge: [] };
   for (const [x, y] of pixelsIn(new DOMRect(0, 0, innerWidth, innerHeight), 3)) {
     if (pieces.some(([box, margin]) => holds(box, x, y, margin))) continue;
