@@ -76,6 +76,21 @@ async function readGame(copies, hasWidestFigures = false) {
   return reading;
 }
 
+// Scrolls through the instructions. Gives each stop at which their button isn't wholly in view, and
+// each word that never is.
+async function readInstructions() {
+  const dialog = document.querySelector(":modal"), button = dialog.querySelector("button");
+  const isInView = ({ element, box: { left, top, right, bottom } }) =>
+    [[left + 1, top + 1], [right - 1, bottom - 1]].every(([x, y]) => element.contains(document.elementFromPoint(x, y)));
+  const seen = new Set(), hides_button_at = [];
+  for (const top of scrollStops()) {
+    await scrollToStop(top);
+    if (!isOnScreen(button) || !encloses(boxOf(dialog), boxOf(button))) hides_button_at.push(top);
+    for (const [at, mark] of [...marks()].entries()) if (isInView(mark)) seen.add(at);
+  }
+  return { hides_button_at, unseen: [...marks()].filter((_, at) => !seen.has(at)).map(mark => mark.text) };
+}
+
 // Gives each length at which a media query changes the layout, in pixels.
 function breakpoints(side, fontSize) {
   const queries = rules => [...rules].flatMap(rule =>
