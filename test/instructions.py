@@ -1,6 +1,7 @@
 #!/usr/bin/env -S python3 -B
 """The instructions can all be read, and "Got it" is always in view."""
 import itertools
+import random
 import unittest
 
 from support.fit import SMALLEST, FitTest
@@ -32,6 +33,25 @@ class Instructions(FitTest):
                 box = self.tab.evaluate("boxOf(document.querySelector('dialog button')).toJSON()")
                 self.click_at({"x": box["x"] + box["width"] / 2, "y": box["y"] + box["height"] / 2})
                 self.assertEqual(self.texts("dialog[open]"), [])
+
+    def test_any_window_at_any_font_size(self):
+        draw = random.Random(5)
+        for has_scrollbar in [False, True]:
+            self.open_instructions(1280, 800, has_scrollbar=has_scrollbar)
+            for font_size in range(16, 25):
+                self.set_font_size(font_size)
+                for window in SMALLEST + self.drawn_windows(draw, 8):
+                    with self.subTest(font_size=font_size, window=window, has_scrollbar=has_scrollbar):
+                        self.resize(*window, has_scrollbar)
+                        self.expect_button_and_every_word()
+
+    def test_no_larger_window_has_anything_to_scroll(self):
+        self.open_instructions(1366, 700)
+        for window in itertools.product([1366, 1367, 1920, 3840], [700, 704, 900, 2400]):
+            with self.subTest(window=window):
+                self.resize(*window)
+                self.expect_button_and_every_word()
+                self.expect_no_scrolling()
 
 
 unittest.main()
