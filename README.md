@@ -187,6 +187,8 @@ These rules hold at any browser font size from 16 to 24 pixels, and are only tes
   move below.
 - The instructions, the advice and the board grow with the font size. Other words grow as far as the
   window has room for, and in the smallest they stay at their usual size.
+- In those windows, the instructions' "Got it" is always wholly in view, and every word can be
+  scrolled to. At 16 pixels, in a window of at least 1366 by 700, there's nothing to scroll.
 - The drum and Fish out keep their place and size from the start of a game to its end.
 - The drum's canvas is at least 250 pixels wide. Each sock's button is at least 32 pixels each way,
   and lookalikes can be told apart.

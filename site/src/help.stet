@@ -22,13 +22,13 @@ pub view Help() {
         <Rules/>
         <Controls/>
       </div>
-      <button class="primary" on.click={@is_open = false}>"Got it"</button>
+      <footer><button class="primary" on.click={@is_open = false}>"Got it"</button></footer>
     </dialog.Dialog>
   }
 }
 
 view Rules() {
-  <div>
+  <div class="wide">
     <p>"Socks glow while they're in the air, and that's the only time that they cling."</p>
     <p>
       <b>"Catch. "</b>
