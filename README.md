@@ -60,8 +60,7 @@ sock to land, stick or be caught. With none in flight, it ends at once.
   none.
 - The buzzer, the closing notice and the saving of bests come when the game has ended.
 - **A shift still ends after 210 seconds of play, waits included.** That cuts short any wait, and
-  drops any time that's left. Only a shift that's nearly perfect, or has had many waits, gets that
-  far. It's an open question whether the owner would rather let such a shift run on.
+  drops any time that's left. Only a nearly perfect shift, or one with many waits, gets that far.
 
 ### The night shift
 
@@ -167,7 +166,8 @@ are only tested:
   nobody has listened to them. test/night_shift.py plays whole shifts, by aiming at what's painted.
   test/last_toss.py plays games into a wait, and checks that the buzzer, the notice and the saving
   hold off, and that a pause holds up the wait. The waits in game.tests are reached by setting the
-  timer.
+  timer. aiming.tests compares drawn presses of the arrows with a model, at 2 to 60 frames a second,
+  and fingers.tests compares a second finger's taps with the same taps alone.
 
 ## The room
 
@@ -201,9 +201,10 @@ new caption needs one in test/painted_words.py, which measures each word as it's
 test/whole_game.py tries each load in many windows, with copies of a sock to fill the basket.
 test/whole_shift.py does that for a shift, with stand-ins for its widest figures too, and plays one
 through every stage in the two smallest. test/large_text.py tries the fullest baskets at each larger
-font size, and measures one screen's contrast at 24 pixels. The rest use 16. For lookalikes, they
-check only that each sock has its fabric's name and a picture of at least 25 by 35 pixels. The rest
-was checked by eye. No real phone has been tried, so a second finger is only tested by emulation.
+font size, and measures one screen's contrast at 24 pixels. test/instructions.py scrolls through the
+instructions at each size, and the other scripts use 16. For lookalikes, they check only that each
+sock has its fabric's name and a picture of at least 25 by 35 pixels. The rest was checked by eye. No
+real phone has been tried, so a second finger is only tested by emulation.
 
 ## The code
 
