@@ -48,10 +48,11 @@ fn lift(event: TouchEvent) {
   }
 }
 
-action press(button: HTMLButtonElement) {
-  overlap if running
-
-  await button.click()
+fn press(button: HTMLButtonElement) {
+  // A sock's button goes if the other finger tosses it.
+  index =
+    document.query_selector_all("button").find_where(it => it.is_same_node(button)) else return
+  Window.click_match("button", index)
 }
 
 fn place_of(touch: Touch) -> Vector { Vector(touch.client_x, touch.client_y) }
