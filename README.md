@@ -136,8 +136,9 @@ until it lands, sticks or is caught.
   (`Records.add_game`).
 - The advice that's chosen never suggests a toss with an empty basket, fishing at 0:03 or less, or
   either during a wait, which has a line of its own. While the game runs and no sock is in flight,
-  what it suggests is allowed, pauses aside. With a clump in the drum, it suggests each of the two
-  unless those rules forbid it (`advice_for`). That each line's words fit its meaning is only tested.
+  what it suggests is allowed, pauses aside. During play with a clump in the drum, it suggests each
+  of the two unless those rules forbid it (`advice_for`). That each line's words fit its meaning is
+  only tested.
 - A sock moves as its own fabric. A heavier sock is never set to slip off higher than a lighter one.
   Wool is set to slip no higher than the axle, nylon within 20 degrees of the top, and cotton in
   between (`slip_degrees`).
@@ -185,10 +186,10 @@ These rules hold at any browser font size from 16 to 24 pixels, and are only tes
   shift's stage and next catch, with a score of up to six figures. That holds in any window of at
   least 320 by 568, or at least 667 by 375. The title, advice, clothesline and board may shrink or
   move below.
-- The instructions, the advice and the board grow with the font size. Other words grow as far as the
-  window has room for, and in the smallest they stay at their usual size.
 - In those windows, the instructions' "Got it" is always wholly in view, and every word can be
   scrolled to. At 16 pixels, in a window of at least 1366 by 700, there's nothing to scroll.
+- The instructions, the advice and the board grow with the font size. Other words grow as far as the
+  window has room for, and in the smallest they stay at their usual size.
 - The drum and Fish out keep their place and size from the start of a game to its end.
 - The drum's canvas is at least 250 pixels wide. Each sock's button is at least 32 pixels each way,
   and lookalikes can be told apart.
