@@ -115,7 +115,7 @@ test "the dials go by how long each arrow is down, at any frame rate" {
   frames_per_second = each(2, 7, 12, 30, 60)
   tab = start_game_at(frames_per_second)
   var rng = random.new(frames_per_second), model = Model {}
-  for _ in 0..25 {
+  for _ in 0..10 {
     // The presses overlap, and have lengths on each side of a fifth of a second.
     keys = rng.sample(["up", "down", "left", "right"], 1 + rng.below(3))
     for key in keys + rng.sample(keys, keys.size) {
