@@ -5,6 +5,7 @@ import unittest
 from support.page import PageTest
 
 TITLE, COUNT, LINE = "h1", ".laundry h2", ".clothesline"
+GREEN, RED = "rgb(125, 255, 196)", "rgb(255, 130, 114)"
 
 
 class Room(PageTest):
@@ -40,6 +41,15 @@ class Room(PageTest):
         self.expect_readable(COUNT, "0 of 9 pairs", 4.5)
         self.expect_readable(LINE, " ".join(["line"] * 9), 3)
         self.expect_room()
+
+    def test_the_timer_turns_from_green_to_red_for_the_last_ten_seconds(self):
+        self.open(1280, 800)
+        self.click("Express")
+        self.click("Start the dryer")
+        for seconds, time, color in [(29.5, "0:11", GREEN), (1, "0:10", RED)]:
+            self.play_for(seconds)
+            self.assertEqual(self.texts("#time"), [time])
+            self.assertEqual(self.tab.evaluate("getComputedStyle(document.querySelector('#time')).color"), color)
 
     def test_the_margins_show_the_room(self):
         for size in [(844, 390), (1920, 1080)]:

@@ -1,6 +1,6 @@
 import random
 import test_tabs { BrowserTab, css, wait }
-import ./playing { aim_at, start_game }
+import ./playing { aim_at, open_page, start_game }
 
 with test_tabs
 
@@ -49,6 +49,29 @@ test "a held arrow runs after a fifth of a second, and a tap on another is still
   expect dials(tab) == ["76°", "69%"]
   wait(300ms)
   expect dials(tab) == ["76°", "69%"]
+}
+
+test "opposite arrows that are held together cancel out" {
+  tab = start_game()
+  for key in ["up", "down"] { tab.key_down(key) }
+  wait(1s)
+  for key in ["up", "down"] { tab.key_up(key) }
+  expect dials(tab) == ["40°", "70%"]
+}
+
+test "an arrow does nothing before the start or with Ctrl, Alt or Meta, but works in a pause" {
+  tab = open_page()
+  tab.press("up")
+  expect dials(tab) == ["40°", "70%"]
+  tab.click("Start the dryer")
+  for keys in ["ctrl+up", "alt+up", "meta+up"] {
+    tab.press(keys)
+    expect dials(tab) == ["40°", "70%"]
+  }
+
+  tab.click("Pause")
+  for key in ["up", "right"] { tab.press(key) }
+  expect dials(tab) == ["41°", "69%"] and tab.is_visible("Paused")
 }
 
 test "an arrow goes on from the pointer's aim, even if the pointer moves while it's held" {

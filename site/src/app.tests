@@ -1,5 +1,7 @@
 import test_tabs { BrowserTab, css, wait }
-import ./playing { aim_at, basket_size, fabric_in_hand, fish_out, open_page, start_game, toss_at }
+import ./playing {
+  aim_at, basket_size, fabric_in_hand, fish_out, open_page, readouts, start_game, toss_at,
+}
 
 with test_tabs
 
@@ -40,6 +42,18 @@ test "Space tosses the sock that was picked, by a click or by a key" {
   tab.press("a")
   expect fabric_in_hand(tab) == "nylon"
   tab.click(css(".wicker button", text: "cotton"))
+  tab.press("space")
+  expect tab.texts(css(".wicker button")) == ["nylon", "nylon"]
+}
+
+test "a sock that's picked before the start is still in hand after it" {
+  tab = open_page()
+  tab.click(css(".wicker button", text: "cotton"))
+  wait(5s)
+  tab.click("Start the dryer")
+  expect readouts(tab)[0] == "1:15" and fabric_in_hand(tab) == "cotton"
+  expect tab.texts(css(".advice"))
+    == ["Cotton rides a paddle. Its partner will drop at the upper left."]
   tab.press("space")
   expect tab.texts(css(".wicker button")) == ["nylon", "nylon"]
 }

@@ -33,6 +33,18 @@ test "a win keeps what another tab has just saved, even before this one has hear
   expect tab.texts(css("nav small"))[..2] == ["3 pairs · best 1,090", "4 pairs · best 500"]
 }
 
+test "a best for a load that isn't on the board is never shown, and never lost" {
+  tab = open_page()
+  tab.store(:local, "records", `{"bests":{"old_load":{"score":7,"stars":1}}}`)
+  tab.reload()
+  expect tab.count(css("nav button")) == 9 and tab.count(css("nav .earned")) == 0
+  tab.click("Start the dryer")
+  win_first_load(tab)
+  expect tab.texts(css(".advice")) == ["Not an odd sock in the house."]
+  expect tab.stored(:local, "records")
+    == `{"bests":{"old_load":{"score":7,"stars":1},"warm_up":{"score":1090,"stars":3}}}`
+}
+
 test "choosing another load in mid-toss leaves nothing of the last" {
   tab = start_game()
   toss_at(tab, 0.0, -200.0)

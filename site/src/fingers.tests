@@ -15,10 +15,10 @@ fn start_on_phone(browser: Str = "phone", width: Int = 390) -> BrowserTab {
   tab
 }
 
-// The first finger aims. The place is measured from the axle, in the drum's units.
-fn hold_drum(tab: BrowserTab, x: F64, y: F64) {
+// The place is measured from the axle, in the drum's units.
+fn hold_drum(tab: BrowserTab, x: F64, y: F64, finger: Int = 1) {
   (left, top) = pixel(tab, x, y)
-  tab.finger_down(css("#drum"), left, top)
+  tab.finger_down(css("#drum"), left, top, finger: finger)
 }
 
 fn touch(tab: BrowserTab, target: Str) {
@@ -43,6 +43,18 @@ test "a second finger picks a sock, and the first tosses it where it's aiming" {
   // That's where a nylon sock is about to be.
   wait(800ms)
   expect tab.has_text(css(".advice"), "A clump!")
+}
+
+test "a second finger on the drum takes over the toss, and the first then tosses nothing" {
+  tab = start_on_phone(width: 1280)
+  wait(3s)
+  hold_drum(tab, 0.0, 250.0)
+  hold_drum(tab, -31.0, -136.0, finger: 2)
+  tab.finger_up(finger: 2)
+  wait(1s)
+  expect readouts(tab)[1] == "200"
+  tab.finger_up()
+  expect tab.texts(css(".wicker button")) == ["cotton", "nylon"]
 }
 
 test "a second finger fishes once, and pauses, and then the first tosses nothing" {

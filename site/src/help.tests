@@ -1,5 +1,5 @@
 import test_tabs { css, role, wait }
-import ./playing { readouts, start_game }
+import ./playing { basket_size, readouts, start_game }
 
 with test_tabs
 
@@ -15,6 +15,19 @@ test "reading the instructions costs no time" {
   tab.click("Keep going")
   wait(1.5s)
   expect readouts(tab) == ["1:14", "0"]
+}
+
+test "a click on the wall closes the instructions, and leaves the game paused" {
+  tab = start_game()
+  wait(1.5s)
+  tab.point_at(css("main"), 10.0, 10.0)
+  tab.press("?")
+  expect tab.is_visible(role(:dialog))
+  tab.pointer_down()
+  tab.pointer_up()
+  expect not tab.is_visible(role(:dialog))
+  wait(3s)
+  expect tab.is_visible("Paused") and readouts(tab)[0] == "1:14" and basket_size(tab) == 3
 }
 
 test "an arrow that's let go behind the instructions doesn't stick" {
