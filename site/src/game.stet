@@ -3,56 +3,33 @@ import ./aim { Aim }
 import ./cloth { tick_seconds, ticks_per_second }
 import ./drum { Drum }
 import ./job { Job }
-import ./laundry { partner }
+import ./laundry { Laundry, partner }
 import ./pairs
 import ./pattern { Pattern }
 import ./rules
 import ./scoring { Highlight, Tosses }
 import ./shift { Stage }
 import ./tally { Goal, Tally }
+import ./time_rules
+import ./timer { Phase, Progress, Timer }
 import ./tumbler { Tumbler, ends_flight_fairly, is_new, moves_only, only_adds_pairs }
 
 pub const fishing_seconds = 3
 
-// A sock that's in flight at 0:00 has this long to come down.
-const longest_wait_ticks = ticks_per_second
-
-// Until it's started, the drum turns just for show. A game is still running while it waits for the
-// last toss, and the drum stops once it has timed out.
-pub type Phase = ready | running | won | timed_out
-
 pub type Game {
   pub readonly job: Job,
   pub readonly tumbler: Tumbler,
+  pub readonly timer: Timer,
   pub readonly phase: Phase = :ready,
   pub readonly tally: Tally = Tally {},
   // The first sock of each pair that has left, in the order that they went.
   pub readonly paired: List<Int> = [],
   // The socks that the player has tossed in this game, wherever they are now.
-  tossed: Set<Int> = Set(),
+  pub readonly tossed: Set<Int> = Set(),
   seed: Int,
-  ticks_left: Int,
-  // How long the timer has stood at 0:00, this time and in the whole game.
-  ticks_waited: Int = 0,
-  all_ticks_waited: Int = 0,
   picked: Int? = none,
 }
-  claim @ticks_left >= 0
-  claim @phase != :timed_out or @ticks_left == 0
-  // Play goes on at 0:00 only for a sock that's in flight, and never for more than a second.
-  claim if @is_waiting() {
-    @tumbler.in_flight is not none and @ticks_waited < ticks_per_second
-  }
-  claim 0 <= @ticks_waited <= min(ticks_per_second, @all_ticks_waited)
-  claim @ticks_left == 0 or @ticks_waited == 0
-  claim @phase != :won or @ticks_left > 0 or @ticks_waited > 0
-  // So a load is over within a second of the time that the board gives it.
-  claim if @job is :load(load) and @phase is :running | :timed_out {
-    @tumbler.drum.ticks_turning + @ticks_left <= load.seconds * ticks_per_second + @ticks_waited
-  }
-  // Nobody wins with a sock left over, and everybody wins with none. A shift always has some.
-  claim (@phase == :won) == every sock in @tumbler.laundry.socks { sock.place == :vented }
-  claim @job != :shift or @phase != :won
+  // THE SOCKS
   // A load has its own drum and socks, and a shift has its stage's.
   claim match @job {
     :load(load) => @tumbler.drum.paddles == load.paddles
@@ -62,15 +39,6 @@ pub type Game {
       and identical(@tumbler.drum.speed, Stage.after(@paired.size).speed())
       and @tumbler.laundry.socks.size == 2 * (@paired.size + Stage.after(@paired.size).pairs)
       and shift.has_no_lookalikes(@tumbler.laundry)
-  }
-  // Waits aside, a shift's time, spent and left, is never more than its pairs could have won.
-  claim if @job == :shift and @phase != :ready {
-    @tumbler.drum.ticks_turning - @all_ticks_waited + @ticks_left
-      <= shift.most_seconds(@paired.size) * ticks_per_second
-  }
-  // Even with its waits, it's over by 210 seconds.
-  claim if @job == :shift and @phase != :ready {
-    @tumbler.drum.ticks_turning + Int(@phase == :running) <= 210 * ticks_per_second
   }
   // A load's socks are the ones that were dealt.
   claim if @job is :load(load) {
@@ -83,20 +51,7 @@ pub type Game {
     @tumbler.in_flight is none
       and @tossed.is_empty()
       and @tally == Tally {}
-      and @all_ticks_waited == 0
-      and @ticks_left == @job.seconds() * ticks_per_second
       and every id, sock in @tumbler.laundry.socks { sock.place == @job.starting_place(id) }
-  }
-  // Catches are of pairs that left.
-  claim 0 <= @tally.streak <= @tally.longest_streak <= @tally.catches <= @paired.size
-    and @tally.clumps >= 0
-  // A sock that has yet to arrive doesn't count as tossed.
-  claim every id in @tossed { 0 <= id < @tumbler.laundry.socks.size }
-  // A player who has tossed nothing is blamed for nothing.
-  claim if @tossed.is_empty() { @tally.clumps == 0 }
-  // No clump of the player's has gone uncounted.
-  claim if @tally.clumps == 0 {
-    every id in @tossed { rules.is_alone(@tumbler.laundry, id) }
   }
   // Each sock in the drum was tossed there, or dealt there.
   claim every id, sock in @tumbler.laundry.socks {
@@ -109,6 +64,7 @@ pub type Game {
     rules.leave_only_in_pairs(old @tumbler.laundry, @tumbler.laundry, @tumbler.cloths)
       and rules.join_only_by_meeting(old @tumbler.laundry, @tumbler.laundry, @tumbler.cloths)
   }
+  claim every pub method { @job == old @job and @paired.starts_with(old @paired) }
   // Only a tick sends a sock out, and nothing brings one back.
   claim every pub method except [tick] {
     every id: Int {
@@ -117,28 +73,72 @@ pub type Game {
   }
   // Nothing else moves a sock at all.
   claim every pub method except [tick, toss, fish_out, start] { identical(@tumbler, old @tumbler) }
+  // No clump comes apart, except when the load is laid out afresh for the start.
+  claim every pub method except [start] { rules.stay_stuck(old @tumbler.laundry, @tumbler.laundry) }
+
+  // THE SCORE, AND THE BLAME FOR CLUMPS
+  // Catches are of pairs that left.
+  claim 0 <= @tally.streak <= @tally.longest_streak <= @tally.catches <= @paired.size
+    and @tally.clumps >= 0
+  // A sock that has yet to arrive doesn't count as tossed.
+  claim every id in @tossed { 0 <= id < @tumbler.laundry.socks.size }
+  // A player who has tossed nothing is blamed for nothing.
+  claim if @tossed.is_empty() { @tally.clumps == 0 }
+  // No clump of the player's has gone uncounted.
+  claim if @tally.clumps == 0 {
+    every id in @tossed { rules.is_alone(@tumbler.laundry, id) }
+  }
   // Only a toss makes a sock the player's, and it stays theirs.
   claim every pub method except [toss] {
     every id: Int { @tossed.has(id) == old @tossed.has(id) }
   }
-  // Only a tick scores, and only ticks and fishing take time.
+  // Only a tick scores.
   claim every pub method except [tick] { @tally == old @tally and @paired == old @paired }
-  claim every pub method except [tick, fish_out] { @ticks_left == old @ticks_left }
+
+  // THE TIMER, AND THE END OF THE GAME
+  // The timer holds still until the start, and then counts each tick for which the drum turns.
+  claim if @phase == :ready {
+    @timer.ticks_left == @job.seconds() * ticks_per_second and @timer.all_ticks_waited == 0
+  }
+  claim @phase is :ready | :won or @timer.ticks_played == @tumbler.drum.ticks_turning
+  // Nobody wins with a sock left over, and everybody wins with none. A shift always has some.
+  claim (@phase == :won) == every sock in @tumbler.laundry.socks { sock.place == :vented }
+  claim @job != :shift or @phase != :won
+  // A game times out only at 0:00, and is won at 0:00 only in a wait.
+  claim @phase != :timed_out or @timer.ticks_left == 0
+  claim @phase != :won or @timer.ticks_left > 0 or @timer.ticks_waited > 0
+  // Play goes on at 0:00 only for a sock that's in flight, and never for more than a second.
+  claim if @is_waiting() {
+    @tumbler.in_flight is not none and @timer.ticks_waited < ticks_per_second
+  }
+  // So a load is over within a second of the time that the board gives it.
+  claim if @job is :load(load) and @phase is :running | :timed_out {
+    @timer.ticks_played + @timer.ticks_left <= load.seconds * ticks_per_second + @timer.ticks_waited
+  }
+  // Waits aside, a shift's time, spent and left, is never more than its pairs could have won.
+  claim if @job == :shift and @phase != :ready {
+    @timer.ticks_played - @timer.all_ticks_waited + @timer.ticks_left
+      <= shift.most_seconds(@paired.size) * ticks_per_second
+  }
+  // Even with its waits, it's over by 210 seconds. A load needs no such limit.
+  claim @timer.limit_ticks == if @job == :shift { some(210 * ticks_per_second) } else { none }
+  claim if @job == :shift and @phase != :ready {
+    @timer.ticks_played + Int(@phase == :running) <= 210 * ticks_per_second
+  }
+  // Only ticks and fishing take time.
+  claim every pub method except [tick, fish_out] { @timer.ticks_left == old @timer.ticks_left }
   // Only a tick moves a wait on, and nothing is tossed or fished out during one.
   claim every pub method except [tick] {
-    @ticks_waited == old @ticks_waited
-      and @all_ticks_waited == old @all_ticks_waited
+    @timer.ticks_waited == old @timer.ticks_waited
+      and @timer.all_ticks_waited == old @timer.all_ticks_waited
       and (not old @is_waiting() or (@is_waiting() and identical(@tumbler, old @tumbler)))
   }
-  claim every pub method { @job == old @job and @paired.starts_with(old @paired) }
   // A result is final.
   claim every pub method {
     if old @phase is :won | :timed_out {
-      @phase == old @phase and @ticks_left == old @ticks_left and @tally == old @tally
+      @phase == old @phase and @timer == old @timer and @tally == old @tally
     }
   }
-  // No clump comes apart, except when the load is laid out afresh for the start.
-  claim every pub method except [start] { rules.stay_stuck(old @tumbler.laundry, @tumbler.laundry) }
 
 // The count above the clothesline is of the pairs that have left, and it's full just on a win.
 pub proof fn pair_count_is_true(game: Game) {
@@ -166,17 +166,11 @@ pub proof fn a_shift_stays_stocked(game: Game) {
   pair_count_is_true(game)
 }
 
-// The drum turns for each tick of a shift, from its start to its end.
-pub proof fn no_shift_outlasts_210_seconds(game: Game) {
-  require game.job == :shift, game.phase != :ready
-  claim game.tumbler.drum.ticks_turning <= 210 * ticks_per_second
-}
-
 pub fn Game.new(job: Job, seed: Int) -> Game {
   claim result.job == job and result.phase == :ready
   claim every sock in result.tumbler.cloths { sock.ticks_aloft == 0 }
 
-  Game { job, seed, tumbler: job.lay_out(seed), ticks_left: job.seconds() * ticks_per_second }
+  Game { job, seed, tumbler: job.lay_out(seed), timer: Timer(job.seconds(), job.limit_seconds()) }
 }
 
 // This lays the load out afresh, in case socks have tangled while the player was reading.
@@ -196,8 +190,8 @@ pub fn Game.start(edit self) {
 }
 
 pub fn Game.is_over(self) -> Bool { @phase is :won | :timed_out }
-pub fn Game.is_waiting(self) -> Bool { @phase == :running and @ticks_left == 0 }
-pub fn Game.seconds_left(self) -> Int { @ticks_left.ceil_div(ticks_per_second) }
+pub fn Game.is_waiting(self) -> Bool { @phase == :running and @timer.ticks_left == 0 }
+pub fn Game.seconds_left(self) -> Int { @timer.seconds_left() }
 pub fn Game.basket(self) -> List<Int> { @tumbler.laundry.ids_in(:basket) }
 pub fn Game.pattern(self, id: Int) -> Pattern { @tumbler.laundry.socks[id].pattern }
 
@@ -214,7 +208,7 @@ pub fn Game.time_bonus(self) -> Int {
 }
 
 pub fn Game.score(self) -> Int {
-  spec spare_seconds = if @phase == :won { @ticks_left.ceil_div(ticks_per_second) } else { 0 }
+  spec spare_seconds = if @phase == :won { @timer.ticks_left.ceil_div(ticks_per_second) } else { 0 }
   claim result == @tally.points + spare_seconds * tally.points_per_spare_second
 
   @tally.points + @time_bonus()
@@ -325,20 +319,14 @@ pub fn Game.fish_out(edit self) -> List<Int> {
   claim moves_only(old @tumbler, @tumbler, result, :basket)
 
   // It costs its three seconds, but never the last of the time.
-  claim result.is_empty() or @ticks_left == old @ticks_left - fishing_seconds * ticks_per_second
+  claim result.is_empty()
+    or @timer.ticks_left == old @timer.ticks_left - fishing_seconds * ticks_per_second
   claim @phase == old @phase
 
   if not @can_fish() { return [] }
-  @ticks_left -= fishing_seconds * ticks_per_second
+  @timer.spend(fishing_seconds)
   @tumbler.fish_out()
 }
-
-spec fn Game.is_at_limit(self) -> Bool {
-  @job == :shift and @phase != :ready and @tumbler.drum.ticks_turning == 210 * ticks_per_second
-}
-
-// The limit takes no time from a shift that has had no wait.
-spec fn Game.is_cut_short(self) -> Bool { @is_at_limit() and @all_ticks_waited > 0 }
 
 pub fn Game.tick(edit self) -> List<Highlight> {
   claim rules.stay_put_or_leave(old @tumbler.laundry, @tumbler.laundry)
@@ -379,43 +367,17 @@ pub fn Game.tick(edit self) -> List<Highlight> {
   }
 
   claim result.sum(highlight => highlight.points) == @tally.points - old @tally.points
+  claim result.sum(highlight => highlight.seconds) == time_rules.seconds_won(old self, self)
 
-  // The timer runs from the start until the end, and the winning tick is free. In a shift, a catch
-  // adds its seconds before the timer can run out.
-  claim result.sum(highlight => highlight.seconds)
-    == scoring.seconds_won(old @stage(), old @is_waiting(), old @tally, @tally)
-  claim @is_cut_short()
-    or @ticks_left == max(
-      0,
-      old @ticks_left
-        - Int(old @phase == :running and old @ticks_left > 0 and @phase != :won)
-        + scoring.seconds_won(old @stage(), old @is_waiting(), old @tally, @tally)
-          * ticks_per_second,
-    )
-
-  // At 0:00 a game ends at once, unless a tossed sock is in flight and has yet to have its second.
-  claim if old @phase == :running and @phase != :won {
-    is_owed_time = @tumbler.in_flight is not none and @ticks_waited < ticks_per_second
-    (@phase == :timed_out) == (@is_at_limit() or (@ticks_left == 0 and not is_owed_time))
-  }
-
-  claim @ticks_waited
-    == if @ticks_left > 0 { 0 } else { old @ticks_waited + Int(old @is_waiting()) }
-  claim @all_ticks_waited == old @all_ticks_waited + Int(old @is_waiting())
-
-  // No clump can rob the player of a late catch that adds seconds.
-  claim if old @is_waiting() and @job == :shift and @tally.catches > old @tally.catches {
-    @is_at_limit() or old @paired.size >= 50 or @ticks_left >= ticks_per_second
-  }
-
+  // The timer keeps in step with play, and the game ends when it should.
+  claim time_rules.counts_down(old self, self)
+  claim time_rules.counts_the_wait(old self, self)
+  claim time_rules.ends_on_time(old self, self)
+  claim time_rules.honors_a_late_catch(old self, self)
+  claim time_rules.takes_no_time_for_the_dryer(old self, self)
   claim @tumbler.drum.ticks_turning
     == old @tumbler.drum.ticks_turning + Int(old @phase != :timed_out)
   claim (@phase == :ready) == (old @phase == :ready)
-
-  // Nothing that the dryer does by itself costs the player time.
-  claim @ticks_left >= old @ticks_left - 1
-    or @is_cut_short()
-    or rules.is_players_clump(@tossed, old @tumbler.laundry, @tumbler.laundry)
 
   if @phase == :timed_out { return [] }
   tosses = Tosses { in_flight: @tumbler.in_flight, so_far: @tossed }
@@ -425,6 +387,7 @@ pub fn Game.tick(edit self) -> List<Highlight> {
 
   proof pairs.follow_the_meetings(@paired, met, old @tumbler.laundry, @tumbler.laundry)
   pairs.hang_up(edit @paired, met)
+
   proof scoring.follows_the_meetings(met, tosses, old @tumbler.laundry, @tumbler.laundry)
   highlights = scoring.record(
     edit @tally,
@@ -435,6 +398,7 @@ pub fn Game.tick(edit self) -> List<Highlight> {
     stage: stage,
     is_waiting: is_waiting,
   )
+
   if @job == :shift {
     spec emptier = @tumbler
     shift.restock(edit @tumbler, @paired.size, @seed)
@@ -443,23 +407,12 @@ pub fn Game.tick(edit self) -> List<Highlight> {
     prove @tumbler.laundry.socks.count(sock => sock.place == :vented) < @tumbler.laundry.socks.size
   }
 
-  @ticks_waited += Int(is_waiting)
-  @all_ticks_waited += Int(is_waiting)
-  if @tumbler.laundry.socks.all(sock => sock.place == :vented) {
-    @phase = :won
-  } else {
-    ticks_won = highlights.sum(highlight => highlight.seconds) * ticks_per_second
-    @ticks_left = max(@ticks_left + ticks_won - Int(not is_waiting), 0)
-    may_wait = @tumbler.in_flight is not none and @ticks_waited < longest_wait_ticks
-    if @job == :shift and @tumbler.drum.ticks_turning == shift.longest_seconds * ticks_per_second {
-      @ticks_left = 0
-      @phase = :timed_out
-    } else if @ticks_left > 0 {
-      @ticks_waited = 0
-    } else if not may_wait {
-      @phase = :timed_out
-    }
-  }
+  proof unblamed_socks_stay_alone(@tossed, old @tumbler.laundry, @tumbler.laundry)
+  @phase = @timer.tick(Progress {
+    is_all_paired: @tumbler.laundry.socks.all(sock => sock.place == :vented),
+    is_toss_in_flight: @tumbler.in_flight is not none,
+    seconds_won: highlights.sum(highlight => highlight.seconds),
+  })
 
   highlights
 }
@@ -492,4 +445,10 @@ proof fn arrivals_break_no_rule(
     == scoring.is_caught(before.in_flight, before.laundry, emptier.laundry)
   claim rules.is_players_clump(tossed, before.laundry, after.laundry)
     == rules.is_players_clump(tossed, before.laundry, emptier.laundry)
+}
+
+// If no clump is counted against the player, each tossed sock that was by itself still is.
+proof fn unblamed_socks_stay_alone(tossed: Set<Int>, before: Laundry, after: Laundry) {
+  claim rules.is_players_clump(tossed, before, after)
+    or every id in tossed { not rules.is_alone(before, id) or rules.is_alone(after, id) }
 }

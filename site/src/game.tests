@@ -10,6 +10,9 @@ fn started(load: Load, seed: Int) -> Game {
   game
 }
 
+// This skips ahead, where playing to the end of a game would take too long.
+pub fn set_timer(edit game: Game, ticks: Int) { timer.set_ticks_left(edit game.timer, ticks) }
+
 fn Game.run(edit self, seconds: Int) {
   for _ in 0..seconds * ticks_per_second { _ = @tick() }
 }
@@ -210,7 +213,7 @@ test "an odd sock that's tossed into the dryer's clump costs the star" {
 fn about_to_catch(ticks_left: Int) -> Game {
   var game = started_shift(1)
   line_up(edit game, :caught)
-  game.ticks_left = ticks_left
+  set_timer(edit game, ticks_left)
   game
 }
 
@@ -221,16 +224,16 @@ test "in a shift, a first catch adds five seconds, and a tumble adds none" {
   expect game.tally.next_catch_points() == 250
 
   line_up(edit game, :tumbled)
-  ticks_left = game.ticks_left
+  ticks_left = game.timer.ticks_left
   expect game.tick().map(highlight => highlight.seconds) == [0]
-  expect game.ticks_left == ticks_left - 1 and game.score() == 300
+  expect game.timer.ticks_left == ticks_left - 1 and game.score() == 300
   expect game.tumbler.cloths.size == 10 and game.basket().last() == 9
 }
 
 test "a catch on a shift's last tick keeps it going" {
   var game = about_to_catch(1)
   _ = game.tick()
-  expect game.phase == :running and game.ticks_left == 5 * ticks_per_second
+  expect game.phase == :running and game.timer.ticks_left == 5 * ticks_per_second
 }
 
 test "the player's clump costs two seconds, which may end the shift" {
@@ -239,7 +242,7 @@ test "the player's clump costs two seconds, which may end the shift" {
   var game = started_shift(1)
   _ = make(edit game, :caught)
   line_up(edit game, :clumped)
-  game.ticks_left = before * ticks_per_second
+  set_timer(edit game, before * ticks_per_second)
   expect game.tick().map(highlight => highlight.seconds) == [-2]
   expect game.seconds_left() == after and game.phase == phase
   expect game.tally.next_catch_points() == 200
@@ -248,15 +251,15 @@ test "the player's clump costs two seconds, which may end the shift" {
 test "a new sock that sticks to another that was never tossed costs nothing" {
   var game = started_shift(2)
   expect make(edit game, :caught).points == 200
-  time = game.ticks_left + game.tumbler.drum.ticks_turning
+  time = game.timer.ticks_left + game.tumbler.drum.ticks_turning
   clump = game.next_meeting()
   expect clump.feat == :dryer_clumped and clump.socks == [4, 6] and game.tally.streak == 1
-  expect game.ticks_left + game.tumbler.drum.ticks_turning == time
+  expect game.timer.ticks_left + game.tumbler.drum.ticks_turning == time
 }
 
 // Sets the timer, and plays until it reaches 0:00.
 fn Game.run_down_from(edit self, ticks: Int) {
-  @ticks_left = ticks
+  set_timer(edit self, ticks)
   for _ in 0..ticks { _ = @tick() }
 }
 
@@ -298,7 +301,7 @@ test "a last toss that misses ends the load as it lands, and one that's down by 
   expect game.toss(Aim { angle: -30.0, strength: 0.1 })
   var landed = copy game
   while landed.tumbler.in_flight is not none { _ = landed.tick() }
-  flight = game.ticks_left - landed.ticks_left
+  flight = game.timer.ticks_left - landed.timer.ticks_left
   late = each(60, 1, 0, -1)
   game.run_down_from(flight - late)
   expect game.wait_out() == max(late, 0)
@@ -332,7 +335,7 @@ test "a shift's catch after 0:00 adds its seconds in full, and each later toss g
   for (score, basket_end) in [(200, 7), (450, 9)] {
     game.toss_late(:caught)
     expect game.wait_out() == 40
-    expect game.phase == :running and game.ticks_left == 5 * ticks_per_second
+    expect game.phase == :running and game.timer.ticks_left == 5 * ticks_per_second
     expect game.score() == score and game.basket().last() == basket_end and game.can_toss()
   }
 
@@ -408,7 +411,7 @@ test "other socks that meet after 0:00 are scored, and neither end the wait nor 
   met = game.next_meeting()
   expect met.feat == feat and met.seconds == 0 and game.is_waiting()
   caught = game.next_meeting()
-  expect caught.seconds >= 4 and game.ticks_left == caught.seconds * ticks_per_second
+  expect caught.seconds >= 4 and game.timer.ticks_left == caught.seconds * ticks_per_second
   expect game.score() - before.points
     == if feat == :clumped { 200 } else { 300 + 50 * before.streak }
 }
@@ -416,8 +419,8 @@ test "other socks that meet after 0:00 are scored, and neither end the wait nor 
 test "a clump that empties the timer leaves the toss that's in flight its chance" {
   set_time_limit(120s)
   var game = before_feat_and_catch(:clumped)
-  game.ticks_left = 2 * ticks_per_second
+  set_timer(edit game, 2 * ticks_per_second)
   expect game.next_meeting().seconds == -2 and game.is_waiting()
   caught = game.next_meeting()
-  expect caught.seconds >= 4 and game.ticks_left == caught.seconds * ticks_per_second
+  expect caught.seconds >= 4 and game.timer.ticks_left == caught.seconds * ticks_per_second
 }

@@ -28,6 +28,11 @@ pub fn Job.seconds(self) -> Int {
   }
 }
 
+// The most play that there can be, however much time is won.
+pub fn Job.limit_seconds(self) -> Int? {
+  if self == :shift { shift.longest_seconds } else { none }
+}
+
 // The most that are ever in play together.
 pub fn Job.most_pairs(self) -> Int {
   match self {
