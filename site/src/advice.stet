@@ -33,12 +33,12 @@ pub fn advice_for(played: Game) -> Advice {
     (not result.tosses or played.can_toss()) and (not result.fishes or played.can_fish())
   }
 
-  load = played.tumbler.laundry
+  laundry = played.tumbler.laundry
   if played.phase == :won { return :won }
   if played.phase == :timed_out { return :stopped }
   if played.is_waiting() { return :waiting }
 
-  shows_clump = played.phase == :running and load.clumps().any(clump => clump.size > 1)
+  shows_clump = played.phase == :running and laundry.clumps().any(clump => clump.size > 1)
   id = played.in_hand() else {
     if not played.has_time_to_fish() { return :too_late }
     return if shows_clump { :fish_clump } else { :fish_a_miss }
@@ -48,7 +48,7 @@ pub fn advice_for(played: Game) -> Advice {
     return if played.has_time_to_fish() { :hit_or_fish } else { :hit_clump }
   }
 
-  if not load.is_in(partner(id), :drum) { return :start_pair }
+  if not laundry.is_in(partner(id), :drum) { return :start_pair }
   match played.pattern(id).fabric {
     :wool => :wool
     :cotton => :cotton

@@ -73,7 +73,7 @@ pub type Game {
   }
   // Nothing else moves a sock at all.
   claim every pub method except [tick, toss, fish_out, start] { identical(@tumbler, old @tumbler) }
-  // No clump comes apart, except when the load is laid out afresh for the start.
+  // No clump comes apart, except when the socks are laid out afresh for the start.
   claim every pub method except [start] { rules.stay_stuck(old @tumbler.laundry, @tumbler.laundry) }
 
   // THE SCORE, AND THE BLAME FOR CLUMPS
@@ -173,7 +173,7 @@ pub fn Game.new(job: Job, seed: Int) -> Game {
   Game { job, seed, tumbler: job.lay_out(seed), timer: Timer(job.seconds(), job.limit_seconds()) }
 }
 
-// This lays the load out afresh, in case socks have tangled while the player was reading.
+// This lays the socks out afresh, in case some have tangled while the player was reading.
 pub fn Game.start(edit self) {
   claim if old @phase == :ready {
     @phase == :running and every sock in @tumbler.cloths { sock.ticks_aloft == 0 }

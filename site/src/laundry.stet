@@ -1,5 +1,5 @@
-// The bookkeeping for one load: where each sock is, and which clump it's in. A sock's id is its
-// position in the list. Nothing here knows about motion.
+// The bookkeeping for a game's socks: where each one is, and which clump it's in. A sock's id is
+// its position in the list, to which a shift keeps adding. Nothing here knows about motion.
 import ./pattern { Pattern }
 
 pub type Place = basket | drum | vented

@@ -5,9 +5,9 @@ import ./meetings { Meeting }
 import ./rules
 
 // The line has each pair that has left, once, and nothing else.
-pub spec fn are_those_that_left(line: [Int], load: Laundry) -> Bool {
+pub spec fn are_those_that_left(line: [Int], laundry: Laundry) -> Bool {
   line.all_distinct(id => id)
-    and every id: Int { line.has(id) == (id % 2 == 0 and load.is_in(id, :vented)) }
+    and every id: Int { line.has(id) == (id % 2 == 0 and laundry.is_in(id, :vented)) }
 }
 
 pub spec fn matched_in(met: [Meeting]) -> [Int] {
@@ -35,18 +35,18 @@ pub proof fn follow_the_meetings(line: [Int], met: [Meeting], before: Laundry, a
   }
 }
 
-pub proof fn are_half_the_socks(line: [Int], load: Laundry) {
-  require are_those_that_left(line, load)
-  claim 2 * line.size == load.socks.count(sock => sock.place == :vented)
+pub proof fn are_half_the_socks(line: [Int], laundry: Laundry) {
+  require are_those_that_left(line, laundry)
+  claim 2 * line.size == laundry.socks.count(sock => sock.place == :vented)
 
-  count_socks_on(line, load, load.socks.size / 2)
+  count_socks_on(line, laundry, laundry.socks.size / 2)
 }
 
 // Each pair on the line adds two socks, which are next to each other.
-proof fn count_socks_on(line: [Int], load: Laundry, pairs: Size) {
-  require are_those_that_left(line, load), 2 * pairs <= load.socks.size
-  claim load.socks[..2 * pairs].count(sock => sock.place == :vented)
+proof fn count_socks_on(line: [Int], laundry: Laundry, pairs: Size) {
+  require are_those_that_left(line, laundry), 2 * pairs <= laundry.socks.size
+  claim laundry.socks[..2 * pairs].count(sock => sock.place == :vented)
     == 2 * line.count(id => id < 2 * pairs)
 
-  if pairs > 0 { count_socks_on(line, load, pairs - 1) }
+  if pairs > 0 { count_socks_on(line, laundry, pairs - 1) }
 }

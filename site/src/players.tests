@@ -17,10 +17,10 @@ pub fn started_shift(seed: Int) -> Game {
 
 // A sock that has just dropped, and whose partner is in the basket.
 fn falling_sock(played: Game) -> Int? {
-  load = played.tumbler.laundry
-  load.ids_in(:drum).first_where(id => {
+  laundry = played.tumbler.laundry
+  laundry.ids_in(:drum).first_where(id => {
     sock = played.tumbler.cloths[id]
-    load.is_in(partner(id), :basket) and sock.ticks_aloft == 4 and sock.center().y < 20.0
+    laundry.is_in(partner(id), :basket) and sock.ticks_aloft == 4 and sock.center().y < 20.0
   })
 }
 
@@ -88,10 +88,10 @@ pub fn make(edit played: Game, feat: Feat) -> Highlight {
 // Tosses at each sock that drops, and fishes when no sock in the basket is of any use.
 pub fn aim_at_falling_socks(edit played: Game) {
   if not played.can_toss() and not played.can_fish() { return }
-  load = played.tumbler.laundry
+  laundry = played.tumbler.laundry
   if falling_sock(played) is some(id) {
     _ = toss_at_sock(edit played, id, partner(id))
-  } else if not played.basket().any(id => load.is_in(partner(id), :drum)) {
+  } else if not played.basket().any(id => laundry.is_in(partner(id), :drum)) {
     if played.can_toss() { _ = played.toss(Aim {}) } else { _ = played.fish_out() }
   }
 }

@@ -20,14 +20,14 @@ pub spec fn touch_in_air(cloths: [Cloth], a: Int, b: Int) -> Bool {
 // starts again. So an airborne sock's clump has been clear for the last ten ticks, or since its
 // toss.
 pub spec fn count_time_aloft(
-  load: Laundry,
+  laundry: Laundry,
   before: [Cloth],
   after: [Cloth],
   turning: Drum,
 ) -> Bool {
-  before.size == load.socks.size and after.size >= before.size and every a in 0..before.size {
+  before.size == laundry.socks.size and after.size >= before.size and every a in 0..before.size {
     every b in 0..before.size {
-      if are_stuck(load, a, b) and after[a].ticks_aloft != 0 {
+      if are_stuck(laundry, a, b) and after[a].ticks_aloft != 0 {
         after[a].ticks_aloft == before[a].ticks_aloft + 1 and after[b].is_clear_of(turning)
       }
     }
@@ -67,12 +67,12 @@ pub spec fn stay_put_or_leave(before: Laundry, after: Laundry) -> Bool {
   }
 }
 
-pub spec fn are_stuck(load: Laundry, a: Int, b: Int) -> Bool {
-  load.is_in(a, :drum) and load.is_in(b, :drum) and load.socks[a].clump == load.socks[b].clump
+pub spec fn are_stuck(laundry: Laundry, a: Int, b: Int) -> Bool {
+  laundry.is_in(a, :drum) and laundry.is_in(b, :drum) and laundry.socks[a].clump == laundry.socks[b].clump
 }
 
-pub spec fn is_alone(load: Laundry, id: Int) -> Bool {
-  every other in 0..load.socks.size { other == id or not are_stuck(load, id, other) }
+pub spec fn is_alone(laundry: Laundry, id: Int) -> Bool {
+  every other in 0..laundry.socks.size { other == id or not are_stuck(laundry, id, other) }
 }
 
 // No two socks in the drum touch in the air without being in one clump.
@@ -98,10 +98,10 @@ pub spec fn stay_stuck(before: Laundry, after: Laundry) -> Bool {
 }
 
 // Whether each clump is wholly inside the group or wholly outside it.
-pub spec fn splits_no_clump(group: [Int], load: Laundry) -> Bool {
-  every a in 0..load.socks.size {
-    every b in 0..load.socks.size {
-      if are_stuck(load, a, b) { group.has(a) == group.has(b) }
+pub spec fn splits_no_clump(group: [Int], laundry: Laundry) -> Bool {
+  every a in 0..laundry.socks.size {
+    every b in 0..laundry.socks.size {
+      if are_stuck(laundry, a, b) { group.has(a) == group.has(b) }
     }
   }
 }
@@ -117,9 +117,9 @@ pub spec fn join_only_by_meeting(before: Laundry, after: Laundry, cloths: [Cloth
   }
 }
 
-pub spec fn keeps_to_itself(group: [Int], load: Laundry, cloths: [Cloth]) -> Bool {
-  every a, one in load.socks {
-    every b, other in load.socks {
+pub spec fn keeps_to_itself(group: [Int], laundry: Laundry, cloths: [Cloth]) -> Bool {
+  every a, one in laundry.socks {
+    every b, other in laundry.socks {
       if one.place == :drum and other.place == :drum and touch_in_air(cloths, a, b) {
         group.has(a) == group.has(b)
       }

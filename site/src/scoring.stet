@@ -56,24 +56,25 @@ pub spec fn is_caught(in_flight: Int?, before: Laundry, after: Laundry) -> Bool 
 // tossed.
 pub data Tosses { in_flight: Int?, so_far: Set<Int> }
 
-// `load` is as the meetings left it.
+// `laundry` is as the meetings left it.
 pub fn record(
   edit tally: Tally,
   met: [Meeting],
   tosses: Tosses,
-  load: Laundry,
+  laundry: Laundry,
   cloths: [Cloth],
   stage: Stage? = none,
   is_waiting: Bool = false,
 ) -> List<Highlight> {
-  proved require rules.has_matches_first(met), has_one_catch_at_most(met, tosses, load)
-  claim is_fair_for(met, tosses, load, old tally, tally)
+  proved require rules.has_matches_first(met), has_one_catch_at_most(met, tosses, laundry)
+  claim is_fair_for(met, tosses, laundry, old tally, tally)
 
   // There's a highlight for each meeting, and the points and seconds that they show are the ones
   // scored.
   claim result.size == met.size
   claim every at, meeting in met {
-    result[at].socks == [meeting.a, meeting.b] and result[at].feat == feat_of(meeting, tosses, load)
+    result[at].socks == [meeting.a, meeting.b]
+      and result[at].feat == feat_of(meeting, tosses, laundry)
   }
 
   claim result.sum(highlight => highlight.points) == tally.points - old tally.points
@@ -82,7 +83,7 @@ pub fn record(
 
   var highlights = List<Highlight>()
   for meeting in met {
-    feat = feat_of(meeting, tosses, load)
+    feat = feat_of(meeting, tosses, laundry)
     socks: List<Int> = [meeting.a, meeting.b]
     position = cling.center_of(socks, cloths)
     seconds = if stage is some(current) { current.seconds_for(feat, is_waiting) } else { 0 }
@@ -92,14 +93,14 @@ pub fn record(
   highlights
 }
 
-fn feat_of(meeting: Meeting, tosses: Tosses, load: Laundry) -> Feat {
+fn feat_of(meeting: Meeting, tosses: Tosses, laundry: Laundry) -> Feat {
   match meeting.outcome {
     :matched => if tosses.in_flight is some(id) and meeting.involves(id) {
       :caught
     } else {
       :tumbled
     }
-    :tangled => if load.clump_holds_any(meeting.a, tosses.so_far) {
+    :tangled => if laundry.clump_holds_any(meeting.a, tosses.so_far) {
       :clumped
     } else {
       :dryer_clumped
@@ -107,26 +108,27 @@ fn feat_of(meeting: Meeting, tosses: Tosses, load: Laundry) -> Feat {
   }
 }
 
-spec fn has_feat(met: [Meeting], tosses: Tosses, load: Laundry, feat: Feat) -> Bool {
-  any meeting in met { feat_of(meeting, tosses, load) == feat }
+spec fn has_feat(met: [Meeting], tosses: Tosses, laundry: Laundry, feat: Feat) -> Bool {
+  any meeting in met { feat_of(meeting, tosses, laundry) == feat }
 }
 
-spec fn has_one_catch_at_most(met: [Meeting], tosses: Tosses, load: Laundry) -> Bool {
+spec fn has_one_catch_at_most(met: [Meeting], tosses: Tosses, laundry: Laundry) -> Bool {
   every at, meeting in met {
-    feat_of(meeting, tosses, load) != :caught or not has_feat(met[..at], tosses, load, :caught)
+    feat_of(meeting, tosses, laundry) != :caught
+      or not has_feat(met[..at], tosses, laundry, :caught)
   }
 }
 
 spec fn is_fair_for(
   met: [Meeting],
   tosses: Tosses,
-  load: Laundry,
+  laundry: Laundry,
   before: Tally,
   after: Tally,
 ) -> Bool {
   pairs = met.count(meeting => meeting.outcome == :matched)
-  is_catch = has_feat(met, tosses, load, :caught)
-  is_fair(before, after, pairs, is_catch, has_feat(met, tosses, load, :clumped))
+  is_catch = has_feat(met, tosses, laundry, :caught)
+  is_fair(before, after, pairs, is_catch, has_feat(met, tosses, laundry, :clumped))
 }
 
 // A true list has a catch, or a clump of the player's, just when the socks themselves show one.

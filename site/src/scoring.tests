@@ -2,10 +2,10 @@ import ./samples { blue_cotton, pink_nylon, red_wool }
 
 // Each tangle joins the clumps of two socks, which are numbered from 0 to 5.
 fn tangled(tangles: [(Int, Int)]) -> Laundry {
-  var load = Laundry([pink_nylon, blue_cotton, red_wool])
-  for id in 0..6 { load.put_in_drum(id) }
-  for (a, b) in tangles { load.tangle(a, b) }
-  load
+  var laundry = Laundry([pink_nylon, blue_cotton, red_wool])
+  for id in 0..6 { laundry.put_in_drum(id) }
+  for (a, b) in tangles { laundry.tangle(a, b) }
+  laundry
 }
 
 fn after_tossing(ids: [Int], in_flight: Int? = none) -> Tosses {
@@ -20,22 +20,22 @@ test "a match is a catch only if the tossed sock makes it in flight" {
 }
 
 test "a clump is the player's if any sock in it was tossed, even one that didn't touch" {
-  load = tangled([(0, 2), (2, 4), (1, 3)])
+  laundry = tangled([(0, 2), (2, 4), (1, 3)])
   tangle = Meeting { outcome: :tangled, a: 2, b: 4 }
   for id in [0, 2, 4] {
-    expect feat_of(tangle, after_tossing([id]), load) == :clumped
+    expect feat_of(tangle, after_tossing([id]), laundry) == :clumped
   }
 
-  expect feat_of(tangle, after_tossing([]), load) == :dryer_clumped
-  expect feat_of(tangle, after_tossing([1, 3, 5], in_flight: 5), load) == :dryer_clumped
+  expect feat_of(tangle, after_tossing([]), laundry) == :dryer_clumped
+  expect feat_of(tangle, after_tossing([1, 3, 5], in_flight: 5), laundry) == :dryer_clumped
 }
 
 test "a clump is the dryer's again once its tossed sock has left, or been fished out" {
-  var load = tangled([(0, 2), (2, 4)])
-  if each(true, false) { load.vent_pair(0) } else { load.take_back(0) }
-  load.tangle(4, 3)
+  var laundry = tangled([(0, 2), (2, 4)])
+  if each(true, false) { laundry.vent_pair(0) } else { laundry.take_back(0) }
+  laundry.tangle(4, 3)
   tangle = Meeting { outcome: :tangled, a: 3, b: 4 }
-  expect feat_of(tangle, after_tossing([0, 1]), load) == :dryer_clumped
+  expect feat_of(tangle, after_tossing([0, 1]), laundry) == :dryer_clumped
 }
 
 test "a highlight is shown midway between the socks that met" {
@@ -58,9 +58,9 @@ test "in a shift, a sock that sticks to two others at once costs two seconds for
 test "during a wait, a clump takes nothing even from a catch in the same tick" {
   cloths = List.filled(6, Cloth(:wool, Vector {}))
   met = [Meeting { outcome: :matched, a: 0, b: 1 }, Meeting { outcome: :tangled, a: 2, b: 4 }]
-  (tosses, load) = (after_tossing([1, 2], in_flight: 1), tangled([(2, 4)]))
+  (tosses, laundry) = (after_tossing([1, 2], in_flight: 1), tangled([(2, 4)]))
   var tally = Tally {}
-  shown = record(edit tally, met, tosses, load, cloths, stage: :fifth, is_waiting: true)
+  shown = record(edit tally, met, tosses, laundry, cloths, stage: :fifth, is_waiting: true)
   expect shown.map(highlight => highlight.seconds) == [1, 0]
   expect tally == Tally { points: 200, catches: 1, longest_streak: 1, clumps: 1 }
 }

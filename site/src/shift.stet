@@ -82,9 +82,9 @@ pub fn restock(edit stocked: Tumbler, pairs_made: Size, seed: Int) {
 }
 
 // Any two pairs in play differ in their main color or their motif.
-pub spec fn has_no_lookalikes(load: Laundry) -> Bool {
-  every a, one in load.socks {
-    every b, other in load.socks {
+pub spec fn has_no_lookalikes(laundry: Laundry) -> Bool {
+  every a, one in laundry.socks {
+    every b, other in laundry.socks {
       if one.place != :vented and other.place != :vented and b != a and b != partner(a) {
         one.pattern.ground != other.pattern.ground or one.pattern.motif != other.pattern.motif
       }
@@ -93,24 +93,24 @@ pub spec fn has_no_lookalikes(load: Laundry) -> Bool {
 }
 
 // Draws the pattern of the next pair to join this laundry.
-fn next_pattern(seed: Int, load: Laundry) -> Pattern {
-  claim every sock in load.socks {
+fn next_pattern(seed: Int, laundry: Laundry) -> Pattern {
+  claim every sock in laundry.socks {
     not sock.is_in_play()
       or sock.pattern.ground != result.ground
       or sock.pattern.motif != result.motif
   }
 
-  var rng = random.stream(seed, load.socks.size)
+  var rng = random.stream(seed, laundry.socks.size)
   looks = Dye.all.flat_map(ground => Motif.all.map(motif => (ground, motif)))
-  unused = looks.filter(((ground, motif)) => not has_look_in_play(load, ground, motif))
+  unused = looks.filter(((ground, motif)) => not has_look_in_play(laundry, ground, motif))
   (ground, motif) = unused[rng.below(unused.size)]
   fabric = Fabric.all[rng.below(Fabric.all.size)]
   trim = if rng.chance(0.5) { trims_for(ground).0 } else { trims_for(ground).1 }
   Pattern { fabric, motif, ground, trim }
 }
 
-fn has_look_in_play(load: Laundry, ground: Dye, motif: Motif) -> Bool {
-  load.socks.any(sock => {
+fn has_look_in_play(laundry: Laundry, ground: Dye, motif: Motif) -> Bool {
+  laundry.socks.any(sock => {
     sock.is_in_play() and sock.pattern.ground == ground and sock.pattern.motif == motif
   })
 }

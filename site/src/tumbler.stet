@@ -1,4 +1,4 @@
-// A load of socks in a turning drum.
+// A game's socks, and the drum that turns them.
 import ./aim { Aim }
 import ./arrival
 import ./cling
@@ -27,18 +27,18 @@ pub type Tumbler {
   claim if @in_flight is some(id) { @cloths[id].is_airborne() }
 
 // The socks that are already in the drum are flung at the wall, far enough apart not to meet.
-pub fn Tumbler.new(take load: Laundry, turning: Drum) -> Tumbler {
-  claim identical(result.laundry, load) and identical(result.drum, turning)
+pub fn Tumbler.new(take laundry: Laundry, turning: Drum) -> Tumbler {
+  claim identical(result.laundry, laundry) and identical(result.drum, turning)
   claim result.in_flight is none
   claim every sock in result.cloths { sock.ticks_aloft == 0 }
 
-  var cloths = load.socks.map(sock => Cloth(sock.pattern.fabric, aim.hand))
-  for i, id in load.ids_in(:drum) {
+  var cloths = laundry.socks.map(sock => Cloth(sock.pattern.fabric, aim.hand))
+  for i, id in laundry.ids_in(:drum) {
     start = drum.at_bearing(F64(90 - 68 * i).to_radians(), drum.radius - 65.0)
     cloths[id] = Cloth(cloths[id].fabric, start, velocity: start)
   }
 
-  Tumbler { laundry: load, cloths, drum: turning }
+  Tumbler { laundry, cloths, drum: turning }
 }
 
 // The paddles go on from where they are.
@@ -160,14 +160,14 @@ pub spec fn ends_flight_fairly(before: Tumbler, after: Tumbler) -> Bool {
   after.in_flight == if flies_on { some(id) } else { none }
 }
 
-fn move_socks(load: Laundry, edit cloths: [Cloth], turning: Drum) {
-  proved require cloths.size == load.socks.size
-  claim rules.count_time_aloft(load, old cloths, cloths, turning)
+fn move_socks(laundry: Laundry, edit cloths: [Cloth], turning: Drum) {
+  proved require cloths.size == laundry.socks.size
+  claim rules.count_time_aloft(laundry, old cloths, cloths, turning)
   claim every id, was in old cloths { cloths[id].fabric == was.fabric }
 
-  cling.draw_partners_in(load, edit cloths)
-  cling.make_room(load, edit cloths)
-  clumps = load.clumps()
+  cling.draw_partners_in(laundry, edit cloths)
+  cling.make_room(laundry, edit cloths)
+  clumps = laundry.clumps()
   for at, clump in clumps {
     invariant every id in 0..cloths.size {
       if clumps[..at].count(done => done.has(id)) == 0 {
@@ -176,7 +176,7 @@ fn move_socks(load: Laundry, edit cloths: [Cloth], turning: Drum) {
         cloths[id].ticks_aloft == 0
           or (cloths[id].ticks_aloft == old cloths[id].ticks_aloft + 1
             and every other in 0..cloths.size {
-              not rules.are_stuck(load, id, other) or cloths[other].is_clear_of(turning)
+              not rules.are_stuck(laundry, id, other) or cloths[other].is_clear_of(turning)
             })
       }
     }
@@ -219,8 +219,9 @@ pub fn Tumbler.worst_snag(self) -> List<Int> {
   [stray]
 }
 
-spec fn is_snagged(load: Laundry, id: Int) -> Bool {
-  load.is_in(id, :drum) and (not rules.is_alone(load, id) or load.is_in(partner(id), :drum))
+spec fn is_snagged(laundry: Laundry, id: Int) -> Bool {
+  laundry.is_in(id, :drum)
+    and (not rules.is_alone(laundry, id) or laundry.is_in(partner(id), :drum))
 }
 
 // Puts the worst snag back in the basket, and returns its socks.

@@ -4,9 +4,9 @@ import ./vector { Vector }
 
 // Socks 0 and 1 are nylon, 2 and 3 are cotton, and 4 and 5 are wool.
 fn with_in_drum(ids: [Int]) -> Tumbler {
-  var load = Laundry([pink_nylon, blue_cotton, red_wool])
-  for id in ids { load.put_in_drum(id) }
-  Tumbler(load, Drum { paddles: 3, speed: 0.6 })
+  var laundry = Laundry([pink_nylon, blue_cotton, red_wool])
+  for id in ids { laundry.put_in_drum(id) }
+  Tumbler(laundry, Drum { paddles: 3, speed: 0.6 })
 }
 
 fn Tumbler.run(edit self, seconds: Int) -> List<Meeting> {
@@ -78,10 +78,10 @@ test "with no clump, fishing takes one of a pair that's split up, and leaves lon
 }
 
 test "fishing takes the biggest clump, and leaves a smaller one together" {
-  var load = Laundry([pink_nylon, blue_cotton, red_wool])
-  for id in 0..6 { load.put_in_drum(id) }
-  for (a, b) in [(0, 2), (1, 3), (3, 5)] { load.tangle(a, b) }
-  var tumbler = Tumbler(load, Drum { paddles: 3, speed: 0.6 })
+  var laundry = Laundry([pink_nylon, blue_cotton, red_wool])
+  for id in 0..6 { laundry.put_in_drum(id) }
+  for (a, b) in [(0, 2), (1, 3), (3, 5)] { laundry.tangle(a, b) }
+  var tumbler = Tumbler(laundry, Drum { paddles: 3, speed: 0.6 })
   expect tumbler.fish_out() == [1, 3, 5]
   expect tumbler.laundry.clumps() == [[0, 2], [4]]
 }
