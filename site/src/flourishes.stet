@@ -11,7 +11,7 @@ const lifetime_seconds = 1.2
 // A sock that has left the game, as it last looked. Its spine is measured from the flourish.
 pub data Ghost { pattern: Pattern, spine: List<Vector> }
 
-pub type Kind = escape | tangle | dryer_tangle | fishing | arrival(sock: Int) | new_stage
+pub type Kind = escape | player_clump | dryer_clump | fishing | arrival(sock: Int) | new_stage
 
 // `caption` has a text for each of its lines, and `progress` runs from 0 to 1.
 pub data Flourish {
@@ -25,12 +25,12 @@ pub data Flourish {
 pub fn for_highlight(highlight: Highlight, played: Game) -> Flourish {
   position = highlight.position
   time: List<Text> = if highlight.seconds == 0 { [] } else { [change_in_time(highlight.seconds)] }
-  if highlight.feat == :clumped {
-    return Flourish { kind: :tangle, caption: ["Clump!"] + time, position }
+  if highlight.feat == :player_clumped {
+    return Flourish { kind: :player_clump, caption: ["Clump!"] + time, position }
   }
 
   if highlight.feat == :dryer_clumped {
-    return Flourish { kind: :dryer_tangle, caption: ["Dryer's clump"], position }
+    return Flourish { kind: :dryer_clump, caption: ["Dryer's clump"], position }
   }
 
   cheer = if highlight.feat == :caught { "Catch!" } else { "Tumble!" }

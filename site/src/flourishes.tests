@@ -4,7 +4,7 @@ test "a flourish says what happened, shows only the socks that left, and then en
   (feat, caption, ghosts) = each(
     (tally.Feat.caught, "Catch! +250", 2),
     (tally.Feat.tumbled, "Tumble! +250", 2),
-    (tally.Feat.clumped, "Clump!", 0),
+    (tally.Feat.player_clumped, "Clump!", 0),
     (tally.Feat.dryer_clumped, "Dryer's clump", 0),
   )
   highlight = Highlight { feat, points: 250, socks: [0, 1], position: Vector {} }
@@ -19,7 +19,7 @@ test "a caption's second line has the seconds that were won or lost" {
   (feat, seconds, lines) = each(
     (tally.Feat.caught, 5, "Catch! +200 / +5 s"),
     (tally.Feat.caught, 0, "Catch! +200"),
-    (tally.Feat.clumped, -2, "Clump! / −2 s"),
+    (tally.Feat.player_clumped, -2, "Clump! / −2 s"),
   )
   highlight = Highlight { feat, points: 200, seconds, socks: [0, 1], position: Vector {} }
   expect for_highlight(highlight, Game(:shift, 1)).caption.join(" / ") == lines

@@ -173,7 +173,7 @@ pub fn Game.new(job: Job, seed: Int) -> Game {
   Game { job, seed, tumbler: job.lay_out(seed), timer: Timer(job.seconds(), job.limit_seconds()) }
 }
 
-// This lays the socks out afresh, in case some have tangled while the player was reading.
+// This lays the socks out afresh, in case some have clumped while the player was reading.
 pub fn Game.start(edit self) {
   claim if old @phase == :ready {
     @phase == :running and every sock in @tumbler.cloths { sock.ticks_aloft == 0 }

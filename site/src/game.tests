@@ -192,7 +192,7 @@ test "a tossed sock that lands, and later falls on an odd one, costs the streak 
   game.run(2)
   expect game.tumbler.in_flight is none and game.tally.streak == 1
   clump = game.next_meeting()
-  expect clump.feat == :clumped and clump.socks == [2, 6]
+  expect clump.feat == :player_clumped and clump.socks == [2, 6]
   expect game.points_for_next_catch() == 200
   game.play_out()
   expect game.phase == :won and not game.goals_met().has(:stay_tidy)
@@ -204,7 +204,8 @@ test "an odd sock that's tossed into the dryer's clump costs the star" {
   while not (game.seconds_left() < 28 and game.tumbler.cloths[4].is_airborne()) { _ = game.tick() }
   game.pick(8)
   expect game.toss(Aim.through(Vector(-150.0, 100.0), game.pattern(8).fabric))
-  expect game.next_meeting().feat == :clumped and game.tumbler.laundry.clump_of(8) == [2, 4, 8]
+  expect game.next_meeting().feat == :player_clumped
+    and game.tumbler.laundry.clump_of(8) == [2, 4, 8]
   game.play_out()
   expect game.phase == :won and not game.goals_met().has(:stay_tidy)
 }
@@ -241,7 +242,7 @@ test "the player's clump costs two seconds, which may end the shift" {
     each((30, 28, Phase.running), (3, 1, :running), (2, 0, :timed_out), (1, 0, :timed_out))
   var game = started_shift(1)
   _ = make(edit game, :caught)
-  line_up(edit game, :clumped)
+  line_up(edit game, :player_clumped)
   set_timer(edit game, before * ticks_per_second)
   expect game.tick().map(highlight => highlight.seconds) == [-2]
   expect game.seconds_left() == after and game.phase == phase
@@ -346,13 +347,13 @@ test "a shift's catch after 0:00 adds its seconds in full, and each later toss g
 
 test "a shift's tenth pair can be caught after 0:00, but a toss that sticks ends it" {
   (feat, phase, time, stage) =
-    each((Feat.clumped, Phase.timed_out, 0, 1), (:caught, :running, 5, 2))
+    each((Feat.player_clumped, Phase.timed_out, 0, 1), (:caught, :running, 5, 2))
   var game = started_shift(1)
   game.make_catches(9)
   game.toss_late(feat)
   expect game.wait_out() == 40
   expect game.phase == phase and game.seconds_left() == time and game.stars() == 0
-  expect game.stage()?.number() == stage and (game.tally.streak == 0) == (feat == :clumped)
+  expect game.stage()?.number() == stage and (game.tally.streak == 0) == (feat == :player_clumped)
 }
 
 test "in the last stage, a catch after 0:00 is scored and saved, and the shift ends" {
@@ -360,7 +361,7 @@ test "in the last stage, a catch after 0:00 is scored and saved, and the shift e
   var game = started_shift(1), saved = Records {}
   game.make_catches(53)
   while game.tumbler.drum.ticks_turning < 145 * ticks_per_second { _ = game.tick() }
-  _ = make(edit game, :clumped)
+  _ = make(edit game, :player_clumped)
 
   // Left in the drum, the tossed sock would clump again and end the new streak.
   while game.tossed.any(id => game.tumbler.laundry.is_in(id, :drum)) {
@@ -404,7 +405,7 @@ fn before_feat_and_catch(feat: Feat) -> Game {
 
 test "other socks that meet after 0:00 are scored, and neither end the wait nor cost time" {
   set_time_limit(120s)
-  feat = each(Feat.clumped, Feat.tumbled)
+  feat = each(Feat.player_clumped, Feat.tumbled)
   var game = before_feat_and_catch(feat)
   before = copy game.tally
   game.run_down_from(1)
@@ -413,12 +414,12 @@ test "other socks that meet after 0:00 are scored, and neither end the wait nor 
   caught = game.next_meeting()
   expect caught.seconds >= 4 and game.timer.ticks_left == caught.seconds * ticks_per_second
   expect game.score() - before.points
-    == if feat == :clumped { 200 } else { 300 + 50 * before.streak }
+    == if feat == :player_clumped { 200 } else { 300 + 50 * before.streak }
 }
 
 test "a clump that empties the timer leaves the toss that's in flight its chance" {
   set_time_limit(120s)
-  var game = before_feat_and_catch(:clumped)
+  var game = before_feat_and_catch(:player_clumped)
   set_timer(edit game, 2 * ticks_per_second)
   expect game.next_meeting().seconds == -2 and game.is_waiting()
   caught = game.next_meeting()

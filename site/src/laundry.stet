@@ -151,7 +151,7 @@ pub fn Laundry.put_in_drum(edit self, id: Int) {
 }
 
 // Makes one clump of the two that these socks are in.
-pub fn Laundry.tangle(edit self, a: Int, b: Int) {
+pub fn Laundry.join_clumps(edit self, a: Int, b: Int) {
   require @is_in(a, :drum) and @is_in(b, :drum)
   claim @socks.size == old @socks.size
   claim every id, was in old @socks {

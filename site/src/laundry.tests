@@ -22,19 +22,19 @@ test "a pattern that has left can come again, as a pair of its own" {
   expect laundry.has_in_play(red_wool)
 }
 
-test "tangling two socks joins the whole of their clumps" {
+test "sticking two socks together joins the whole of their clumps" {
   var laundry = all_in_drum()
-  laundry.tangle(0, 2)
-  laundry.tangle(3, 5)
+  laundry.join_clumps(0, 2)
+  laundry.join_clumps(3, 5)
   expect laundry.clumps() == [[0, 2], [1], [3, 5], [4]]
-  laundry.tangle(5, 2)
+  laundry.join_clumps(5, 2)
   expect laundry.clumps() == [[0, 2, 3, 5], [1], [4]]
 }
 
 test "a pair that leaves takes nothing else along" {
   var laundry = all_in_drum()
-  laundry.tangle(0, 2)
-  laundry.tangle(0, 4)
+  laundry.join_clumps(0, 2)
+  laundry.join_clumps(0, 4)
   laundry.vent_pair(1)
   expect laundry.ids_in(:vented) == [0, 1]
   expect laundry.clumps() == [[2, 4], [3], [5]]
@@ -42,7 +42,7 @@ test "a pair that leaves takes nothing else along" {
 
 test "a sock that's taken back doesn't rejoin its old clump" {
   var laundry = all_in_drum()
-  laundry.tangle(0, 2)
+  laundry.join_clumps(0, 2)
   laundry.take_back(0)
   laundry.put_in_drum(0)
   expect laundry.clumps().size == 6

@@ -1,9 +1,11 @@
-// What happens when socks meet in the air: partners leave, and any others tangle.
+// What happens when socks meet in the air: partners leave, and any others clump.
 import ./cloth { Cloth }
 import ./laundry { Laundry, partner }
 import ./rules
 
-pub type Outcome = matched | tangled
+pub type Outcome = matched | clumped
+
+// Two socks that met in the air. If they were odd ones, the meeting is a clumping.
 pub data Meeting { outcome: Outcome, a: Int, b: Int }
 
 pub fn Meeting.involves(self, id: Int) -> Bool { @a == id or @b == id }
@@ -55,7 +57,7 @@ pub fn vent_matches(edit laundry: Laundry, cloths: [Cloth]) -> List<Meeting> {
 }
 
 // This comes after `vent_matches`, so any socks that still meet are odd ones.
-pub fn tangle_the_rest(edit laundry: Laundry, cloths: [Cloth]) -> List<Meeting> {
+pub fn clump_the_rest(edit laundry: Laundry, cloths: [Cloth]) -> List<Meeting> {
   require cloths.size == laundry.socks.size
   claim laundry.socks.size == old laundry.socks.size
   claim every id, was in old laundry.socks {
@@ -70,15 +72,15 @@ pub fn tangle_the_rest(edit laundry: Laundry, cloths: [Cloth]) -> List<Meeting> 
   claim rules.stay_stuck(old laundry, laundry)
   claim rules.join_only_by_meeting(old laundry, laundry, cloths)
 
-  // It lists the tangles that joined the clumps, each once.
+  // It lists the meetings that joined the clumps, each once.
   claim every meeting in result {
-    meeting.outcome == :tangled
+    meeting.outcome == :clumped
       and rules.touch_in_air(cloths, meeting.a, meeting.b)
       and rules.are_stuck(laundry, meeting.a, meeting.b)
       and not rules.are_stuck(old laundry, meeting.a, meeting.b)
   }
 
-  claim rules.lists_every_tangle(result, old laundry, laundry)
+  claim rules.lists_every_clumping(result, old laundry, laundry)
   claim result.all_distinct(meeting => meeting)
 
   var meetings = List<Meeting>()
@@ -92,11 +94,11 @@ pub fn tangle_the_rest(edit laundry: Laundry, cloths: [Cloth]) -> List<Meeting> 
       invariant every i in 0..a { is_settled(old laundry, laundry, cloths, i, b) }
       invariant rules.stay_stuck(old laundry, laundry)
       invariant rules.join_only_by_meeting(old laundry, laundry, cloths)
-      invariant rules.lists_every_tangle(meetings, old laundry, laundry)
+      invariant rules.lists_every_clumping(meetings, old laundry, laundry)
 
       if not laundry.are_clumped(a, b) and meet_in_air(laundry, cloths, a, b) {
-        laundry.tangle(a, b)
-        meetings.push(Meeting { outcome: :tangled, a, b })
+        laundry.join_clumps(a, b)
+        meetings.push(Meeting { outcome: :clumped, a, b })
       }
     }
   }

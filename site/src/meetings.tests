@@ -10,7 +10,7 @@ fn after_meeting(cloths: [Cloth], other: Pattern = blue_cotton) -> Laundry {
   var laundry = Laundry([red_wool, other])
   for id in 0..4 { laundry.put_in_drum(id) }
   _ = vent_matches(edit laundry, cloths)
-  _ = tangle_the_rest(edit laundry, cloths)
+  _ = clump_the_rest(edit laundry, cloths)
   laundry
 }
 

@@ -48,7 +48,7 @@ fn toss_at_sock(edit played: Game, target: Int, id: Int) -> Bool {
 pub fn toss_for(edit played: Game, feat: Feat) -> Int {
   while not played.is_over() {
     if (if feat == :tumbled { lying_sock(played) } else { falling_sock(played) }) is some(target) {
-      wanted = played.basket().filter(id => (id == partner(target)) == (feat != :clumped))
+      wanted = played.basket().filter(id => (id == partner(target)) == (feat != :player_clumped))
       var trial = copy played
       if wanted.first() is some(id) and toss_at_sock(edit trial, target, id) {
         if ticks_until(trial, feat) is some(ticks) {

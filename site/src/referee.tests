@@ -25,8 +25,8 @@ data Referee {
   aloft: List<TimeAloft>,
   // A sock that has been seen in the basket can only have reached the drum by a toss.
   seen_in_basket: Set<Int>,
-  players_tangles: Int = 0,
-  dryers_tangles: Int = 0,
+  players_clumps: Int = 0,
+  dryers_clumps: Int = 0,
   matches: Int = 0,
 }
 
@@ -84,8 +84,8 @@ fn Referee.tick(edit self) {
     expect highlight.feat.is_clump() == (@game.pattern(a) != @game.pattern(b))
     if highlight.feat.is_clump() {
       is_players = after.clump_of(a).any(id => @seen_in_basket.has(id))
-      expect (highlight.feat == :clumped) == is_players
-      if is_players { @players_tangles += 1 } else { @dryers_tangles += 1 }
+      expect (highlight.feat == :player_clumped) == is_players
+      if is_players { @players_clumps += 1 } else { @dryers_clumps += 1 }
     } else {
       @matches += 1
     }
@@ -126,7 +126,7 @@ test "in a busy drum, socks cling exactly when they meet in the air" {
   }
 
   // Otherwise the referee would have had little to judge.
-  expect referee.matches >= 2 and referee.players_tangles >= 2 and biggest_clump >= 3
+  expect referee.matches >= 2 and referee.players_clumps >= 2 and biggest_clump >= 3
 }
 
 test "a drum that's left alone never costs anything, though it clumps in the last three loads" {
@@ -134,8 +134,8 @@ test "a drum that's left alone never costs anything, though it clumps in the las
   load = Load.all[each(0..Load.all.size)]
   var referee = Referee(:load(load), 1)
   for _ in 0..20 * 120 { referee.tick() }
-  expect referee.players_tangles == 0 and referee.game.tally.clumps == 0
-  if load.number() >= 6 { expect referee.dryers_tangles > 0 }
+  expect referee.players_clumps == 0 and referee.game.tally.clumps == 0
+  if load.number() >= 6 { expect referee.dryers_clumps > 0 }
 }
 
 test "through a whole shift, socks cling exactly when they meet in the air" {
@@ -146,7 +146,7 @@ test "through a whole shift, socks cling exactly when they meet in the air" {
     referee.tick()
   }
 
-  expect referee.matches >= 60 and min(referee.players_tangles, referee.dryers_tangles) >= 2
+  expect referee.matches >= 60 and min(referee.players_clumps, referee.dryers_clumps) >= 2
 }
 
 type Move = toss(angle: i8, strength: u8) | next_sock | fish_out

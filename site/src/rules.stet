@@ -68,7 +68,9 @@ pub spec fn stay_put_or_leave(before: Laundry, after: Laundry) -> Bool {
 }
 
 pub spec fn are_stuck(laundry: Laundry, a: Int, b: Int) -> Bool {
-  laundry.is_in(a, :drum) and laundry.is_in(b, :drum) and laundry.socks[a].clump == laundry.socks[b].clump
+  laundry.is_in(a, :drum)
+    and laundry.is_in(b, :drum)
+    and laundry.socks[a].clump == laundry.socks[b].clump
 }
 
 pub spec fn is_alone(laundry: Laundry, id: Int) -> Bool {
@@ -145,24 +147,24 @@ pub spec fn tells_what_happened(met: [Meeting], before: Laundry, after: Laundry)
     meeting.a < meeting.b and really_happened(meeting, before, after)
   })
     and lists_every_match(met, before, after)
-    and lists_every_tangle(met, before, after)
+    and lists_every_clumping(met, before, after)
     and met.all_distinct(meeting => meeting)
 }
 
 pub spec fn has_matches_first(met: [Meeting]) -> Bool {
   every later, meeting in met {
     every earlier in 0..later {
-      meeting.outcome == :tangled or met[earlier].outcome == :matched
+      meeting.outcome == :clumped or met[earlier].outcome == :matched
     }
   }
 }
 
-// A match is of partners that have just left, and a tangle is of odd socks that have just stuck.
+// A match is of partners that have just left, and a clumping is of odd socks that have just stuck.
 pub spec fn really_happened(meeting: Meeting, before: Laundry, after: Laundry) -> Bool {
   (a, b) = (meeting.a, meeting.b)
   match meeting.outcome {
     :matched => b == partner(a) and has_left(before, after, a) and has_left(before, after, b)
-    :tangled => b != partner(a) and are_stuck(after, a, b) and not are_stuck(before, a, b)
+    :clumped => b != partner(a) and are_stuck(after, a, b) and not are_stuck(before, a, b)
   }
 }
 
@@ -177,16 +179,16 @@ pub spec fn lists_every_match(met: [Meeting], before: Laundry, after: Laundry) -
   }
 }
 
-// No clumps join except through tangles on the list. It's worded as `join_only_by_meeting` is.
-pub spec fn lists_every_tangle(met: [Meeting], before: Laundry, after: Laundry) -> Bool {
+// No clumps join except through clumpings on the list. It's worded as `join_only_by_meeting` is.
+pub spec fn lists_every_clumping(met: [Meeting], before: Laundry, after: Laundry) -> Bool {
   every group: List<Int> {
-    if splits_no_clump(group, before) and splits_no_tangle(group, met) {
+    if splits_no_clump(group, before) and splits_no_clumping(group, met) {
       splits_no_clump(group, after)
     }
   }
 }
 
-pub spec fn splits_no_tangle(group: [Int], met: [Meeting]) -> Bool {
+pub spec fn splits_no_clumping(group: [Int], met: [Meeting]) -> Bool {
   every meeting in met {
     meeting.outcome == :matched or group.has(meeting.a) == group.has(meeting.b)
   }

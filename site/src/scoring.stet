@@ -100,8 +100,8 @@ fn feat_of(meeting: Meeting, tosses: Tosses, laundry: Laundry) -> Feat {
     } else {
       :tumbled
     }
-    :tangled => if laundry.clump_holds_any(meeting.a, tosses.so_far) {
-      :clumped
+    :clumped => if laundry.clump_holds_any(meeting.a, tosses.so_far) {
+      :player_clumped
     } else {
       :dryer_clumped
     }
@@ -128,7 +128,7 @@ spec fn is_fair_for(
 ) -> Bool {
   pairs = met.count(meeting => meeting.outcome == :matched)
   is_catch = has_feat(met, tosses, laundry, :caught)
-  is_fair(before, after, pairs, is_catch, has_feat(met, tosses, laundry, :clumped))
+  is_fair(before, after, pairs, is_catch, has_feat(met, tosses, laundry, :player_clumped))
 }
 
 // A true list has a catch, or a clump of the player's, just when the socks themselves show one.
@@ -137,18 +137,18 @@ pub proof fn follows_the_meetings(met: [Meeting], tosses: Tosses, before: Laundr
   require rules.tells_what_happened(met, before, after), after.socks.size == before.socks.size
   claim has_one_catch_at_most(met, tosses, after)
   claim has_feat(met, tosses, after, :caught) == is_caught(tosses.in_flight, before, after)
-  claim has_feat(met, tosses, after, :clumped)
+  claim has_feat(met, tosses, after, :player_clumped)
     == rules.is_players_clump(tosses.so_far, before, after)
 
-  // With no such tangle on the list, nothing has joined a clump that now holds a tossed sock.
-  if not has_feat(met, tosses, after, :clumped) {
+  // With no such clumping on the list, nothing has joined a clump that now holds a tossed sock.
+  if not has_feat(met, tosses, after, :player_clumped) {
     prove every a in 0..after.socks.size {
       not after.clump_holds_any(a, tosses.so_far)
         or rules.splits_no_clump(before.clump_of(a), after)
     } by {
       if after.clump_holds_any(a, tosses.so_far) {
         prove rules.splits_no_clump(before.clump_of(a), before)
-        prove rules.splits_no_tangle(before.clump_of(a), met)
+        prove rules.splits_no_clumping(before.clump_of(a), met)
       }
     }
   }

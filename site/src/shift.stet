@@ -43,7 +43,7 @@ pub fn Stage.speed(self) -> F64 {
 pub fn Stage.seconds_for(self, feat: Feat, is_waiting: Bool) -> Int {
   match feat {
     :caught => @catch_seconds
-    :clumped => if is_waiting { 0 } else { -clump_seconds }
+    :player_clumped => if is_waiting { 0 } else { -clump_seconds }
     :tumbled | :dryer_clumped => 0
   }
 }

@@ -7,9 +7,9 @@ pub const points_per_spare_second = 5
 
 // A catch is a match that's made by the tossed sock before it lands. Any other match is a tumble.
 // A clump is the player's if it holds a sock that they've tossed. Any other clump is the dryer's.
-pub type Feat = tumbled | caught | clumped | dryer_clumped
+pub type Feat = tumbled | caught | player_clumped | dryer_clumped
 
-pub fn Feat.is_clump(self) -> Bool { self is :clumped | :dryer_clumped }
+pub fn Feat.is_clump(self) -> Bool { self is :player_clumped | :dryer_clumped }
 
 // `clumps` counts only the player's, and `streak` is the number of catches since the last of those.
 pub data Tally {
@@ -33,7 +33,7 @@ pub fn Tally.record(edit self, feat: Feat) -> Int {
       @streak += 1
       @longest_streak = max(@longest_streak, @streak)
     }
-    :clumped => {
+    :player_clumped => {
       @clumps += 1
       @streak = 0
     }
@@ -60,7 +60,7 @@ pub fn Tally.goals_met(self, pairs: Int) -> List<Goal> {
 
 test "catches are worth more each time, until there's a clump" {
   var tally = Tally {}
-  feats: List<Feat> = [:caught, :caught, :tumbled, :caught, :clumped, :caught]
+  feats: List<Feat> = [:caught, :caught, :tumbled, :caught, :player_clumped, :caught]
   expect feats.map(feat => tally.record(feat)) == [200, 250, 100, 300, 0, 200]
   expect tally.points == 1050 and tally.longest_streak == 3
   expect tally.goals_met(8) == [Goal.finish, Goal.catch_half]

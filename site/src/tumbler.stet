@@ -135,12 +135,12 @@ pub fn Tumbler.tick(edit self) -> List<Meeting> {
   @drum.turn()
   move_socks(@laundry, edit @cloths, @drum)
   matches = meetings.vent_matches(edit @laundry, @cloths)
-  met = matches + meetings.tangle_the_rest(edit @laundry, @cloths)
+  met = matches + meetings.clump_the_rest(edit @laundry, @cloths)
 
   // Unless it's in a meeting, the tossed sock is still a clump by itself.
   proof if @in_flight is some(id) {
     prove rules.splits_no_clump([id], old @laundry)
-    prove met.any(meeting => meeting.involves(id)) or rules.splits_no_tangle([id], met)
+    prove met.any(meeting => meeting.involves(id)) or rules.splits_no_clumping([id], met)
   }
 
   if @in_flight is some(id)

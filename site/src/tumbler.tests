@@ -39,7 +39,7 @@ test "a paddle lifts partners that land together, and drops one on the other" {
 test "odd socks stay in a clump, which lands as one, until it's fished out" {
   var tumbler = with_in_drum([0])
   tumbler.intercept_nylon(2)
-  expect tumbler.run(2) == [Meeting { outcome: :tangled, a: 0, b: 2 }]
+  expect tumbler.run(2) == [Meeting { outcome: :clumped, a: 0, b: 2 }]
   for _ in 0..20 * ticks_per_second {
     _ = tumbler.tick()
     (nylon, cotton) = (tumbler.cloths[0], tumbler.cloths[2])
@@ -80,7 +80,7 @@ test "with no clump, fishing takes one of a pair that's split up, and leaves lon
 test "fishing takes the biggest clump, and leaves a smaller one together" {
   var laundry = Laundry([pink_nylon, blue_cotton, red_wool])
   for id in 0..6 { laundry.put_in_drum(id) }
-  for (a, b) in [(0, 2), (1, 3), (3, 5)] { laundry.tangle(a, b) }
+  for (a, b) in [(0, 2), (1, 3), (3, 5)] { laundry.join_clumps(a, b) }
   var tumbler = Tumbler(laundry, Drum { paddles: 3, speed: 0.6 })
   expect tumbler.fish_out() == [1, 3, 5]
   expect tumbler.laundry.clumps() == [[0, 2], [4]]

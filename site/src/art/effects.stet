@@ -19,8 +19,8 @@ const golden_angle = 2.39996
 // Red is for what costs the player something.
 table color_of(kind: Kind) -> Str {
   :escape                   => "#ffe57a"
-  :tangle or :fishing       => "#ff9d8f"
-  :dryer_tangle             => "#e6e0f2"
+  :player_clump or :fishing => "#ff9d8f"
+  :dryer_clump              => "#e6e0f2"
   :arrival(_) or :new_stage => "#7dffc4"
 }
 
@@ -31,7 +31,7 @@ pub fn paint_flourish(pen: Pen, flourish: Flourish) {
   match flourish.kind {
     :escape => paint_escape(pen, flourish)
     :fishing => paint_fishing(pen, flourish)
-    :tangle | :dryer_tangle | :arrival(_) | :new_stage => {}
+    :player_clump | :dryer_clump | :arrival(_) | :new_stage => {}
   }
 
   paint_caption(pen, flourish, color)
