@@ -1,6 +1,7 @@
 // A line that tells the player what to try next.
 import ./game { Game }
 import ./laundry { partner }
+import ./rules
 
 // `tosses` and `fishes` say what the words suggest.
 pub table Advice | tosses: Bool | fishes: Bool | wording: Str {
@@ -21,7 +22,7 @@ pub table Advice | tosses: Bool | fishes: Bool | wording: Str {
 pub fn advice_for(played: Game) -> Advice {
   spec is_running = played.phase == :running
   spec is_waiting = is_running and played.seconds_left() == 0
-  spec has_clump = played.tumbler.laundry.clumps().any(clump => clump.size > 1)
+  spec has_clump = rules.has_stuck_socks(played.tumbler.laundry)
   claim (result == :waiting) == is_waiting
   claim (result == :stopped) == (played.phase == :timed_out)
   claim result.tosses == not (played.is_over() or is_waiting or played.basket().is_empty())
@@ -38,7 +39,7 @@ pub fn advice_for(played: Game) -> Advice {
   if played.phase == :timed_out { return :stopped }
   if played.is_waiting() { return :waiting }
 
-  shows_clump = played.phase == :running and laundry.clumps().any(clump => clump.size > 1)
+  shows_clump = played.phase == :running and laundry.has_stuck_clump()
   id = played.in_hand() else {
     if not played.has_time_to_fish() { return :too_late }
     return if shows_clump { :fish_clump } else { :fish_a_miss }

@@ -37,8 +37,6 @@ fn Game.play_until(edit self, seconds_left: Int) {
   while @seconds_left() > seconds_left { _ = @tick() }
 }
 
-fn Game.has_clump_in_drum(self) -> Bool { @tumbler.laundry.clumps().any(clump => clump.size > 1) }
-
 // Tosses all but `kept` socks, and plays until the timer shows `seconds_left`. It tries one aim
 // after another, until the drum then has a clump, or has none.
 fn late_game(load: Load, kept: Int, seconds_left: Int, has_clump: Bool) -> Game {
@@ -50,7 +48,9 @@ fn late_game(load: Load, kept: Int, seconds_left: Int, has_clump: Bool) -> Game 
       _ = played.tick()
     }
 
-    if not played.is_over() and played.has_clump_in_drum() == has_clump { return played }
+    if not played.is_over() and played.tumbler.laundry.has_stuck_clump() == has_clump {
+      return played
+    }
   }
 
   panic("no aim gave such a game")
@@ -77,14 +77,15 @@ test "a clump's advice leaves out a toss with an empty basket, and fishing at 0:
   expect played.basket().size == kept
     and suggestions(advice_for(played).wording) == (kept > 0, true)
   played.play_until(3)
-  expect played.has_clump_in_drum() and suggestions(advice_for(played).wording) == (kept > 0, false)
+  expect played.tumbler.laundry.has_stuck_clump()
+    and suggestions(advice_for(played).wording) == (kept > 0, false)
 }
 
 test "a player who has missed with every sock isn't told to fish at 0:03" {
   var played = late_game(:warm_up, 0, 4, false)
   expect suggestions(advice_for(played).wording) == (false, true)
   played.play_until(3)
-  expect not played.has_clump_in_drum()
+  expect not played.tumbler.laundry.has_stuck_clump()
     and suggestions(advice_for(played).wording) == (false, false)
 }
 
@@ -94,7 +95,7 @@ test "during the wait, the advice is that the last toss is still in the air" {
   for _ in 0..110 { _ = played.tick() }
   expect played.toss(high_lob)
   played.play_until(0)
-  expect played.has_clump_in_drum() == has_clump
+  expect played.tumbler.laundry.has_stuck_clump() == has_clump
   expect advice_for(played).wording == "The last toss is still in the air."
   while not played.is_over() { _ = played.tick() }
   expect advice_for(played).wording == "The dryer has stopped."

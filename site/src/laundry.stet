@@ -1,6 +1,7 @@
 // The bookkeeping for a game's socks: where each one is, and which clump it's in. A sock's id is
 // its position in the list, to which a shift keeps adding. Nothing here knows about motion.
 import ./pattern { Pattern }
+import ./rules
 
 pub type Place = basket | drum | vented
 
@@ -138,6 +139,19 @@ pub fn Laundry.clumps(self) -> List<List<Int>> {
   }
 
   clumps
+}
+
+// The clumps of two or more socks. These are the only ones that a player would call clumps.
+pub fn Laundry.stuck_clumps(self) -> List<List<Int>> { @clumps().filter(clump => clump.size > 1) }
+
+pub fn Laundry.has_stuck_clump(self) -> Bool {
+  claim result == rules.has_stuck_socks(self)
+
+  proof if @stuck_clumps().first() is some(clump) {
+    prove rules.are_stuck(self, clump[0], clump[1]) and not rules.is_alone(self, clump[0])
+  }
+
+  not @stuck_clumps().is_empty()
 }
 
 pub fn Laundry.put_in_drum(edit self, id: Int) {

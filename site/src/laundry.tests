@@ -24,9 +24,11 @@ test "a pattern that has left can come again, as a pair of its own" {
 
 test "sticking two socks together joins the whole of their clumps" {
   var laundry = all_in_drum()
+  expect not laundry.has_stuck_clump()
   laundry.join_clumps(0, 2)
   laundry.join_clumps(3, 5)
   expect laundry.clumps() == [[0, 2], [1], [3, 5], [4]]
+  expect laundry.has_stuck_clump() and laundry.stuck_clumps() == [[0, 2], [3, 5]]
   laundry.join_clumps(5, 2)
   expect laundry.clumps() == [[0, 2, 3, 5], [1], [4]]
 }

@@ -77,6 +77,10 @@ pub spec fn is_alone(laundry: Laundry, id: Int) -> Bool {
   every other in 0..laundry.socks.size { other == id or not are_stuck(laundry, id, other) }
 }
 
+pub spec fn has_stuck_socks(laundry: Laundry) -> Bool {
+  any id in 0..laundry.socks.size { not is_alone(laundry, id) }
+}
+
 // No two socks in the drum touch in the air without being in one clump.
 pub spec fn clump_on_meeting(after: Laundry, cloths: [Cloth]) -> Bool {
   every a, one in after.socks {

@@ -43,7 +43,7 @@ fn paint_socks(pen: Pen, shown: Game, flourishes: [Flourish]) {
 }
 
 fn paint_lint(pen: Pen, shown: Tumbler) {
-  for clump in shown.laundry.clumps().filter(socks => socks.size > 1) {
+  for clump in shown.laundry.stuck_clumps() {
     effects.paint_lint(
       pen,
       cling.center_of(clump, shown.cloths),
