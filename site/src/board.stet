@@ -21,6 +21,6 @@ view Entry(job: Job) {
         if @best.score > 0 { " · best {@best.score.with_commas()}" }
       </small>
     </span>
-    <Stars earned={@best.stars}/>
+    <Stars earned={@best.stars} out_of={job.most_stars()}/>
   </button>
 }

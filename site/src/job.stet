@@ -4,6 +4,7 @@ import ./laundry { Place }
 import ./loads { Load }
 import ./rules
 import ./shift { Stage }
+import ./tally { Goal }
 import ./tumbler { Tumbler }
 
 pub type Job = load(Load) | shift
@@ -41,6 +42,13 @@ pub fn Job.most_pairs(self) -> Int {
   }
 }
 
+pub fn Job.most_stars(self) -> Int {
+  match self {
+    :load(_) => Goal.all.size
+    :shift => shift.star_pairs.size
+  }
+}
+
 pub fn Job.lay_out(self, seed: Int) -> Tumbler {
   claim result.in_flight is none and result.drum.ticks_turning == 0
   claim every sock in result.cloths { sock.ticks_aloft == 0 }
@@ -73,3 +81,4 @@ pub spec fn Job.starting_place(self, id: Int) -> Place {
 expect Job.load(:warm_up).next() == Job.load(:gym_bag)
 expect Job.load(:lost_and_found).next() == Job.shift
 expect Job.shift.next() is none
+expect jobs.all(job => job.most_stars() == 3)

@@ -93,7 +93,9 @@ view EndOfShift() {
     <h2>
       if session.is_new_best { "Shift over. New best!" } else { "Shift over" }
     </h2>
-    <div class="rating"><Stars earned={session.current.stars()}/></div>
+    <div class="rating">
+      <Stars earned={session.current.stars()} out_of={session.current.job.most_stars()}/>
+    </div>
     <dl>
       <div><dt>"Pairs"</dt><dd>"{session.current.paired.size}"</dd></div>
       <div><dt>"Catches"</dt><dd>"{@counts.catches}"</dd></div>
