@@ -1,6 +1,5 @@
 import widgets/tooltips
 import ./advice { advice_for }
-import ./aiming
 import ./basket { Basket }
 import ./board { Board }
 import ./clothesline { Clothesline }
@@ -16,7 +15,7 @@ view Page() {
   <main
     on.mount={fingers.listen()}
     on.keydown={keyboard.press(event)}
-    on.keyup={aiming.release(event)}
+    on.keyup={keyboard.release(event)}
   >
     <h1>"Socks " <small>"in the"</small> " Tumbler"</h1>
     <section class="machine" aria-label="Dryer">

@@ -1,6 +1,7 @@
 // What each key does.
 import widgets/shortcuts { Command }
-import ./aiming
+import ./arrows { Arrow }
+import ./dials
 import ./help
 import ./session
 
@@ -18,11 +19,7 @@ pub const commands: List<Command<Action>> = [
 var listener = shortcuts.Listener()
 
 pub fn press(event: KeyEvent) {
-  is_arrow = event.key.starts_with("Arrow") and not (event.alt or event.ctrl or event.meta)
-  if is_arrow and session.current.phase == :running {
-    event.prevent_default()
-    aiming.hold(event)
-  }
+  if Arrow.for_key(event.key) is some(arrow) { press_arrow(arrow, event) }
 
   // A click on the wall, or on a disabled button, leaves nothing with the focus.
   if event.key == " " and event.target_is_self and session.is_playing { press_space(event) }
@@ -41,7 +38,18 @@ pub fn press(event: KeyEvent) {
   }
 }
 
+pub fn release(event: KeyEvent) {
+  if Arrow.for_key(event.key) is some(arrow) { dials.release(arrow, event.time_stamp) }
+}
+
+// Outside a game, or with Alt, Ctrl or Meta, an arrow is left to the browser.
+fn press_arrow(arrow: Arrow, event: KeyEvent) {
+  if session.current.phase != :running or event.alt or event.ctrl or event.meta { return }
+  event.prevent_default()
+  dials.press(arrow, event.time_stamp)
+}
+
 pub fn press_space(event: KeyEvent) {
   event.prevent_default()
-  if not event.repeat { session.toss(aiming.current) }
+  if not event.repeat { session.toss(dials.current) }
 }

@@ -80,18 +80,18 @@ test "a tap on an arrow turns the aim, even if it's over before the next frame" 
   expect tab.texts(css(".dial dd")) == ["41°", "70%"]
 }
 
-table Arrow | degrees: Int | percent: Int {
-  up        | 1            | 0
-  down      | -1           | 0
-  left      | 0            | 1
-  right     | 0            | -1
+table Tap | degrees: Int | percent: Int {
+  up      | 1            | 0
+  down    | -1           | 0
+  left    | 0            | 1
+  right   | 0            | -1
 }
 
 test "each tap on an arrow moves its dial by one, however the frames fall" {
-  (first, has_frames) = (Arrow.all[each(0..4)], each(false, true))
+  (first, has_frames) = (Tap.all[each(0..4)], each(false, true))
   tab = start_game()
   var angle = 40, strength = 70
-  for second in Arrow.all {
+  for second in Tap.all {
     for arrow in [first, second] {
       tab.press(arrow.name)
       if has_frames { wait(100ms) }

@@ -1,6 +1,6 @@
 // The dryer's control panel.
 import icons { Icon }
-import ./aiming
+import ./dials
 import ./help
 import ./session
 import ./sound
@@ -9,8 +9,8 @@ const hurry_seconds = 10
 
 pub view Panel() {
   live seconds = session.current.seconds_left()
-  live degrees = aiming.current.degrees()
-  live percent = aiming.current.percent()
+  live degrees = dials.current.degrees()
+  live percent = dials.current.percent()
 
   <header class.shift={session.current.job == :shift}>
     <dl>

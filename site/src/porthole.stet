@@ -1,8 +1,8 @@
 // The canvas, and the loop that moves the game and paints it.
 import browser
-import ./aiming
 import ./art/dryer { door_radius }
 import ./art/scene
+import ./dials
 import ./keyboard
 import ./session
 import ./vector { Vector }
@@ -39,15 +39,15 @@ pub view Porthole() {
   fn press(event: PointerEvent) {
     if event.button != 0 or is_meant_for_notice(event) { return }
     @pressed_pointer = event.id
-    aiming.point_at(place_of(event))
+    dials.point_at(place_of(event))
   }
 
   // Letting go outside the door calls the toss off.
   fn let_go(event: PointerEvent) {
     if @pressed_pointer != event.id { return }
     @pressed_pointer = none
-    aiming.point_at(place_of(event))
-    if place_of(event).length() <= door_radius { session.toss(aiming.current) }
+    dials.point_at(place_of(event))
+    if place_of(event).length() <= door_radius { session.toss(dials.current) }
   }
 
   <canvas
@@ -57,7 +57,7 @@ pub view Porthole() {
     aria-label="The drum, with {@socks.with_noun("sock", "socks")} in it"
     on.mount={await animate(element)}
     on.pointerdown={press(event)}
-    on.pointermove={aiming.point_at(place_of(event))}
+    on.pointermove={dials.point_at(place_of(event))}
     on.pointerup={let_go(event)}
     on.pointercancel={@pressed_pointer = none}
     on.keydown.space={keyboard.press_space(event)}
@@ -75,9 +75,9 @@ fn animate(canvas: HTMLCanvasElement) {
     now = await Window.next_frame()
     seconds = min(now - last_frame, longest_frame_ms) / 1000.0
     last_frame = now
-    aiming.steer(now)
+    dials.advance_to(now)
     session.advance(seconds)
-    scene.paint(pen, fit_to_screen(canvas), session.current, aiming.current, session.effects)
+    scene.paint(pen, fit_to_screen(canvas), session.current, dials.current, session.effects)
   }
 }
 
