@@ -22,7 +22,7 @@ view Page() {
       <Panel/>
       <div class="door">
         <Porthole/>
-        <div on.pointerup={porthole.note_click_on_notice(event)}><Notice/></div>
+        <Notice/>
       </div>
     </section>
     <div class="laundry">

@@ -48,6 +48,8 @@ fn lift(event: TouchEvent) {
   }
 }
 
+// The browser's own `button.click()` can follow a link, so using it would let the page navigate
+// (see `stet needs`). `Window.click_match` doesn't, but it takes a selector and an index.
 fn press(button: HTMLButtonElement) {
   // A sock's button goes if the other finger tosses it.
   index =

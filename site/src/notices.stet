@@ -1,5 +1,6 @@
 // The notice that's stuck to the dryer's door whenever there's no play.
 import icons { Icon }
+import ./double_clicks
 import ./loads { Load }
 import ./session
 import ./shift
@@ -7,14 +8,16 @@ import ./stars { Stars }
 import ./tally { Goal }
 
 pub view Notice() {
-  match session.current.phase {
-    :ready => <Welcome/>
-    :running => if session.is_paused { <Paused/> }
-    :won => if not session.wind_down.running { <Receipt/> }
-    :timed_out => if not session.wind_down.running {
-      if session.current.job is :load(load) { <OutOfTime load={load}/> } else { <EndOfShift/> }
+  <div on.pointerup={double_clicks.note_on_notice(event)}>
+    match session.current.phase {
+      :ready => <Welcome/>
+      :running => if session.is_paused { <Paused/> }
+      :won => if not session.wind_down.running { <Receipt/> }
+      :timed_out => if not session.wind_down.running {
+        if session.current.job is :load(load) { <OutOfTime load={load}/> } else { <EndOfShift/> }
+      }
     }
-  }
+  </div>
 }
 
 view Welcome() {

@@ -3,6 +3,7 @@ import browser
 import ./art/dryer { door_radius }
 import ./art/scene
 import ./dials
+import ./double_clicks
 import ./keyboard
 import ./session
 import ./vector { Vector }
@@ -10,34 +11,12 @@ import ./vector { Vector }
 // A hidden tab gets no frames, so a longer gap than this counts as this long.
 const longest_frame_ms = 100.0
 
-// The halves of a double click or tap are within this time and distance of each other.
-const longest_double_click_ms = 800.0
-const widest_double_click_pixels = 40.0
-
-// The place is measured from the window's top left corner.
-data Click { place: Vector, time_ms: F64 }
-
-var last_click_on_notice: Click? = none
-
-pub fn note_click_on_notice(event: PointerEvent) {
-  place = Vector(event.client_x, event.client_y)
-  @last_click_on_notice = Click { place, time_ms: event.time_stamp }
-}
-
-// A notice goes at the first half of a double click, and the second half mustn't toss a sock. The
-// browser's own count is no help, since a finger's arrives after the toss.
-fn is_meant_for_notice(event: PointerEvent) -> Bool {
-  first = @last_click_on_notice else return false
-  event.time_stamp - first.time_ms < longest_double_click_ms
-    and first.place.distance_to(Vector(event.client_x, event.client_y)) < widest_double_click_pixels
-}
-
 pub view Porthole() {
   live socks = session.current.tumbler.laundry.ids_in(:drum).size
   var pressed_pointer: Int? = none
 
   fn press(event: PointerEvent) {
-    if event.button != 0 or is_meant_for_notice(event) { return }
+    if event.button != 0 or double_clicks.is_meant_for_notice(event) { return }
     @pressed_pointer = event.id
     dials.point_at(place_of(event))
   }
