@@ -1,8 +1,8 @@
 import test_tabs { role, wait }
 import ./aim { Aim }
 import ./loads { Load }
-import ./players { high_lob }
-import ./playing { basket_size, catch_first_sock, fish_out, readouts, start_game, toss_at }
+import ./scripted_players { high_lob }
+import ./page_steps { basket_size, catch_first_sock, fish_out, readouts, start_game, toss_at }
 
 test "a pair that's wholly in the basket has to be started off" {
   var played = Game(:load(:gym_bag), 1)

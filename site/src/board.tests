@@ -1,5 +1,5 @@
 import test_tabs { css, wait }
-import ./playing { basket_size, open_page, readouts, start_game, toss_at, win_first_load }
+import ./page_steps { basket_size, open_page, readouts, start_game, toss_at, win_first_load }
 
 with test_tabs
 

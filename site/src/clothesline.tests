@@ -1,5 +1,5 @@
 import test_tabs { css }
-import ./playing { basket_names, catch_first_sock, start_game, start_shift, win_first_load }
+import ./page_steps { basket_names, catch_first_sock, start_game, start_shift, win_first_load }
 
 test "the pair that was caught is the one that's hung up" with test_tabs {
   tab = start_game()

@@ -1,6 +1,6 @@
 import random
 import test_tabs { BrowserTab, css, wait }
-import ./playing { aim_at, open_page, start_game }
+import ./page_steps { aim_at, open_page, start_game }
 
 with test_tabs
 

@@ -1,5 +1,5 @@
 import test_tabs { BrowserTab, css, wait }
-import ./playing { basket_size, open_page }
+import ./page_steps { basket_size, open_page }
 
 with test_tabs
 

@@ -1,5 +1,5 @@
 import test_tabs { BrowserTab, css, open_blank_tab, wait }
-import ./playing { basket_size, fabric_in_hand, fish_out, pixel, readouts, toss_at }
+import ./page_steps { basket_size, fabric_in_hand, fish_out, pixel, readouts, toss_at }
 
 with test_tabs
 

@@ -1,5 +1,5 @@
 import ./loads { Load }
-import ./players { aim_at_falling_socks, high_lob, line_up, make, started_shift, toss_for }
+import ./scripted_players { aim_at_falling_socks, high_lob, line_up, make, started_shift, toss_for }
 import ./records { Best, Records }
 import ./tally { Feat }
 import ./vector { Vector }

@@ -1,5 +1,5 @@
 import test_tabs { css, role, wait }
-import ./playing { basket_size, readouts, start_game }
+import ./page_steps { basket_size, readouts, start_game }
 
 with test_tabs
 

@@ -1,5 +1,5 @@
 import test_tabs { BrowserTab, css, wait }
-import ./playing { basket_size, fish_out, readouts, start_game, toss_at }
+import ./page_steps { basket_size, fish_out, readouts, start_game, toss_at }
 
 with test_tabs
 

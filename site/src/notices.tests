@@ -1,5 +1,5 @@
 import test_tabs { css, wait }
-import ./playing {
+import ./page_steps {
   basket_names, basket_size, catch_first_sock, open_page, readouts, start_game, start_shift,
   toss_at, win_first_load,
 }

@@ -1,5 +1,5 @@
 import test_tabs { css, wait }
-import ./playing {
+import ./page_steps {
   aim_at, basket_size, catch_first_sock, fish_out, open_page, readouts, start_game, toss_at,
 }
 

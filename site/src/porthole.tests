@@ -1,6 +1,6 @@
 import test_tabs { BrowserTab, css, wait }
 import ./pattern { Dye }
-import ./playing { aim_at, color_at, start_game, toss_at }
+import ./page_steps { aim_at, color_at, start_game, toss_at }
 
 with test_tabs
 

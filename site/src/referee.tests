@@ -6,7 +6,7 @@ import ./drum { Drum }
 import ./game { Game }
 import ./job { Job }
 import ./loads { Load }
-import ./players
+import ./scripted_players
 
 // A twelfth of a second.
 const take_off_ticks = 10
@@ -142,7 +142,7 @@ test "through a whole shift, socks cling exactly when they meet in the air" {
   set_time_limit(120s)
   var referee = Referee(:shift, each(0, 1))
   while not referee.game.is_over() {
-    players.aim_at_falling_socks(edit referee.game)
+    scripted_players.aim_at_falling_socks(edit referee.game)
     referee.tick()
   }
 

@@ -1,7 +1,7 @@
 import ./aim { Aim }
 import ./cloth { tick_seconds, ticks_per_second }
 import ./game { Game }
-import ./players {
+import ./scripted_players {
   aim_at_falling_socks, high_lob, line_up, make, press_space_blindly, started_shift,
 }
 import ./records { Best, Records }

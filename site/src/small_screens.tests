@@ -1,6 +1,6 @@
 // The fullest load, in small windows. test/whole_game.py tries every load, in many more.
 import test_tabs { BrowserTab, css, wait }
-import ./playing { basket_size, fish_out, open_page, toss_at }
+import ./page_steps { basket_size, fish_out, open_page, toss_at }
 
 with test_tabs
 

@@ -79,7 +79,7 @@ class PageTest(unittest.TestCase):
         self.click_at(self.point_at("#drum", across=0.5 + x / 740, down=0.5 + y / 740))
 
     def win_first_load(self):
-        """These are the tosses of win_first_load in site/src/playing.tests."""
+        """These are the tosses of win_first_load in site/src/page_steps.tests."""
         self.click("Start the dryer")
         for seconds, x, y in [(3, -31, -136), (1.8, -42, 20), (2.2, -27, -183)]:
             self.play_for(seconds)
