@@ -1,7 +1,7 @@
 import test_tabs { role, wait }
 import ./aim { Aim }
 import ./loads { Load }
-import ./scripted_players { high_lob }
+import ./scripted_players { high_lob, started }
 import ./page_steps { basket_size, catch_first_sock, fish_out, readouts, start_game, toss_at }
 
 test "a pair that's wholly in the basket has to be started off" {
@@ -41,8 +41,7 @@ fn Game.play_until(edit self, seconds_left: Int) {
 // after another, until the drum then has a clump, or has none.
 fn late_game(load: Load, kept: Int, seconds_left: Int, has_clump: Bool) -> Game {
   for degrees in -80..130 by 5 {
-    var played = Game(:load(load), 1)
-    played.start()
+    var played = started(:load(load), 1)
     while played.seconds_left() > seconds_left and not played.is_over() {
       if played.basket().size > kept { _ = played.toss(Aim.nearest(F64(degrees), 0.7)) }
       _ = played.tick()

@@ -1,55 +1,19 @@
 import ./loads { Load }
-import ./scripted_players { aim_at_falling_socks, high_lob, line_up, make, started_shift, toss_for }
+import ./scripted_players {
+  Move, aim_at_falling_socks, drop_straight_down, high_lob, line_up, make, make_catches, make_move,
+  next_meeting, play_out_carefully, run, started, toss_for,
+}
 import ./records { Best, Records }
 import ./tally { Feat }
 import ./vector { Vector }
 
-fn started(load: Load, seed: Int) -> Game {
-  var game = Game(:load(load), seed)
-  game.start()
-  game
-}
-
 // This skips ahead, where playing to the end of a game would take too long.
 pub fn set_timer(edit game: Game, ticks: Int) { timer.set_ticks_left(edit game.timer, ticks) }
 
-fn Game.run(edit self, seconds: Int) {
-  for _ in 0..seconds * ticks_per_second { _ = @tick() }
-}
-
-const drop_straight_down = Aim { angle: -80.0, strength: 0.2 }
-
-// Plays as a person would: watches for a sock to drop, and tosses its partner just below it.
-fn Game.take_turn(edit self) {
-  if not @can_toss() or @tumbler.worst_snag().size > 0 {
-    _ = @fish_out()
-    return
-  }
-
-  targets = @tumbler.laundry.ids_in(:drum)
-  if targets.is_empty() { _ = @toss(Aim { angle: -15.0, strength: 0.5 }) }
-  falling = targets.first_where(id => {
-    @tumbler.cloths[id].ticks_aloft == 4 and @tumbler.cloths[id].center().y < 20.0
-  }) else return
-
-  target = @tumbler.cloths[falling]
-  var guess = cloth.Bead { position: target.center(), velocity: target.velocity() }
-  for _ in 0..72 { guess.fly(target.fabric) }
-  @pick(partner(falling))
-  _ = @toss(Aim.through(guess.position, @pattern(falling).fabric))
-}
-
-fn Game.play_out(edit self) {
-  while not @is_over() {
-    @take_turn()
-    _ = @tick()
-  }
-}
-
 test "a careful player can earn every star on every load" {
   load = Load.all[each(0..Load.all.size)]
-  var game = started(load, 1)
-  game.play_out()
+  var game = started(:load(load), 1)
+  play_out_carefully(edit game)
   expect game.phase == :won and game.paired.size == load.pairs
   expect game.goals_met().size == 3
   expect game.score() == game.tally.points + 5 * game.seconds_left()
@@ -58,35 +22,35 @@ test "a careful player can earn every star on every load" {
 test "nothing that happens before the start counts against the player" {
   var game = Game(:load(:warm_up), 1)
   expect not game.toss(Aim {})
-  game.run(100)
+  run(edit game, 100)
   expect game.tally == Tally {} and game.seconds_left() == 75
   game.start()
-  expect game == started(:warm_up, 1)
+  expect game == started(:load(:warm_up), 1)
 }
 
 test "when time runs out, there are no stars and no more tosses" {
-  var game = started(:express, 1)
+  var game = started(:load(:express), 1)
   expect game.toss(drop_straight_down)
-  game.run(39)
+  run(edit game, 39)
   expect game.phase == :running and game.seconds_left() == 1
-  game.run(1)
+  run(edit game, 1)
   expect game.phase == :timed_out and game.goals_met().is_empty()
   expect not game.toss(Aim {}) and game.fish_out().is_empty()
 }
 
 test "fishing costs three seconds, unless there's nothing to fish for" {
-  var game = started(:warm_up, 1)
-  game.run(3)
+  var game = started(:load(:warm_up), 1)
+  run(edit game, 3)
   expect game.toss(drop_straight_down)
   expect game.fish_out().is_empty()
-  game.run(1)
+  run(edit game, 1)
   expect game.fish_out() == [0]
   expect game.fish_out().is_empty()
   expect game.seconds_left() == 75 - 4 - 3
 }
 
 test "picking goes round the basket, and can't reach into the drum" {
-  var game = started(:gym_bag, 1)
+  var game = started(:load(:gym_bag), 1)
   expect game.basket() == [1, 3, 5, 6, 7] and game.in_hand() == 1
   game.pick_along(-1)
   expect game.in_hand() == 7
@@ -96,16 +60,14 @@ test "picking goes round the basket, and can't reach into the drum" {
 }
 
 test "fishing can't use up the last of the time" {
-  var game = started(:express, 1)
-  game.run(35)
+  var game = started(:load(:express), 1)
+  run(edit game, 35)
   expect game.toss(drop_straight_down)
-  game.run(1)
+  run(edit game, 1)
   expect game.can_fish()
-  game.run(1)
+  run(edit game, 1)
   expect game.fish_out().is_empty() and game.seconds_left() == 3
 }
-
-type Move = toss(angle: i8, strength: u8) | next_sock | fish_out
 
 // This goes by the socks' positions alone, and not by what the game says is airborne or touching.
 fn left_fairly(game: Game, a: Int, b: Int) -> Bool {
@@ -123,14 +85,9 @@ test "however it's played, pairs leave fairly and the other socks stay inside" (
   moves: [Move; 12],
 ) {
   set_time_limit(120s)
-  var game = started(load, 1)
+  var game = started(:load(load), 1)
   for move in moves {
-    match move {
-      :toss(angle, strength) => _ = game.toss(Aim.nearest(F64(angle), F64(strength) / 255.0))
-      :next_sock => game.pick_along(1)
-      :fish_out => _ = game.fish_out()
-    }
-
+    make_move(edit game, move)
     for _ in 0..ticks_per_second {
       for highlight in game.tick().filter(it => not it.feat.is_clump()) {
         expect left_fairly(game, highlight.socks[0], highlight.socks[1])
@@ -143,76 +100,66 @@ test "however it's played, pairs leave fairly and the other socks stay inside" (
 }
 
 test "a partner that falls close to the hand can be caught" {
-  var game = started(:lost_and_found, 1)
+  var game = started(:load(:lost_and_found), 1)
   for _ in 0..432 { _ = game.tick() }
   expect game.tumbler.cloths[0].center().distance_to(aim.hand) < 150.0
   expect game.in_hand() == 1 and game.toss(Aim { angle: 0.0, strength: 1.0 })
-  game.run(1)
+  run(edit game, 1)
   expect game.paired == [0] and game.tally.catches == 1
 }
 
-// Runs the game until socks meet, with the careful player's help or with nobody tossing.
-fn Game.next_meeting(edit self, is_playing: Bool = false) -> Highlight {
-  while not @is_over() {
-    if is_playing { @take_turn() }
-    if @tick().first() is some(highlight) { return highlight }
-  }
-
-  panic("the game ended before any socks met")
-}
-
 fn Game.points_for_next_catch(edit self) -> Int {
-  highlight = @next_meeting(is_playing: true)
+  highlight = next_meeting(edit self, is_playing: true)
   expect highlight.feat == :caught
   highlight.points
 }
 
 test "the dryer's clump is fished out like any other, and leaves the star" {
-  var game = started(:express, 1)
-  game.run(10)
+  var game = started(:load(:express), 1)
+  run(edit game, 10)
   expect game.tumbler.laundry.clump_of(2) == [2, 4]
   expect game.fish_out() == [2, 4] and game.seconds_left() == 40 - 10 - 3
-  game.play_out()
+  play_out_carefully(edit game)
   expect game.goals_met().has(:stay_tidy)
 }
 
 test "the dryer's clump leaves the streak" {
-  var game = started(:express, 1)
+  var game = started(:load(:express), 1)
   expect game.points_for_next_catch() == 200
-  expect game.next_meeting().feat == :dryer_clumped
+  expect next_meeting(edit game).feat == :dryer_clumped
   expect game.points_for_next_catch() == 250
 }
 
 test "a tossed sock that lands, and later falls on an odd one, costs the streak and the star" {
-  var game = started(:gym_bag, 1)
+  var game = started(:load(:gym_bag), 1)
   expect game.points_for_next_catch() == 200
-  game.run(1)
+  run(edit game, 1)
   game.pick(6)
   expect game.toss(drop_straight_down)
-  game.run(2)
+  run(edit game, 2)
   expect game.tumbler.in_flight is none and game.tally.streak == 1
-  clump = game.next_meeting()
+  clump = next_meeting(edit game)
   expect clump.feat == :player_clumped and clump.socks == [2, 6]
   expect game.points_for_next_catch() == 200
-  game.play_out()
+  play_out_carefully(edit game)
   expect game.phase == :won and not game.goals_met().has(:stay_tidy)
 }
 
 test "an odd sock that's tossed into the dryer's clump costs the star" {
-  var game = started(:express, 1)
-  expect game.next_meeting().feat == :dryer_clumped
+  var game = started(:load(:express), 1)
+  expect next_meeting(edit game).feat == :dryer_clumped
   while not (game.seconds_left() < 28 and game.tumbler.cloths[4].is_airborne()) { _ = game.tick() }
   game.pick(8)
   expect game.toss(Aim.through(Vector(-150.0, 100.0), game.pattern(8).fabric))
-  expect game.next_meeting().feat == :player_clumped
+  expect next_meeting(edit game).feat == :player_clumped
     and game.tumbler.laundry.clump_of(8) == [2, 4, 8]
-  game.play_out()
+  play_out_carefully(edit game)
   expect game.phase == :won and not game.goals_met().has(:stay_tidy)
 }
 
 // A shift with this many ticks left, and its first catch due in the next.
 fn about_to_catch(ticks_left: Int) -> Game {
-  var game = started_shift(1)
+  var game = started(:shift, 1)
   line_up(edit game, :caught)
   set_timer(edit game, ticks_left)
   game
@@ -240,7 +187,7 @@ test "a catch on a shift's last tick keeps it going" {
 test "the player's clump costs two seconds, which may end the shift" {
   (before, after, phase) =
     each((30, 28, Phase.running), (3, 1, :running), (2, 0, :timed_out), (1, 0, :timed_out))
-  var game = started_shift(1)
+  var game = started(:shift, 1)
   _ = make(edit game, :caught)
   line_up(edit game, :player_clumped)
   set_timer(edit game, before * ticks_per_second)
@@ -250,10 +197,10 @@ test "the player's clump costs two seconds, which may end the shift" {
 }
 
 test "a new sock that sticks to another that was never tossed costs nothing" {
-  var game = started_shift(2)
+  var game = started(:shift, 2)
   expect make(edit game, :caught).points == 200
   time = game.timer.ticks_left + game.tumbler.drum.ticks_turning
-  clump = game.next_meeting()
+  clump = next_meeting(edit game)
   expect clump.feat == :dryer_clumped and clump.socks == [4, 6] and game.tally.streak == 1
   expect game.timer.ticks_left + game.tumbler.drum.ticks_turning == time
 }
@@ -283,13 +230,9 @@ fn Game.wait_out(edit self) -> Int {
   @tumbler.drum.ticks_turning - start
 }
 
-fn Game.make_catches(edit self, catches: Int) {
-  for _ in 0..catches { _ = make(edit self, :caught) }
-}
-
 test "a last pair that's caught after 0:00 wins the load, with no time bonus" {
-  var game = started(:warm_up, 1), saved = Records {}
-  game.make_catches(2)
+  var game = started(:load(:warm_up), 1), saved = Records {}
+  make_catches(edit game, 2)
   game.toss_late(:caught)
   expect game.wait_out() == 40
   expect game.phase == :won and game.seconds_left() == 0 and game.time_bonus() == 0
@@ -297,8 +240,8 @@ test "a last pair that's caught after 0:00 wins the load, with no time bonus" {
 }
 
 test "a last toss that misses ends the load as it lands, and one that's down by 0:00 gets no wait" {
-  var game = started(:warm_up, 1)
-  game.make_catches(2)
+  var game = started(:load(:warm_up), 1)
+  make_catches(edit game, 2)
   expect game.toss(Aim { angle: -30.0, strength: 0.1 })
   var landed = copy game
   while landed.tumbler.in_flight is not none { _ = landed.tick() }
@@ -310,8 +253,8 @@ test "a last toss that misses ends the load as it lands, and one that's down by 
 }
 
 test "a catch after 0:00 that isn't a load's last is scored, and the load ends at once" {
-  var game = started(:gym_bag, 1), saved = Records {}
-  game.make_catches(2)
+  var game = started(:load(:gym_bag), 1), saved = Records {}
+  make_catches(edit game, 2)
   game.toss_late(:caught)
   expect game.wait_out() == 40
   expect game.phase == :timed_out and game.paired.size == 3 and game.score() == 750
@@ -319,20 +262,20 @@ test "a catch after 0:00 that isn't a load's last is scored, and the load ends a
 }
 
 test "a sock that's still in the air a second after 0:00 is left there" {
-  var game = started(:warm_up, 1)
-  game.run(1)
+  var game = started(:load(:warm_up), 1)
+  run(edit game, 1)
   expect game.toss(high_lob)
   game.run_down_from(12)
   game.pick(5)
   expect game.in_hand() == 5 and game.wait_out() == 120
   expect game.phase == :timed_out and game.tumbler.in_flight == 1
   ended = copy game
-  game.run(1)
+  run(edit game, 1)
   expect game == ended
 }
 
 test "a shift's catch after 0:00 adds its seconds in full, and each later toss gets its second" {
-  var game = started_shift(1)
+  var game = started(:shift, 1)
   for (score, basket_end) in [(200, 7), (450, 9)] {
     game.toss_late(:caught)
     expect game.wait_out() == 40
@@ -348,8 +291,8 @@ test "a shift's catch after 0:00 adds its seconds in full, and each later toss g
 test "a shift's tenth pair can be caught after 0:00, but a toss that sticks ends it" {
   (feat, phase, time, stage) =
     each((Feat.player_clumped, Phase.timed_out, 0, 1), (:caught, :running, 5, 2))
-  var game = started_shift(1)
-  game.make_catches(9)
+  var game = started(:shift, 1)
+  make_catches(edit game, 9)
   game.toss_late(feat)
   expect game.wait_out() == 40
   expect game.phase == phase and game.seconds_left() == time and game.stars() == 0
@@ -358,8 +301,8 @@ test "a shift's tenth pair can be caught after 0:00, but a toss that sticks ends
 
 test "in the last stage, a catch after 0:00 is scored and saved, and the shift ends" {
   set_time_limit(120s)
-  var game = started_shift(1), saved = Records {}
-  game.make_catches(53)
+  var game = started(:shift, 1), saved = Records {}
+  make_catches(edit game, 53)
   while game.tumbler.drum.ticks_turning < 145 * ticks_per_second { _ = game.tick() }
   _ = make(edit game, :player_clumped)
 
@@ -368,7 +311,7 @@ test "in the last stage, a catch after 0:00 is scored and saved, and the shift e
     expect not game.fish_out().is_empty()
   }
 
-  game.make_catches(2)
+  make_catches(edit game, 2)
   game.toss_late(:caught, late: 20)
   expect game.paired.size == 55 and game.tally.streak == 2
   score = game.score() + 300
@@ -391,7 +334,7 @@ fn rest_of_flight(take game: Game) -> List<List<Feat>> {
 // A shift's first or second stage, with a toss in flight that other socks will beat to a meeting.
 fn before_feat_and_catch(feat: Feat) -> Game {
   for seed in 0..50 {
-    var game = started_shift(seed)
+    var game = started(:shift, seed)
     while game.paired.size < 18 and not game.is_over() {
       was_in_flight = game.tumbler.in_flight is not none
       aim_at_falling_socks(edit game)
@@ -409,9 +352,9 @@ test "other socks that meet after 0:00 are scored, and neither end the wait nor 
   var game = before_feat_and_catch(feat)
   before = copy game.tally
   game.run_down_from(1)
-  met = game.next_meeting()
+  met = next_meeting(edit game)
   expect met.feat == feat and met.seconds == 0 and game.is_waiting()
-  caught = game.next_meeting()
+  caught = next_meeting(edit game)
   expect caught.seconds >= 4 and game.timer.ticks_left == caught.seconds * ticks_per_second
   expect game.score() - before.points
     == if feat == :player_clumped { 200 } else { 300 + 50 * before.streak }
@@ -421,7 +364,7 @@ test "a clump that empties the timer leaves the toss that's in flight its chance
   set_time_limit(120s)
   var game = before_feat_and_catch(:player_clumped)
   set_timer(edit game, 2 * ticks_per_second)
-  expect game.next_meeting().seconds == -2 and game.is_waiting()
-  caught = game.next_meeting()
+  expect next_meeting(edit game).seconds == -2 and game.is_waiting()
+  caught = next_meeting(edit game)
   expect caught.seconds >= 4 and game.timer.ticks_left == caught.seconds * ticks_per_second
 }

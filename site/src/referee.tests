@@ -6,7 +6,7 @@ import ./drum { Drum }
 import ./game { Game }
 import ./job { Job }
 import ./loads { Load }
-import ./scripted_players
+import ./scripted_players { Move, aim_at_falling_socks, make_move, started }
 
 // A twelfth of a second.
 const take_off_ticks = 10
@@ -31,8 +31,7 @@ data Referee {
 }
 
 fn Referee.new(job: Job, seed: Int) -> Referee {
-  var game = Game(job, seed)
-  game.start()
+  game = started(job, seed)
   aloft = game.tumbler.laundry.socks.map(sock => {
     if sock.place == :basket { from_the_hand } else { TimeAloft {} }
   })
@@ -142,14 +141,12 @@ test "through a whole shift, socks cling exactly when they meet in the air" {
   set_time_limit(120s)
   var referee = Referee(:shift, each(0, 1))
   while not referee.game.is_over() {
-    scripted_players.aim_at_falling_socks(edit referee.game)
+    aim_at_falling_socks(edit referee.game)
     referee.tick()
   }
 
   expect referee.matches >= 60 and min(referee.players_clumps, referee.dryers_clumps) >= 2
 }
-
-type Move = toss(angle: i8, strength: u8) | next_sock | fish_out
 
 test "however it's dealt and played, socks cling exactly when they meet in the air" (
   job: Job,
@@ -159,13 +156,7 @@ test "however it's dealt and played, socks cling exactly when they meet in the a
   set_time_limit(120s)
   var referee = Referee(job, seed)
   for move in moves {
-    match move {
-      :toss(angle, strength) =>
-        _ = referee.game.toss(Aim.nearest(F64(angle), F64(strength) / 255.0))
-      :next_sock => referee.game.pick_along(1)
-      :fish_out => _ = referee.game.fish_out()
-    }
-
+    make_move(edit referee.game, move)
     for _ in 0..120 { referee.tick() }
   }
 }

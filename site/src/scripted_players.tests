@@ -2,6 +2,7 @@
 import ./aim { Aim }
 import ./cloth { Bead, ticks_per_second }
 import ./game { Game }
+import ./job { Job }
 import ./laundry { partner }
 import ./scoring { Highlight }
 import ./tally { Feat }
@@ -9,10 +10,37 @@ import ./tally { Feat }
 // This keeps a nylon sock in the air for two and a half seconds.
 pub const high_lob = Aim { angle: 70.0, strength: 0.7 }
 
-pub fn started_shift(seed: Int) -> Game {
-  var played = Game(:shift, seed)
+pub const drop_straight_down = Aim { angle: -80.0, strength: 0.2 }
+
+// A player notices a sock this long after it leaves the drum. Looking at just one tick of its fall
+// gives one toss for each drop.
+const ticks_to_notice = 4
+
+// Socks drop from about the axle or above it. One that's further below it than this has bounced.
+const lowest_drop = 20.0
+
+// A toss gets to where it's aimed in six tenths of a second (see aim.stet).
+const ticks_to_lead = ticks_per_second * 6 / 10
+
+pub fn started(job: Job, seed: Int) -> Game {
+  var played = Game(job, seed)
   played.start()
   played
+}
+
+pub fn run(edit played: Game, seconds: Int) {
+  for _ in 0..seconds * ticks_per_second { _ = played.tick() }
+}
+
+// A test that takes these as parameters is given random play.
+pub type Move = toss(angle: i8, strength: u8) | next_sock | fish_out
+
+pub fn make_move(edit played: Game, move: Move) {
+  match move {
+    :toss(angle, strength) => _ = played.toss(Aim.nearest(F64(angle), F64(strength) / 255.0))
+    :next_sock => played.pick_along(1)
+    :fish_out => _ = played.fish_out()
+  }
 }
 
 // A sock that has just dropped, and whose partner is in the basket.
@@ -20,7 +48,7 @@ fn falling_sock(played: Game) -> Int? {
   laundry = played.tumbler.laundry
   laundry.ids_in(:drum).first_where(id => {
     sock = played.tumbler.cloths[id]
-    laundry.is_in(partner(id), :basket) and sock.ticks_aloft == 4 and sock.center().y < 20.0
+    laundry.is_in(partner(id), :basket) and sock.ticks_aloft == ticks_to_notice and sock.center().y < lowest_drop
   })
 }
 
@@ -36,7 +64,7 @@ fn toss_at_sock(edit played: Game, target: Int, id: Int) -> Bool {
   sock = played.tumbler.cloths[target]
   var guess = Bead { position: sock.center(), velocity: sock.velocity() }
   if sock.ticks_aloft > 0 {
-    for _ in 0..72 { guess.fly(sock.fabric) }
+    for _ in 0..ticks_to_lead { guess.fly(sock.fabric) }
   }
 
   played.pick(id)
@@ -85,7 +113,39 @@ pub fn make(edit played: Game, feat: Feat) -> Highlight {
   played.tick().first_where(highlight => highlight.feat == feat) else panic("it was lined up")
 }
 
-// Tosses at each sock that drops, and fishes when no sock in the basket is of any use.
+pub fn make_catches(edit played: Game, catches: Int) {
+  for _ in 0..catches { _ = make(edit played, :caught) }
+}
+
+// Fishes out each miss or clump at once, and otherwise tosses at each sock that drops.
+pub fn take_careful_turn(edit played: Game) {
+  if not played.can_toss() or not played.tumbler.worst_snag().is_empty() {
+    _ = played.fish_out()
+  } else if falling_sock(played) is some(id) {
+    _ = toss_at_sock(edit played, id, partner(id))
+  } else if played.tumbler.laundry.ids_in(:drum).is_empty() {
+    _ = played.toss(Aim { angle: -15.0, strength: 0.5 })
+  }
+}
+
+pub fn play_out_carefully(edit played: Game) {
+  while not played.is_over() {
+    take_careful_turn(edit played)
+    _ = played.tick()
+  }
+}
+
+// Runs the game until socks meet, with the careful player's help or with nobody tossing.
+pub fn next_meeting(edit played: Game, is_playing: Bool = false) -> Highlight {
+  while not played.is_over() {
+    if is_playing { take_careful_turn(edit played) }
+    if played.tick().first() is some(highlight) { return highlight }
+  }
+
+  panic("the game ended before any socks met")
+}
+
+// Tosses at each sock that drops, and fishes only when no sock in the basket is of any use.
 pub fn aim_at_falling_socks(edit played: Game) {
   if not played.can_toss() and not played.can_fish() { return }
   laundry = played.tumbler.laundry

@@ -2,7 +2,7 @@ import ./aim { Aim }
 import ./cloth { tick_seconds, ticks_per_second }
 import ./game { Game }
 import ./scripted_players {
-  aim_at_falling_socks, high_lob, line_up, make, press_space_blindly, started_shift,
+  aim_at_falling_socks, high_lob, line_up, make_catches, press_space_blindly, run, started,
 }
 import ./records { Best, Records }
 import ./scoring { Highlight }
@@ -12,7 +12,7 @@ fn in_play(played: Game) -> List<Int> { played.tumbler.laundry.ids_in(:drum) + p
 test "a shift starts with three socks against the wall, and their partners in the basket" (
   seed: Int,
 ) {
-  played = started_shift(seed)
+  played = started(:shift, seed)
   expect played.seconds_left() == 60 and played.stage() == Stage.first
   expect played.tumbler.drum.paddles == 4 and played.tumbler.drum.speed == 0.55
   expect played.tumbler.laundry.clumps() == [[0], [2], [4]] and played.basket() == [1, 3, 5]
@@ -26,15 +26,15 @@ test "a shift starts with three socks against the wall, and their partners in th
 test "the start lays out the socks that were on show, and keeps the one that was picked" {
   var played = Game(:shift, 1)
   shown = [1, 3, 5].map(id => played.pattern(id))
-  for _ in 0..20 * ticks_per_second { _ = played.tick() }
+  run(edit played, 20)
   played.pick(5)
   played.start()
   expect [1, 3, 5].map(id => played.pattern(id)) == shown and played.in_hand() == 5
-  expect played.tumbler == started_shift(1).tumbler and played.seconds_left() == 60
+  expect played.tumbler == started(:shift, 1).tumbler and played.seconds_left() == 60
 }
 
 test "twenty fresh shifts begin with all sorts of fabrics, colors and motifs" {
-  firsts = List.filled_by(20, seed => [0, 2, 4].map(id => started_shift(seed).pattern(id)))
+  firsts = List.filled_by(20, seed => [0, 2, 4].map(id => started(:shift, seed).pattern(id)))
   expect Set.of(firsts.map(three => three.map(pattern => pattern.fabric))).size >= 10
   expect Set.of(firsts.flat_map(three => three.map(pattern => pattern.ground))).size == 9
   expect Set.of(firsts.flat_map(three => three.map(pattern => pattern.motif))).size == 5
@@ -46,7 +46,7 @@ test "the drum speeds up in even steps, from the first load's speed to the last'
 }
 
 test "a pair that leaves is replaced at once, and the sock that was picked stays in hand" {
-  var played = started_shift(1)
+  var played = started(:shift, 1)
   line_up(edit played, :caught)
   waiting = played.basket()
   played.pick(waiting[1])
@@ -57,7 +57,7 @@ test "a pair that leaves is replaced at once, and the sock that was picked stays
 
 test "sixty catches go through every stage, and the paddles never jump" {
   set_time_limit(120s)
-  var played = started_shift(1), catches = List<Highlight>()
+  var played = started(:shift, 1), catches = List<Highlight>()
   for made in 1..=60 {
     line_up(edit played, :caught)
     before = copy played.tumbler.drum
@@ -81,12 +81,6 @@ test "sixty catches go through every stage, and the paddles never jump" {
   expect ended.tumbler.drum.ticks_turning == 210 * ticks_per_second and ended.score() == 100_500
 }
 
-fn after_catches(catches: Int) -> Game {
-  var played = started_shift(1)
-  for _ in 0..catches { _ = make(edit played, :caught) }
-  played
-}
-
 fn run_out(take played: Game) -> Game {
   while not played.is_over() { _ = played.tick() }
   played
@@ -94,13 +88,13 @@ fn run_out(take played: Game) -> Game {
 
 test "a perfect shift ends after 210 seconds, even with a toss in flight or a wait behind it" {
   set_time_limit(120s)
-  var played = started_shift(13)
+  var played = started(:shift, 13)
   has_waited = each(false, true)
   while has_waited and played.seconds_left() > 1 { _ = played.tick() }
   line_up(edit played, :caught)
   expect (played.seconds_left() == 0) == has_waited
   _ = played.tick()
-  for _ in 1..50 { _ = make(edit played, :caught) }
+  make_catches(edit played, 49)
   expect played.tally.catches == 50 and played.tally.clumps == 0
 
   while played.tumbler.drum.ticks_turning < 210 * ticks_per_second - 1 { _ = played.tick() }
@@ -113,7 +107,8 @@ test "a perfect shift ends after 210 seconds, even with a toss in flight or a wa
 test "a shift earns a star at 10, 25 and 40 pairs, once its timer has run out" {
   set_time_limit(120s)
   (made, stars) = each((0, 0), (9, 0), (10, 1), (24, 1), (25, 2), (39, 2), (40, 3))
-  played = after_catches(made)
+  var played = started(:shift, 1)
+  make_catches(edit played, made)
   expect played.stars() == 0
   ended = run_out(played)
   expect ended.paired.size == made and ended.stars() == stars
@@ -121,7 +116,8 @@ test "a shift earns a star at 10, 25 and 40 pairs, once its timer has run out" {
 
 test "a shift is recorded only once it's over, and a tie isn't a new best" {
   var saved = Records {}
-  played = after_catches(10)
+  var played = started(:shift, 1)
+  make_catches(edit played, 10)
   expect not saved.add_game(played) and saved == Records {}
   expect saved.add_game(run_out(played)) and saved.best(:shift) == Best { score: 4250, stars: 1 }
   expect not saved.add_game(run_out(played))
@@ -139,7 +135,7 @@ test "aiming earns three stars in some of twenty shifts, and pressing Space blin
 
 fn any_of_twenty_earns_three_stars(take_turn: fn(edit Game)) -> Bool {
   for seed in 0..20 {
-    var played = started_shift(seed)
+    var played = started(:shift, seed)
     while not played.is_over() {
       take_turn(edit played)
       _ = played.tick()
