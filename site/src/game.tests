@@ -1,7 +1,7 @@
 import ./loads { Load }
 import ./scripted_players {
-  Move, aim_at_falling_socks, drop_straight_down, high_lob, line_up, make, make_catches, make_move,
-  next_meeting, play_out_carefully, run, started, toss_for,
+  aim_at_falling_socks, drop_straight_down, high_lob, line_up, make, make_catches, next_meeting,
+  play_out_carefully, run, started, toss_for,
 }
 import ./records { Best, Records }
 import ./tally { Feat }
@@ -67,36 +67,6 @@ test "fishing can't use up the last of the time" {
   expect game.can_fish()
   run(edit game, 1)
   expect game.fish_out().is_empty() and game.seconds_left() == 3
-}
-
-// This goes by the socks' positions alone, and not by what the game says is airborne or touching.
-fn left_fairly(game: Game, a: Int, b: Int) -> Bool {
-  (one, other) = (game.tumbler.cloths[a], game.tumbler.cloths[b])
-  is_clear = [one, other].all(sock => {
-    sock.spine().all(point => game.tumbler.drum.contact(point, sock.fabric.girth) is none)
-  })
-
-  is_close = one.spine().any(p => other.spine().any(q => (p.x - q.x).hypot(p.y - q.y) < 36.001))
-  is_clear and is_close and game.pattern(a) == game.pattern(b)
-}
-
-test "however it's played, pairs leave fairly and the other socks stay inside" (
-  load: Load,
-  moves: [Move; 12],
-) {
-  set_time_limit(120s)
-  var game = started(:load(load), 1)
-  for move in moves {
-    make_move(edit game, move)
-    for _ in 0..ticks_per_second {
-      for highlight in game.tick().filter(it => not it.feat.is_clump()) {
-        expect left_fairly(game, highlight.socks[0], highlight.socks[1])
-      }
-    }
-
-    expect game.tumbler.laundry.ids_in(:vented).size == 2 * game.paired.size
-    expect game.tumbler.cloths.all(sock => sock.spine().all(point => point.length() < drum.radius))
-  }
 }
 
 test "a partner that falls close to the hand can be caught" {

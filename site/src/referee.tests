@@ -148,6 +148,16 @@ test "through a whole shift, socks cling exactly when they meet in the air" {
   expect referee.matches >= 60 and min(referee.players_clumps, referee.dryers_clumps) >= 2
 }
 
+// Makes a move each second.
+fn Referee.play(edit self, moves: [Move]) {
+  for move in moves {
+    make_move(edit @game, move)
+    for _ in 0..120 { @tick() }
+    expect @game.tumbler.laundry.ids_in(:vented).size == 2 * @game.paired.size
+    expect @game.tumbler.cloths.all(sock => sock.spine().all(point => point.length() < drum.radius))
+  }
+}
+
 test "however it's dealt and played, socks cling exactly when they meet in the air" (
   job: Job,
   seed: Int,
@@ -155,8 +165,14 @@ test "however it's dealt and played, socks cling exactly when they meet in the a
 ) {
   set_time_limit(120s)
   var referee = Referee(job, seed)
-  for move in moves {
-    make_move(edit referee.game, move)
-    for _ in 0..120 { referee.tick() }
-  }
+  referee.play(moves)
+}
+
+test "however it's played, pairs leave fairly and the other socks stay inside" (
+  load: Load,
+  moves: [Move; 12],
+) {
+  set_time_limit(120s)
+  var referee = Referee(:load(load), 1)
+  referee.play(moves)
 }
