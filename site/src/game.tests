@@ -1,11 +1,6 @@
+// Playing a load. The other rules of a game are in blame.tests, shift.tests and last_toss.tests.
 import ./loads { Load }
-import ./scripted_players {
-  aim_at_falling_socks, drop_straight_down, high_lob, line_up, make, make_catches, next_meeting,
-  play_out_carefully, run, started, toss_for,
-}
-import ./records { Best, Records }
-import ./tally { Feat }
-import ./vector { Vector }
+import ./scripted_players { drop_straight_down, play_out_carefully, run, started }
 
 // This skips ahead, where playing to the end of a game would take too long.
 pub fn set_timer(edit game: Game, ticks: Int) { timer.set_ticks_left(edit game.timer, ticks) }
@@ -76,265 +71,4 @@ test "a partner that falls close to the hand can be caught" {
   expect game.in_hand() == 1 and game.toss(Aim { angle: 0.0, strength: 1.0 })
   run(edit game, 1)
   expect game.paired == [0] and game.tally.catches == 1
-}
-
-fn Game.points_for_next_catch(edit self) -> Int {
-  highlight = next_meeting(edit self, is_playing: true)
-  expect highlight.feat == :caught
-  highlight.points
-}
-
-test "the dryer's clump is fished out like any other, and leaves the star" {
-  var game = started(:load(:express), 1)
-  run(edit game, 10)
-  expect game.tumbler.laundry.clump_of(2) == [2, 4]
-  expect game.fish_out() == [2, 4] and game.seconds_left() == 40 - 10 - 3
-  play_out_carefully(edit game)
-  expect game.goals_met().has(:stay_tidy)
-}
-
-test "the dryer's clump leaves the streak" {
-  var game = started(:load(:express), 1)
-  expect game.points_for_next_catch() == 200
-  expect next_meeting(edit game).feat == :dryer_clumped
-  expect game.points_for_next_catch() == 250
-}
-
-test "a tossed sock that lands, and later falls on an odd one, costs the streak and the star" {
-  var game = started(:load(:gym_bag), 1)
-  expect game.points_for_next_catch() == 200
-  run(edit game, 1)
-  game.pick(6)
-  expect game.toss(drop_straight_down)
-  run(edit game, 2)
-  expect game.tumbler.in_flight is none and game.tally.streak == 1
-  clump = next_meeting(edit game)
-  expect clump.feat == :player_clumped and clump.socks == [2, 6]
-  expect game.points_for_next_catch() == 200
-  play_out_carefully(edit game)
-  expect game.phase == :won and not game.goals_met().has(:stay_tidy)
-}
-
-test "an odd sock that's tossed into the dryer's clump costs the star" {
-  var game = started(:load(:express), 1)
-  expect next_meeting(edit game).feat == :dryer_clumped
-  while not (game.seconds_left() < 28 and game.tumbler.cloths[4].is_airborne()) { _ = game.tick() }
-  game.pick(8)
-  expect game.toss(Aim.through(Vector(-150.0, 100.0), game.pattern(8).fabric))
-  expect next_meeting(edit game).feat == :player_clumped
-    and game.tumbler.laundry.clump_of(8) == [2, 4, 8]
-  play_out_carefully(edit game)
-  expect game.phase == :won and not game.goals_met().has(:stay_tidy)
-}
-
-// A shift with this many ticks left, and its first catch due in the next.
-fn about_to_catch(ticks_left: Int) -> Game {
-  var game = started(:shift, 1)
-  line_up(edit game, :caught)
-  set_timer(edit game, ticks_left)
-  game
-}
-
-test "in a shift, a first catch adds five seconds, and a tumble adds none" {
-  var game = about_to_catch(56 * ticks_per_second)
-  expect game.tick().map(highlight => highlight.seconds) == [5]
-  expect game.seconds_left() == 61 and game.score() == 200
-  expect game.tally.next_catch_points() == 250
-
-  line_up(edit game, :tumbled)
-  ticks_left = game.timer.ticks_left
-  expect game.tick().map(highlight => highlight.seconds) == [0]
-  expect game.timer.ticks_left == ticks_left - 1 and game.score() == 300
-  expect game.tumbler.cloths.size == 10 and game.basket().last() == 9
-}
-
-test "a catch on a shift's last tick keeps it going" {
-  var game = about_to_catch(1)
-  _ = game.tick()
-  expect game.phase == :running and game.timer.ticks_left == 5 * ticks_per_second
-}
-
-test "the player's clump costs two seconds, which may end the shift" {
-  (before, after, phase) =
-    each((30, 28, Phase.running), (3, 1, :running), (2, 0, :timed_out), (1, 0, :timed_out))
-  var game = started(:shift, 1)
-  _ = make(edit game, :caught)
-  line_up(edit game, :player_clumped)
-  set_timer(edit game, before * ticks_per_second)
-  expect game.tick().map(highlight => highlight.seconds) == [-2]
-  expect game.seconds_left() == after and game.phase == phase
-  expect game.tally.next_catch_points() == 200
-}
-
-test "a new sock that sticks to another that was never tossed costs nothing" {
-  var game = started(:shift, 2)
-  expect make(edit game, :caught).points == 200
-  time = game.timer.ticks_left + game.tumbler.drum.ticks_turning
-  clump = next_meeting(edit game)
-  expect clump.feat == :dryer_clumped and clump.socks == [4, 6] and game.tally.streak == 1
-  expect game.timer.ticks_left + game.tumbler.drum.ticks_turning == time
-}
-
-// Sets the timer, and plays until it reaches 0:00.
-fn Game.run_down_from(edit self, ticks: Int) {
-  set_timer(edit self, ticks)
-  for _ in 0..ticks { _ = @tick() }
-}
-
-// Plays until 0:00, with a toss in flight that will have this outcome `late` ticks afterward.
-fn Game.toss_late(edit self, feat: Feat, late: Int = 40) {
-  ticks = toss_for(edit self, feat) + 1
-  expect ticks > late
-  @run_down_from(ticks - late)
-}
-
-// Returns how many ticks the wait lasts. All through it, nothing can be tossed, fished or saved.
-fn Game.wait_out(edit self) -> Int {
-  start = @tumbler.drum.ticks_turning
-  while @seconds_left() == 0 and not @is_over() {
-    expect not @can_toss() and not @toss(Aim {}) and not @can_fish() and @fish_out().is_empty()
-    expect not @has_result() and @stars() == 0
-    _ = @tick()
-  }
-
-  @tumbler.drum.ticks_turning - start
-}
-
-test "a last pair that's caught after 0:00 wins the load, with no time bonus" {
-  var game = started(:load(:warm_up), 1), saved = Records {}
-  make_catches(edit game, 2)
-  game.toss_late(:caught)
-  expect game.wait_out() == 40
-  expect game.phase == :won and game.seconds_left() == 0 and game.time_bonus() == 0
-  expect saved.add_game(game) and saved.best(game.job) == Best { score: 750, stars: 3 }
-}
-
-test "a last toss that misses ends the load as it lands, and one that's down by 0:00 gets no wait" {
-  var game = started(:load(:warm_up), 1)
-  make_catches(edit game, 2)
-  expect game.toss(Aim { angle: -30.0, strength: 0.1 })
-  var landed = copy game
-  while landed.tumbler.in_flight is not none { _ = landed.tick() }
-  flight = game.timer.ticks_left - landed.timer.ticks_left
-  late = each(60, 1, 0, -1)
-  game.run_down_from(flight - late)
-  expect game.wait_out() == max(late, 0)
-  expect game.phase == :timed_out and game.paired.size == 2
-}
-
-test "a catch after 0:00 that isn't a load's last is scored, and the load ends at once" {
-  var game = started(:load(:gym_bag), 1), saved = Records {}
-  make_catches(edit game, 2)
-  game.toss_late(:caught)
-  expect game.wait_out() == 40
-  expect game.phase == :timed_out and game.paired.size == 3 and game.score() == 750
-  expect not saved.add_game(game) and saved == Records {}
-}
-
-test "a sock that's still in the air a second after 0:00 is left there" {
-  var game = started(:load(:warm_up), 1)
-  run(edit game, 1)
-  expect game.toss(high_lob)
-  game.run_down_from(12)
-  game.pick(5)
-  expect game.in_hand() == 5 and game.wait_out() == 120
-  expect game.phase == :timed_out and game.tumbler.in_flight == 1
-  ended = copy game
-  run(edit game, 1)
-  expect game == ended
-}
-
-test "a shift's catch after 0:00 adds its seconds in full, and each later toss gets its second" {
-  var game = started(:shift, 1)
-  for (score, basket_end) in [(200, 7), (450, 9)] {
-    game.toss_late(:caught)
-    expect game.wait_out() == 40
-    expect game.phase == :running and game.timer.ticks_left == 5 * ticks_per_second
-    expect game.score() == score and game.basket().last() == basket_end and game.can_toss()
-  }
-
-  expect game.toss(high_lob)
-  game.run_down_from(1)
-  expect game.wait_out() == 120 and game.phase == :timed_out
-}
-
-test "a shift's tenth pair can be caught after 0:00, but a toss that sticks ends it" {
-  (feat, phase, time, stage) =
-    each((Feat.player_clumped, Phase.timed_out, 0, 1), (:caught, :running, 5, 2))
-  var game = started(:shift, 1)
-  make_catches(edit game, 9)
-  game.toss_late(feat)
-  expect game.wait_out() == 40
-  expect game.phase == phase and game.seconds_left() == time and game.stars() == 0
-  expect game.stage()?.number() == stage and (game.tally.streak == 0) == (feat == :player_clumped)
-}
-
-test "in the last stage, a catch after 0:00 is scored and saved, and the shift ends" {
-  set_time_limit(120s)
-  var game = started(:shift, 1), saved = Records {}
-  make_catches(edit game, 53)
-  while game.tumbler.drum.ticks_turning < 145 * ticks_per_second { _ = game.tick() }
-  _ = make(edit game, :player_clumped)
-
-  // Left in the drum, the tossed sock would clump again and end the new streak.
-  while game.tossed.any(id => game.tumbler.laundry.is_in(id, :drum)) {
-    expect not game.fish_out().is_empty()
-  }
-
-  make_catches(edit game, 2)
-  game.toss_late(:caught, late: 20)
-  expect game.paired.size == 55 and game.tally.streak == 2
-  score = game.score() + 300
-  expect game.wait_out() == 20
-  expect game.phase == :timed_out and game.paired.size == 56 and game.tally.catches == 56
-  expect saved.add_game(game) and saved.best(:shift) == Best { score, stars: 3 }
-}
-
-// Returns the feats up to the end of the toss that's in flight, with a list for each tick that has
-// any.
-fn rest_of_flight(take game: Game) -> List<List<Feat>> {
-  var feats = List<List<Feat>>()
-  while game.tumbler.in_flight is not none and not game.is_over() {
-    feats.push(game.tick().map(highlight => highlight.feat))
-  }
-
-  feats.filter(some_feats => not some_feats.is_empty())
-}
-
-// A shift's first or second stage, with a toss in flight that other socks will beat to a meeting.
-fn before_feat_and_catch(feat: Feat) -> Game {
-  for seed in 0..50 {
-    var game = started(:shift, seed)
-    while game.paired.size < 18 and not game.is_over() {
-      was_in_flight = game.tumbler.in_flight is not none
-      aim_at_falling_socks(edit game)
-      if not was_in_flight and rest_of_flight(game) == [[feat], [:caught]] { return game }
-      _ = game.tick()
-    }
-  }
-
-  panic("no shift had such a toss")
-}
-
-test "other socks that meet after 0:00 are scored, and neither end the wait nor cost time" {
-  set_time_limit(120s)
-  feat = each(Feat.player_clumped, Feat.tumbled)
-  var game = before_feat_and_catch(feat)
-  before = copy game.tally
-  game.run_down_from(1)
-  met = next_meeting(edit game)
-  expect met.feat == feat and met.seconds == 0 and game.is_waiting()
-  caught = next_meeting(edit game)
-  expect caught.seconds >= 4 and game.timer.ticks_left == caught.seconds * ticks_per_second
-  expect game.score() - before.points
-    == if feat == :player_clumped { 200 } else { 300 + 50 * before.streak }
-}
-
-test "a clump that empties the timer leaves the toss that's in flight its chance" {
-  set_time_limit(120s)
-  var game = before_feat_and_catch(:player_clumped)
-  set_timer(edit game, 2 * ticks_per_second)
-  expect next_meeting(edit game).seconds == -2 and game.is_waiting()
-  caught = next_meeting(edit game)
-  expect caught.seconds >= 4 and game.timer.ticks_left == caught.seconds * ticks_per_second
 }

@@ -1,11 +1,12 @@
 import ./aim { Aim }
 import ./cloth { tick_seconds, ticks_per_second }
-import ./game { Game }
+import ./game { Game, set_timer }
 import ./scripted_players {
-  aim_at_falling_socks, high_lob, line_up, make_catches, press_space_blindly, run, started,
+  aim_at_falling_socks, high_lob, line_up, make, make_catches, press_space_blindly, run, started,
 }
 import ./records { Best, Records }
 import ./scoring { Highlight }
+import ./timer { Phase }
 
 fn in_play(played: Game) -> List<Int> { played.tumbler.laundry.ids_in(:drum) + played.basket() }
 
@@ -53,6 +54,45 @@ test "a pair that leaves is replaced at once, and the sock that was picked stays
   expect played.tick().size == 1
   expect played.basket() == waiting + [7] and played.in_hand() == waiting[1]
   expect played.tumbler.laundry.ids_in(:drum).size == 3 and played.tumbler.laundry.is_in(6, :drum)
+}
+
+// A shift with this many ticks left, and its first catch due in the next.
+fn about_to_catch(ticks_left: Int) -> Game {
+  var played = started(:shift, 1)
+  line_up(edit played, :caught)
+  set_timer(edit played, ticks_left)
+  played
+}
+
+test "in a shift, a first catch adds five seconds, and a tumble adds none" {
+  var played = about_to_catch(56 * ticks_per_second)
+  expect played.tick().map(highlight => highlight.seconds) == [5]
+  expect played.seconds_left() == 61 and played.score() == 200
+  expect played.tally.next_catch_points() == 250
+
+  line_up(edit played, :tumbled)
+  ticks_left = played.timer.ticks_left
+  expect played.tick().map(highlight => highlight.seconds) == [0]
+  expect played.timer.ticks_left == ticks_left - 1 and played.score() == 300
+  expect played.tumbler.cloths.size == 10 and played.basket().last() == 9
+}
+
+test "a catch on a shift's last tick keeps it going" {
+  var played = about_to_catch(1)
+  _ = played.tick()
+  expect played.phase == :running and played.timer.ticks_left == 5 * ticks_per_second
+}
+
+test "the player's clump costs two seconds, which may end the shift" {
+  (before, after, phase) =
+    each((30, 28, Phase.running), (3, 1, :running), (2, 0, :timed_out), (1, 0, :timed_out))
+  var played = started(:shift, 1)
+  _ = make(edit played, :caught)
+  line_up(edit played, :player_clumped)
+  set_timer(edit played, before * ticks_per_second)
+  expect played.tick().map(highlight => highlight.seconds) == [-2]
+  expect played.seconds_left() == after and played.phase == phase
+  expect played.tally.next_catch_points() == 200
 }
 
 test "sixty catches go through every stage, and the paddles never jump" {
