@@ -1,5 +1,6 @@
+// All that the arrows do on the page. arrows.tests has the cases that need no page.
 import random
-import test_tabs { BrowserTab, css, wait }
+import test_tabs { BrowserTab, css, role, wait }
 import ./page_steps { aim_at, open_page, start_game }
 
 with test_tabs
@@ -21,6 +22,40 @@ fn start_game_at(frames_per_second: Int) -> BrowserTab {
   tab.set_frame_rate(frames_per_second)
   wait(100ms)
   tab
+}
+
+// Nylon sinks 69 units on its way, and covers 0.373 for each unit of speed, out of 1,100.
+fn point_level_at_half_strength(tab: BrowserTab) {
+  aim_at(tab, 150.0 - 0.5 * 1100.0 * 0.373, 70.0 + 69.0)
+}
+
+test "a tap on an arrow turns the aim, even if it's over before the next frame" {
+  tab = start_game()
+  tab.press("up")
+  wait(200ms)
+  expect dials(tab) == ["41°", "70%"]
+}
+
+table Tap | degrees: Int | percent: Int {
+  up      | 1            | 0
+  down    | -1           | 0
+  left    | 0            | 1
+  right   | 0            | -1
+}
+
+test "each tap on an arrow moves its dial by one, however the frames fall" {
+  (first, has_frames) = (Tap.all[each(0..4)], each(false, true))
+  tab = start_game()
+  var angle = 40, strength = 70
+  for second in Tap.all {
+    for arrow in [first, second] {
+      tab.press(arrow.name)
+      if has_frames { wait(100ms) }
+      angle += arrow.degrees
+      strength += arrow.percent
+      expect dials(tab) == ["{angle}°", "{strength}%"]
+    }
+  }
 }
 
 test "a tap as long as a finger's moves a dial by one" {
@@ -74,18 +109,28 @@ test "an arrow does nothing before the start or with Ctrl, Alt or Meta, but work
   expect dials(tab) == ["41°", "69%"] and tab.is_visible("Paused")
 }
 
+test "the dials follow the arrow keys as far as they go, and then the pointer" {
+  tab = open_page()
+  tab.press("enter")
+  expect dials(tab) == ["40°", "70%"]
+  for key in ["up", "right"] { tab.key_down(key) }
+  wait(2s)
+  for key in ["up", "right"] { tab.key_up(key) }
+  expect dials(tab) == ["130°", "10%"]
+
+  point_level_at_half_strength(tab)
+  expect dials(tab) == ["0°", "50%"]
+}
+
 test "an arrow goes on from the pointer's aim, even if the pointer moves while it's held" {
   tab = start_game_at(10)
-
-  // As in panel.tests, this is 0° and 50%.
-  (x, y) = (150.0 - 0.5 * 1100.0 * 0.373, 70.0 + 69.0)
-  aim_at(tab, x, y)
+  point_level_at_half_strength(tab)
   press_for(tab, "up", 150ms)
   expect dials(tab) == ["1°", "50%"]
   tab.set_frame_rate(100)
   tab.key_down("up")
   wait(500ms)
-  aim_at(tab, x, y)
+  point_level_at_half_strength(tab)
   wait(200ms)
   tab.key_up("up")
   expect dials(tab) == ["14°", "50%"]
@@ -100,6 +145,19 @@ test "leaving the window lets go of an arrow, and leaves its dial where it was" 
   tab.show()
   wait(500ms)
   expect dials(tab) == held and held != ["41°", "70%"]
+}
+
+test "an arrow that's let go behind the instructions doesn't stick" {
+  tab = start_game()
+  tab.key_down("up")
+  tab.press("?")
+  expect tab.is_visible(role(:dialog))
+  tab.key_up("up")
+  tab.press("escape")
+  tab.press("p")
+  aim = dials(tab)
+  wait(1s)
+  expect dials(tab) == aim
 }
 
 // This plays the README's rule a millisecond at a time. An arrow that's down has a count of them.

@@ -29,16 +29,3 @@ test "a click on the wall closes the instructions, and leaves the game paused" {
   wait(3s)
   expect tab.is_visible("Paused") and readouts(tab)[0] == "1:14" and basket_size(tab) == 3
 }
-
-test "an arrow that's let go behind the instructions doesn't stick" {
-  tab = start_game()
-  tab.key_down("up")
-  tab.press("?")
-  expect tab.is_visible(role(:dialog))
-  tab.key_up("up")
-  tab.press("escape")
-  tab.press("p")
-  aim = tab.texts(css(".dial dd"))
-  wait(1s)
-  expect tab.texts(css(".dial dd")) == aim
-}

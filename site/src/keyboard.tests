@@ -72,32 +72,3 @@ test "a shortcut that's held acts once, unless it only runs along the basket" {
   tab.key_repeat(key)
   expect pressed_once != before and tab.screen() == pressed_once
 }
-
-test "a tap on an arrow turns the aim, even if it's over before the next frame" {
-  tab = start_game()
-  tab.press("up")
-  wait(200ms)
-  expect tab.texts(css(".dial dd")) == ["41°", "70%"]
-}
-
-table Tap | degrees: Int | percent: Int {
-  up      | 1            | 0
-  down    | -1           | 0
-  left    | 0            | 1
-  right   | 0            | -1
-}
-
-test "each tap on an arrow moves its dial by one, however the frames fall" {
-  (first, has_frames) = (Tap.all[each(0..4)], each(false, true))
-  tab = start_game()
-  var angle = 40, strength = 70
-  for second in Tap.all {
-    for arrow in [first, second] {
-      tab.press(arrow.name)
-      if has_frames { wait(100ms) }
-      angle += arrow.degrees
-      strength += arrow.percent
-      expect tab.texts(css(".dial dd")) == ["{angle}°", "{strength}%"]
-    }
-  }
-}

@@ -1,6 +1,6 @@
 import test_tabs { css, wait }
 import ./page_steps {
-  aim_at, basket_size, catch_first_sock, fish_out, open_page, readouts, start_game, toss_at,
+  basket_size, catch_first_sock, fish_out, open_page, readouts, start_game, toss_at,
 }
 
 with test_tabs
@@ -12,20 +12,6 @@ test "the timer waits for the start, and a catch is added to the score" {
   tab.click("Start the dryer")
   catch_first_sock(tab)
   expect readouts(tab) == ["1:12", "200"]
-}
-
-test "the dials follow the arrow keys as far as they go, and then the pointer" {
-  tab = open_page()
-  tab.press("enter")
-  expect tab.texts(css(".dial dd")) == ["40°", "70%"]
-  for key in ["up", "right"] { tab.key_down(key) }
-  wait(2s)
-  for key in ["up", "right"] { tab.key_up(key) }
-  expect tab.texts(css(".dial dd")) == ["130°", "10%"]
-
-  // Nylon sinks 69 units on its way, and covers 0.373 for each unit of speed, out of 1,100.
-  aim_at(tab, 150.0 - 0.5 * 1100.0 * 0.373, 70.0 + 69.0)
-  expect tab.texts(css(".dial dd")) == ["0°", "50%"]
 }
 
 test "while it's paused, no time passes and no sock goes in or out" {
