@@ -1,8 +1,8 @@
-import test_tabs { role, wait }
+import test_tabs { role }
 import ./aim { Aim }
 import ./loads { Load }
 import ./scripted_players { high_lob, started }
-import ./page_steps { basket_size, catch_first_sock, fish_out, readouts, start_game, toss_at }
+import ./page_steps { basket_size, catch_first_sock, fish_out, miss, readouts, start_game }
 
 test "a pair that's wholly in the basket has to be started off" {
   var played = Game(:load(:gym_bag), 1)
@@ -24,11 +24,7 @@ test "tossing the wrong sock makes a clump, which fishing undoes" with test_tabs
 
 test "a player who has missed with every sock is told to fish" with test_tabs {
   tab = start_game()
-  for _ in 0..3 {
-    toss_at(tab, 100.0, 300.0)
-    wait(600ms)
-  }
-
+  miss(tab, 3)
   expect tab.is_visible("The basket is empty.") and tab.has_text(role(:status), "fish a sock")
   expect tab.is_enabled(fish_out)
 }

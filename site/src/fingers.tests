@@ -1,5 +1,5 @@
 import test_tabs { BrowserTab, css, open_blank_tab, wait }
-import ./page_steps { basket_size, fabric_in_hand, fish_out, pixel, readouts, toss_at }
+import ./page_steps { basket_size, fabric_in_hand, fish_out, miss, pixel, readouts, toss_at }
 
 with test_tabs
 
@@ -78,11 +78,7 @@ test "a second finger fishes once, and pauses, and then the first tosses nothing
 // have the dials.
 fn with_two_misses(browser: Str) -> BrowserTab {
   tab = start_on_phone(browser: browser, width: 1280)
-  for _ in 0..2 {
-    toss_at(tab, -100.0, 300.0)
-    wait(600ms)
-  }
-
+  miss(tab, 2)
   tab
 }
 
@@ -129,8 +125,7 @@ test "beside a finger that aims, a tap on any button does just what it does alon
 test "a swipe presses nothing, alone or beside a finger that aims, even if it comes back" {
   set_time_limit(120s)
   tab = start_on_phone()
-  toss_at(tab, -100.0, 300.0)
-  wait(600ms)
+  miss(tab, 1)
   before = all_that_shows(tab)
   (is_aiming, comes_back) = (each(false, true), each(false, true))
   if is_aiming { hold_drum(tab, 0.0, 0.0) }

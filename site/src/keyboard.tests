@@ -1,5 +1,5 @@
-import test_tabs { BrowserTab, css, wait }
-import ./page_steps { basket_size, fish_out, readouts, start_game, toss_at }
+import test_tabs { css }
+import ./page_steps { basket_size, fish_out, miss, readouts, start_game }
 
 with test_tabs
 
@@ -45,27 +45,19 @@ test "Space presses a button that was reached by Tab, and tosses nothing" {
 }
 
 test "holding F fishes once" {
-  tab = with_two_misses()
+  tab = start_game()
+  miss(tab, 2)
   tab.key_down("f")
   tab.key_repeat("f")
   tab.key_up("f")
   expect basket_size(tab) == 2 and readouts(tab) == ["1:11", "0"]
 }
 
-fn with_two_misses() -> BrowserTab {
-  tab = start_game()
-  for _ in 0..2 {
-    toss_at(tab, 100.0, 300.0)
-    wait(600ms)
-  }
-
-  tab
-}
-
 test "a shortcut that's held acts once, unless it only runs along the basket" {
   held = commands.filter(command => command.id is not (:previous_sock | :next_sock))
   key = held[each(0..held.size)].keys
-  tab = with_two_misses()
+  tab = start_game()
+  miss(tab, 2)
   before = tab.screen()
   tab.key_down(key)
   pressed_once = tab.screen()

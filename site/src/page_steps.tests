@@ -40,6 +40,18 @@ pub fn toss_at(tab: BrowserTab, x: F64, y: F64) {
   tab.pointer_up()
 }
 
+// Tosses each sock at the bottom of the drum, and lets it land. Further right, a toss on a phone
+// would pass for a double tap on the start button.
+pub fn miss(tab: BrowserTab, socks: Int) {
+  left = basket_size(tab) - socks
+  for _ in 0..socks {
+    toss_at(tab, -100.0, 300.0)
+    wait(600ms)
+  }
+
+  expect basket_size(tab) == left
+}
+
 pub fn color_at(tab: BrowserTab, x: F64, y: F64) -> TestColor {
   (left, top) = pixel(tab, x, y)
   tab.color_at(css("#drum"), left, top)
