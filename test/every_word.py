@@ -2,7 +2,8 @@
 """Whatever the page shows can be read, has the room behind it, and is the same in dark mode."""
 import unittest
 
-from support.page import PageTest
+from support.contrast import ContrastTest
+from support.player import PlayerTest
 
 # There's a window for each of style.css's layouts.
 LAYOUTS = [(1280, 800), (390, 800), (844, 390)]
@@ -15,9 +16,7 @@ ODD_WINDOWS = [(280, 560), (2560, 1440), (1000, 1800), (1920, 300), (607, 500), 
 SMALL_WINDOWS = [(320, 568), (667, 375)]
 
 
-class EveryWord(PageTest):
-    scripts = [*PageTest.scripts, "player.js"]
-
+class EveryWord(ContrastTest, PlayerTest):
     def expect_clear(self, screen, windows=LAYOUTS, has_dialog=False):
         for window in windows:
             with self.subTest(screen, window=window):

@@ -4,6 +4,7 @@ import itertools
 import random
 import unittest
 
+from support.contrast import ContrastTest
 from support.fit import SMALLEST, TIGHT, FitTest
 
 PHONES = SMALLEST + [(375, 667), (844, 390)]
@@ -12,7 +13,7 @@ PHONES = SMALLEST + [(375, 667), (844, 390)]
 FULLEST = {"Roommates": 12, "Lost & found": 18, "Night shift": 16}
 
 
-class LargeText(FitTest):
+class LargeText(ContrastTest, FitTest):
     def test_the_fullest_load_and_a_shift_on_phones(self):
         for font_size, window in itertools.product([20, 24], PHONES):
             with self.subTest(font_size=font_size, window=window):

@@ -6,7 +6,7 @@ from support.page import PageTest
 
 
 class LastToss(PageTest):
-    scripts = [*PageTest.scripts, "audio.js"]
+    scripts = ["audio.js"]
 
     def setUp(self):
         self.open(320, 568)

@@ -2,14 +2,12 @@
 """Whole shifts, played by aiming at what's painted, show the right figures and save the right bests."""
 import unittest
 
-from support.page import PageTest
+from support.player import PlayerTest
 
 OLD_RECORDS = '{"bests":{"warm_up":{"score":1090,"stars":3}}}'
 
 
-class NightShift(PageTest):
-    scripts = [*PageTest.scripts, "player.js"]
-
+class NightShift(PlayerTest):
     def labels(self, selector):
         return self.tab.evaluate(f"[...document.querySelectorAll('{selector}')].map(it => it.ariaLabel)")
 

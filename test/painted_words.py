@@ -4,11 +4,11 @@ import math
 import random
 import unittest
 
-from support.page import PageTest
+from support.player import PlayerTest
 
 
-class PaintedWords(PageTest):
-    scripts = [*PageTest.scripts, "canvas.js", "player.js"]
+class PaintedWords(PlayerTest):
+    scripts = ["canvas.js"]
 
     def words(self, kind):
         return self.tab.evaluate(f"[...{kind}]")

@@ -2,13 +2,13 @@
 """The dryer stands in a room, and what's on the wall can be read."""
 import unittest
 
-from support.page import PageTest
+from support.contrast import ContrastTest
 
 TITLE, COUNT, LINE = "h1", ".laundry h2", ".clothesline"
 GREEN, RED = "rgb(125, 255, 196)", "rgb(255, 130, 114)"
 
 
-class Room(PageTest):
+class Room(ContrastTest):
     def test_the_count_is_on_a_dark_wall_above_a_floor(self):
         self.open(1280, 800)
         self.look()

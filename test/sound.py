@@ -3,13 +3,13 @@
 import itertools
 import unittest
 
-from support.page import PageTest
+from support.player import PlayerTest
 
 AUDIBLE = 0.02
 
 
-class Sound(PageTest):
-    scripts = [*PageTest.scripts, "audio.js", "player.js"]
+class Sound(PlayerTest):
+    scripts = ["audio.js"]
 
     def lengths_heard(self):
         """Gives the seconds that each stretch of sound lasts, and checks that none distorts."""

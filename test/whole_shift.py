@@ -4,14 +4,13 @@ import random
 import unittest
 
 from support.fit import SMALLEST, TIGHT, FitTest
+from support.player import PlayerTest
 
 # In these, the figures have little room beside Fish out, or their two lines come closest.
 NARROW = [(326, 666), (334, 568), (608, 568), (779, 515)]
 
 
-class WholeShift(FitTest):
-    scripts = [*FitTest.scripts, "player.js"]
-
+class WholeShift(FitTest, PlayerTest):
     def expect_fullest_shift(self):
         return self.expect_whole_game(16 - self.count_socks(), has_widest_figures=True)
 

@@ -18,7 +18,7 @@ def must_fit(window):
 
 
 class FitTest(PageTest):
-    scripts = [*PageTest.scripts, "fit.js"]
+    scripts = ["fit.js"]
 
     def edge_windows(self):
         """These are the extremes, and each side of wherever the styles change the layout."""
