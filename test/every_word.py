@@ -3,6 +3,7 @@
 import unittest
 
 from support.contrast import ContrastTest
+from support.fit import SMALLEST
 from support.player import PlayerTest
 
 # There's a window for each of style.css's layouts.
@@ -11,9 +12,6 @@ LAYOUTS = [(1280, 800), (390, 800), (844, 390)]
 # These are the extremes, and each side of where one layout gives way to another.
 ODD_WINDOWS = [(280, 560), (2560, 1440), (1000, 1800), (1920, 300), (607, 500), (608, 500),
                (959, 700), (960, 700), (959, 1000), (1280, 543), (1280, 544)]
-
-# These are the smallest that hold the whole game.
-SMALL_WINDOWS = [(320, 568), (667, 375)]
 
 
 class EveryWord(ContrastTest, PlayerTest):
@@ -33,12 +31,12 @@ class EveryWord(ContrastTest, PlayerTest):
     def test_the_fullest_load(self):
         self.open(1280, 800)
         self.click("Lost & found")
-        self.expect_clear("ready", LAYOUTS + ODD_WINDOWS + SMALL_WINDOWS)
+        self.expect_clear("ready", LAYOUTS + ODD_WINDOWS + SMALLEST)
 
     def test_a_load_that_is_won(self):
         self.open(1280, 800)
         self.win_first_load()
-        self.expect_clear("won", LAYOUTS + SMALL_WINDOWS)
+        self.expect_clear("won", LAYOUTS + SMALLEST)
 
     def test_a_load_that_is_paused_and_then_lost(self):
         self.open(1280, 800)
@@ -57,12 +55,12 @@ class EveryWord(ContrastTest, PlayerTest):
     def test_a_shift_from_its_opening_notice_to_its_closing_one(self):
         self.open(1280, 800)
         self.click("Night shift")
-        self.expect_clear("ready for a shift", LAYOUTS + SMALL_WINDOWS)
+        self.expect_clear("ready for a shift", LAYOUTS + SMALLEST)
         self.click("Start the dryer")
         list(self.play_shift_until(10))
-        self.expect_clear("in a shift", LAYOUTS + SMALL_WINDOWS + [(960, 544)])
+        self.expect_clear("in a shift", LAYOUTS + SMALLEST + [(960, 544)])
         self.let_shift_end()
-        self.expect_clear("after a shift", LAYOUTS + SMALL_WINDOWS)
+        self.expect_clear("after a shift", LAYOUTS + SMALLEST)
 
     def test_the_instructions(self):
         self.open(1280, 800)

@@ -5,12 +5,9 @@ import random
 import unittest
 
 from support.contrast import ContrastTest
-from support.fit import SMALLEST, TIGHT, FitTest
+from support.fit import FULLEST_LOADS, SMALLEST, TIGHT, FitTest
 
 PHONES = SMALLEST + [(375, 667), (844, 390)]
-
-# These have the most socks of each size.
-FULLEST = {"Roommates": 12, "Lost & found": 18, "Night shift": 16}
 
 
 class LargeText(ContrastTest, FitTest):
@@ -27,7 +24,7 @@ class LargeText(ContrastTest, FitTest):
 
     def test_the_fullest_baskets_at_each_font_size_in_any_window(self):
         draw = random.Random(4)
-        for (job, socks), has_scrollbar in itertools.product(FULLEST.items(), [False, True]):
+        for job, has_scrollbar in itertools.product(FULLEST_LOADS + ["Night shift"], [False, True]):
             self.open(1280, 800, has_scrollbar=has_scrollbar)
             self.click(job)
             self.click("Start the dryer")
@@ -38,7 +35,7 @@ class LargeText(ContrastTest, FitTest):
                 for window in windows:
                     with self.subTest(job, font_size=font_size, window=window, has_scrollbar=has_scrollbar):
                         self.resize(*window, has_scrollbar)
-                        fullest = self.expect_whole_game(socks - self.count_socks(), job == "Night shift")
+                        fullest = self.expect_whole_game_at_its_fullest(job)
                         self.assertEqual(fullest, self.expect_whole_game())
 
     def test_a_receipt_and_the_rest_of_the_room_can_be_read(self):

@@ -2,7 +2,7 @@
 """A toss that's in flight at 0:00 holds off the buzzer, the closing notice and the saving of bests."""
 import unittest
 
-from support.page import PageTest
+from support.page import FIRST_LOAD_CATCHES, PageTest
 
 
 class LastToss(PageTest):
@@ -47,9 +47,7 @@ class LastToss(PageTest):
     def leave_one_pair_until_the_end(self, seconds_left):
         """Makes two catches. A miss that's fished out then sets the last sock to fall at 0:00."""
         self.start()
-        for seconds, x, y in [(3, -31, -136), (1.8, -42, 20), (1.2, 100, 250)]:
-            self.play_for(seconds)
-            self.toss_at(x, y)
+        self.make_tosses(FIRST_LOAD_CATCHES[:2] + [(1.2, 100, 250)])
         self.play_for(1)
         self.click("Fish out")
         self.play_for(65 - seconds_left)

@@ -22,11 +22,6 @@ class NightShift(PlayerTest):
     def save(self, records):
         self.tab.call("localStorage.setItem", "records", records)
 
-    def reload(self):
-        self.tab.send("Page.navigate", url=self.tab.address)
-        self.wait_for("article", "Load 1")
-        self.play_for(0.2)
-
     def play_to_the_end(self, pairs):
         self.start_shift()
         list(self.play_shift_until(pairs))

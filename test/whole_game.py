@@ -4,23 +4,19 @@ import itertools
 import random
 import unittest
 
-from support.fit import SMALLEST, TIGHT, FitTest
-
-PAIRS = {"Warm-up": 3, "Gym bag": 4, "Ski trip": 5, "The twins": 5, "Roommates": 6, "Express": 5,
-         "Team kit": 7, "Lost & found": 9}
+from support.fit import FULLEST_LOADS, LOAD_SOCKS, SMALLEST, TIGHT, FitTest
 
 
 class WholeGame(FitTest):
     def test_each_load_from_a_full_basket_to_an_empty_one(self):
         draw = random.Random(1)
         # Chromium can be slow to add or remove a scrollbar, so each kind has a game of its own.
-        for (load, pairs), has_scrollbar in itertools.product(PAIRS.items(), [False, True]):
+        for load, has_scrollbar in itertools.product(LOAD_SOCKS, [False, True]):
             self.open(1280, 800, has_scrollbar=has_scrollbar)
             self.click(load)
             self.click("Start the dryer")
             windows = self.drawn_windows(draw, 10) + SMALLEST + TIGHT
-            # These two have the most socks of each size.
-            if load in ["Roommates", "Lost & found"]:
+            if load in FULLEST_LOADS:
                 windows += self.edge_windows()
 
             at_start = {}
@@ -28,7 +24,7 @@ class WholeGame(FitTest):
                 with self.subTest(load, window=window, has_scrollbar=has_scrollbar):
                     self.resize(*window, has_scrollbar)
                     at_start[window] = places = self.expect_whole_game()
-                    self.assertEqual(self.expect_whole_game(2 * pairs - self.count_socks()), places)
+                    self.assertEqual(self.expect_whole_game_at_its_fullest(load), places)
 
             self.resize(1280, 800, has_scrollbar)
             for _ in range(self.count_socks()):

@@ -11,9 +11,6 @@ NARROW = [(326, 666), (334, 568), (608, 568), (779, 515)]
 
 
 class WholeShift(FitTest, PlayerTest):
-    def expect_fullest_shift(self):
-        return self.expect_whole_game(16 - self.count_socks(), has_widest_figures=True)
-
     def test_the_fullest_shift_in_any_window(self):
         draw = random.Random(3)
         for has_scrollbar in [False, True]:
@@ -22,7 +19,8 @@ class WholeShift(FitTest, PlayerTest):
             for window in self.drawn_windows(draw, 30) + SMALLEST + TIGHT + NARROW + self.edge_windows():
                 with self.subTest(window=window, has_scrollbar=has_scrollbar):
                     self.resize(*window, has_scrollbar)
-                    self.assertEqual(self.expect_fullest_shift(), self.expect_whole_game())
+                    fullest = self.expect_whole_game_at_its_fullest("Night shift")
+                    self.assertEqual(fullest, self.expect_whole_game())
 
     def test_every_turn_of_a_shift_from_the_first_stage_to_the_last(self):
         for window in SMALLEST:
@@ -33,7 +31,7 @@ class WholeShift(FitTest, PlayerTest):
                 for _ in self.play_shift_until(60):
                     self.assertEqual(self.expect_whole_game(), places)
                 self.assertEqual(self.texts("#stage"), ["Stage 6"])
-                self.assertEqual(self.expect_fullest_shift(), places)
+                self.assertEqual(self.expect_whole_game_at_its_fullest("Night shift"), places)
                 self.let_shift_end()
                 self.assertTrue(self.tab.evaluate(
                     "settle().then(() => [...document.querySelectorAll('article > *')].every(isOnScreen))"))

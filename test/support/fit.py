@@ -9,6 +9,14 @@ SMALLEST = [(320, 568), (667, 375)]
 # The first has the least room for a sock beside its name, and the second a tall place for the title.
 TIGHT = [(320, 595), (762, 738)]
 
+# Fishing can bring every sock that's in play back to the basket.
+LOAD_SOCKS = {"Warm-up": 6, "Gym bag": 8, "Ski trip": 10, "The twins": 10, "Roommates": 12, "Express": 10,
+              "Team kit": 14, "Lost & found": 18}
+MOST_SOCKS = {**LOAD_SOCKS, "Night shift": 16}
+
+# The basket has two sizes of button, and these loads have the most socks of each.
+FULLEST_LOADS = ["Roommates", "Lost & found"]
+
 # Lookalikes were told apart by eye at about this width and height.
 SMALLEST_PICTURE = (25, 35)
 
@@ -51,3 +59,7 @@ class FitTest(PageTest):
             for length, least in zip(sock["picture"], SMALLEST_PICTURE):
                 self.assertGreaterEqual(length, least)
         return game["boxes"]["drum"], game["boxes"]["fish"]
+
+    def expect_whole_game_at_its_fullest(self, job):
+        """Fills the basket with copies of a sock, and gives a shift its widest figures."""
+        return self.expect_whole_game(MOST_SOCKS[job] - self.count_socks(), job == "Night shift")

@@ -7,6 +7,10 @@ import unittest
 
 from . import chromium
 
+# These are the tosses of win_first_load in site/src/page_steps.tests: the seconds to wait, and where
+# to aim.
+FIRST_LOAD_CATCHES = [(3, -31, -136), (1.8, -42, 20), (2.2, -27, -183)]
+
 
 class PageTest(unittest.TestCase):
     # These run in the page before it loads. A subclass lists only those that it adds.
@@ -26,6 +30,9 @@ class PageTest(unittest.TestCase):
         self.resize(width, height, has_scrollbar)
         self.set_mode(mode)
         self.tab.send("Storage.clearDataForOrigin", origin=self.tab.address, storageTypes="all")
+        self.reload()
+
+    def reload(self):
         self.tab.send("Page.navigate", url=self.tab.address)
         self.wait_for("article", "Load 1")
         self.play_for(0.2)
@@ -72,12 +79,14 @@ class PageTest(unittest.TestCase):
         """The place is measured from the axle, in the drum's units."""
         self.click_at(self.point_at("#drum", across=0.5 + x / 740, down=0.5 + y / 740))
 
-    def win_first_load(self):
-        """These are the tosses of win_first_load in site/src/page_steps.tests."""
-        self.click("Start the dryer")
-        for seconds, x, y in [(3, -31, -136), (1.8, -42, 20), (2.2, -27, -183)]:
+    def make_tosses(self, tosses):
+        for seconds, x, y in tosses:
             self.play_for(seconds)
             self.toss_at(x, y)
+
+    def win_first_load(self):
+        self.click("Start the dryer")
+        self.make_tosses(FIRST_LOAD_CATCHES)
         self.play_for(2.5)
         self.wait_for("article", "All paired up!")
 
