@@ -5,9 +5,7 @@ import random
 import unittest
 
 from support.contrast import ContrastTest
-from support.fit import FULLEST_LOADS, SMALLEST, TIGHT, FitTest
-
-PHONES = SMALLEST + [(375, 667), (844, 390)]
+from support.fit import FULLEST_LOADS, PHONES, SMALLEST, TIGHT, FitTest
 
 
 class LargeText(ContrastTest, FitTest):

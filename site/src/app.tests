@@ -67,18 +67,6 @@ test "a sock that missed can be fished out" {
   expect basket_size(tab) == 3 and tab.is_disabled(fish_out)
 }
 
-test "on a phone, the drum and the fullest basket are on the screen together" {
-  (width, height) = each((390, 800), (844, 390))
-  tab = open_page()
-  tab.resize(width, height)
-  tab.click(css("nav button", showing: "Lost & found"))
-  tab.click("Start the dryer")
-  expect not tab.overflows_horizontally(css("html, .machine header"))
-  for box in tab.bounding_boxes(css("#time, #drum, .wicker")) {
-    expect box.y >= 0.0 and box.y + box.height <= F64(height)
-  }
-}
-
 test "nothing that's clicked or pressed breaks the page" {
   set_time_limit(120s)
   open_page().run_random_steps(40)

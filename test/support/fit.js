@@ -1,6 +1,7 @@
-// Measures what a player needs to see during play.
+// Measures what a player needs to see during play. This is the only list of it, and each sock in the
+// basket is needed too.
 const needed = {
-  timer: "#time", score: "#score", count: ".laundry h2", drum: "#drum", fish: ".fish",
+  timer: "#time", score: "#score", count: ".laundry h2", drum: "#drum", basket: ".wicker", fish: ".fish",
   pause: ".switches > :nth-child(1)", mute: ".switches > :nth-child(2)", help: ".switches > :nth-child(3)",
   stage: "#stage", next_catch: "#next-catch",
 };
@@ -69,7 +70,8 @@ async function readGame(copies, hasWidestFigures = false) {
     boxes: Object.fromEntries(parts.map(([name, part]) => [name, boxOf(part).toJSON()])),
     socks: socks().map(readSock),
     crowded: crowded(),
-    scrolls_sideways: document.documentElement.scrollWidth > document.documentElement.clientWidth,
+    scrolls_sideways: [...document.querySelectorAll("html, .machine header")]
+      .some(frame => frame.scrollWidth > frame.clientWidth),
   };
   for (const copy of added) copy.remove();
   for (const { figure, shown } of figures) figure.replaceChildren(...shown);

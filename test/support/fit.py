@@ -5,6 +5,7 @@ from .page import PageTest
 
 # Every window that's as large as one of these has to hold the whole game.
 SMALLEST = [(320, 568), (667, 375)]
+PHONES = SMALLEST + [(375, 667), (844, 390)]
 
 # The first has the least room for a sock beside its name, and the second a tall place for the title.
 TIGHT = [(320, 595), (762, 738)]
