@@ -2,7 +2,8 @@
 
 @palette { color: #d2432a }
 
-/* The room. Each view's own styles are in the .css file beside it. */
+/* The room, and the layout of `Page` in src/app.stet. Every other view's styles are in the .css file
+   beside it, which reads what the layout decides from the variables here. */
 :root {
   color-scheme: light;
   --ink: #1d2233;
@@ -96,17 +97,6 @@ h1 {
   padding: 0.5rem 0.5rem 1rem;
 }
 
-#drum {
-  display: block;
-  width: 100%;
-  aspect-ratio: 1;
-  border-radius: 50%;
-  outline-color: #fff9;
-  outline-offset: -0.4rem;
-  cursor: crosshair;
-  touch-action: none;
-}
-
 .laundry {
   grid-area: basket;
   display: grid;
@@ -139,7 +129,7 @@ h1 {
 }
 
 button:not(.plain) {
-  min-height: 2.6rem;
+  min-height: var(--button-height, 2.6rem);
   border: var(--edge);
   box-shadow: 0 3px var(--ink);
   font-weight: 700;
@@ -148,7 +138,8 @@ button:not(.plain) {
   &:disabled { opacity: 1; color: #6a6f7d; background: #d5d6d2 }
 }
 
-/* A small window shows the dryer, the basket, the pair count and Fish out. The rest goes below. */
+/* A small window shows the dryer, the basket, the pair count and Fish out. The rest goes below.
+   Each such window also gets one of the two layouts that follow, so keep their lengths in step. */
 @media (width < 60rem), (height < 34rem) {
   /* A scrollbar that came and went, as it would for the instructions, would shift the drum. */
   html { overflow-y: scroll }
@@ -159,6 +150,8 @@ button:not(.plain) {
   }
 
   .laundry {
+    /* The views in here ask for this container, so they needn't repeat the query above. */
+    container-name: small-window;
     --columns: 6;
     grid-template:
       "socks  socks"
@@ -208,7 +201,7 @@ button:not(.plain) {
 
   @media (height < 44rem) {
     :root { --trimmings: 7.6rem }
-    .laundry .fish { min-height: 2.3rem }
+    .laundry { --button-height: 2.3rem }
     main { grid-template-areas: "machine" "basket" "sign" "loads" }
   }
 }

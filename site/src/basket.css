@@ -75,9 +75,7 @@
 .fish:enabled { background: var(--yolk) }
 
 /* In a small window, this leaves room for a shift's figures beside it. */
-@media (width < 60rem), (height < 34rem) {
-  @container (width < 21rem) {
-    .fish.slim { padding-inline: 0.3rem }
-    .fish.slim :global(svg) { display: none }
-  }
+@container small-window (width < 21rem) {
+  .fish.slim { padding-inline: 0.3rem }
+  .fish.slim :global(svg) { display: none }
 }

@@ -21,8 +21,8 @@
 
 #next-catch { grid-column: 1 / -1 }
 
-/* In a small window, they have to fit beside Fish out. */
-@media (width < 60rem), (height < 34rem) {
+/* In a small window of any width, they have to fit beside Fish out. */
+@container small-window (width > 0) {
   .figures { font-size: clamp(0.7rem, 4.1cqw, 0.875rem) }
 }
 

@@ -1,9 +1,14 @@
 .help {
+  --footer-rule: 2px;
+  --above-button: 10px;
+  --footer-button: 42px;
+  --below-button: 14px;
+  --footer: calc(var(--footer-rule) + var(--above-button) + var(--footer-button) + var(--below-button));
   width: min(64em, 94vw);
   max-width: none;
   padding-bottom: 0;
   /* So Page Down skips no line that was behind the footer. */
-  scroll-padding-bottom: 70px;
+  scroll-padding-bottom: calc(var(--footer) + 2px);
   border: var(--edge);
   background: var(--cream);
   color: var(--ink);
@@ -15,11 +20,11 @@ footer {
   position: sticky;
   bottom: 0;
   margin: 0;
-  padding: 10px 0 14px;
-  border-top: 2px solid #d9cfb6;
+  padding: var(--above-button) 0 var(--below-button);
+  border-top: var(--footer-rule) solid #d9cfb6;
   background: var(--cream);
 
-  button.primary { min-height: 42px }
+  button.primary { min-height: var(--footer-button) }
 }
 
 .columns { --column-width: 18em }
