@@ -48,7 +48,9 @@ fn falling_sock(played: Game) -> Int? {
   laundry = played.tumbler.laundry
   laundry.ids_in(:drum).first_where(id => {
     sock = played.tumbler.cloths[id]
-    laundry.is_in(partner(id), :basket) and sock.ticks_aloft == ticks_to_notice and sock.center().y < lowest_drop
+    laundry.is_in(partner(id), :basket)
+      and sock.ticks_aloft == ticks_to_notice
+      and sock.center().y < lowest_drop
   })
 }
 
