@@ -11,6 +11,17 @@ test "the page opens with socks in the drum, and their partners in the basket" {
   expect tab.texts(css(".wicker button")) == ["nylon", "cotton", "nylon"]
 }
 
+test "the README's first catch works, early or late in its second" {
+  tab = open_page()
+  tab.press("enter")
+  for _ in 0..5 { tab.press("up") }
+  wait(each(3.1s, 3.9s))
+  expect readouts(tab) == ["1:12", "0"] and tab.texts(css(".dial dd")) == ["45°", "70%"]
+  tab.press("space")
+  wait(1s)
+  expect readouts(tab)[1] == "200" and tab.is_visible("1 of 3 pairs")
+}
+
 test "a click tosses one sock, and a second click waits for it to land" {
   tab = start_game()
   toss_at(tab, 100.0, 250.0)
